@@ -1,0 +1,19 @@
+# Notes
+
+## Open questions
+- **What is the utility's real file format?** SPEC.md names the fields, but not how they're written. The
+  formats of an envelope, the control file and an acknowledgement are ours, and README.md gives them.
+- **Does a later issue replace an earlier one for good?** We follow the rule about the highest issue
+  whose window contains now. So it replaces the earlier one only where their windows overlap, and the
+  earlier one applies again if the later one ends first, or its file is removed.
+- **What if two files have the same issue number, and both cover now?** The lower limit wins, since
+  exporting too much is the worse mistake.
+- **What should the limit be while the follower is stopped?** Nobody would end the envelope in force.
+  So a stop lowers a higher limit to the fixed one, and leaves a lower limit where it is.
+
+## Rules that always hold
+1. While envelopes cover now, my limit is that of the highest-numbered issue among them.
+2. When no envelope covers now, my limit is the site's fixed limit.
+3. A file without its closing line never sets my limit.
+4. The utility never gets an acknowledgement before its limit has reached the control file.
+5. Stopping the follower never lets me export more, and never leaves me above the fixed limit.
