@@ -1,0 +1,51 @@
+// Which limit applies at a given moment.
+import ./envelopes { Envelope, Issue, Watts }
+
+pub type Choice = fixed(Watts) | envelope(Envelope)
+
+pub fn Choice.limit(self) -> Watts {
+  match self {
+    :fixed(limit) => limit
+    :envelope(envelope) => envelope.limit
+  }
+}
+
+pub fn covers(envelope: Envelope, now: Moment) -> Bool { envelope.from <= now < envelope.until }
+
+// Within one issue, the lower limit wins. The window only decides between equal limits, so that the
+// choice never depends on the order of the files.
+fn outranks(a: Envelope, b: Envelope) -> Bool {
+  if a.issue != b.issue { return a.issue > b.issue }
+  if a.limit != b.limit { return a.limit < b.limit }
+  if a.until != b.until { return a.until > b.until }
+  a.from < b.from
+}
+
+pub fn choose(offered: [Envelope], now: Moment, fixed_limit: Watts) -> Choice {
+  // The answer is the fixed limit exactly when no window contains now.
+  claim (result is :fixed(_)) == not offered.any(other => other.from <= now < other.until)
+  claim if result is :fixed(limit) { limit == fixed_limit }
+
+  // Otherwise it's the highest-numbered issue whose window contains now.
+  claim if result is :envelope(chosen) {
+    offered.has(chosen) and chosen.from <= now < chosen.until and every other in offered {
+      if other.from <= now < other.until { other.issue <= chosen.issue }
+    }
+  }
+
+  // The site never exports more than a current envelope allows, unless a later issue replaces it.
+  claim every other in offered {
+    if other.from <= now < other.until and result.limit() > other.limit {
+      result is :envelope(chosen) and chosen.issue > other.issue
+    }
+  }
+
+  var best: Envelope? = none
+  for envelope in offered {
+    if not covers(envelope, now) { continue }
+    if best is some(leader) and not outranks(envelope, leader) { continue }
+    best = envelope
+  }
+
+  if best is some(winner) { :envelope(winner) } else { :fixed(fixed_limit) }
+}
