@@ -1,0 +1,103 @@
+import system { FakeLog }
+import ./envelopes { Envelope, Issue }
+
+shared type FakeInverter { limit: Watts? = none }
+
+FakeInverter is Inverter {
+  fn set_limit(edit self, limit: Watts) -> Inverter.set_limit {
+    @limit = limit
+    :done
+  }
+}
+
+shared type FakeOutbox { received: List<Acknowledgement> = [], is_broken: Bool = false }
+
+FakeOutbox is Outbox {
+  fn send(edit self, acknowledgement: Acknowledgement) -> Outbox.send {
+    if @is_broken { return :failed("full") }
+    @received.push_unique(acknowledgement)
+    :done
+  }
+}
+
+with Inverter = FakeInverter {}, Outbox = FakeOutbox {}, Log = FakeLog.new()
+
+fn issued(issue: Issue, limit: Watts) -> Choice {
+  :envelope(Envelope { issue, from: Moment.epoch(), until: Moment.epoch() + 1h, limit })
+}
+
+fn acknowledged() -> List<Choice> { Outbox.received.map(each_one => each_one.choice) }
+
+test "each change is written, logged and then acknowledged, once" {
+  var applier = Applier.new()
+  for choice in [issued(1, 5000), issued(1, 5000), :fixed(1500), :fixed(1500)] {
+    applier.apply(choice)
+  }
+
+  expect before Outbox.send(sent) {
+    last Inverter.set_limit(limit) returned :done and limit == sent.choice.limit()
+  }
+
+  expect Inverter.set_limit.calls.map(call => call.args.limit) == [5000, 1500]
+  expect acknowledged() == [issued(1, 5000), :fixed(1500)]
+  expect Log.lines == [
+    "info: applied issue=1 limit=5000 until=1970-01-01T01:00:00.000Z",
+    "info: fallback limit=1500",
+  ]
+}
+
+test "a new issue with the same limit is acknowledged too" {
+  var applier = Applier.new()
+  applier.apply(issued(1, 5000))
+  applier.apply(issued(2, 5000))
+  expect acknowledged() == [issued(1, 5000), issued(2, 5000)]
+}
+
+test "a limit isn't acknowledged until a write of it succeeds" {
+  var applier = Applier.new()
+  Inverter.set_limit.answer_next(each(:failed("full"), :timed_out, :canceled, :malformed))
+  applier.apply(issued(1, 0))
+  expect Outbox.send never called
+  expect not applier.is_done()
+
+  applier.apply(issued(1, 0))
+  expect Inverter.limit == 0 and acknowledged() == [issued(1, 0)] and applier.is_done()
+}
+
+test "the earlier limit is written again after a failed write, which may have taken effect" {
+  var applier = Applier.new()
+  applier.apply(:fixed(1500))
+  Inverter.set_limit.answer_next(:timed_out)
+  applier.apply(issued(1, 9000))
+  applier.apply(:fixed(1500))
+  expect Inverter.set_limit.calls.map(call => call.args.limit) == [1500, 9000, 1500]
+}
+
+test "a broken outbox holds up no limit, is logged once, and later gets every acknowledgement" {
+  var applier = Applier.new()
+  Outbox.is_broken = true
+  applier.apply(issued(1, 5000))
+  applier.apply(issued(2, 0))
+  expect Inverter.limit == 0 and not applier.is_done()
+
+  Outbox.is_broken = false
+  applier.apply(issued(2, 0))
+  expect acknowledged() == [issued(1, 5000), issued(2, 0)] and applier.is_done()
+  expect Inverter.set_limit.calls.size == 2
+  expect Log.lines.filter(line => line.contains("work="))
+    == ["error: failing work=acknowledge reason=full", "info: recovered work=acknowledge"]
+}
+
+test "whatever is lost or late, a limit is written before it's acknowledged" {
+  var applier = Applier.new()
+  simulate(() => {
+    for choice in [issued(1, 5000), issued(2, 0), :fixed(1500)] { applier.apply(choice) }
+  })
+
+  applier.apply(:fixed(1500))
+  expect before Outbox.send(sent) {
+    Inverter.set_limit(limit: sent.choice.limit()) returned :done
+  }
+
+  expect acknowledged().last() == :fixed(1500) and applier.is_done()
+}
