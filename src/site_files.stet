@@ -1,0 +1,42 @@
+// The two things that the follower writes: the inverter's control file, and the utility's outbox.
+import io
+import time
+import ./applying { Acknowledgement, Inverter, Outbox }
+import ./envelopes { Watts }
+
+pub data ControlFile { path: Path }
+
+pub ControlFile is Inverter {
+  fn set_limit(self, limit: Watts) -> Inverter.set_limit {
+    save_limit(@path, limit) catch e { return :failed(e.text()) }
+    :done
+  }
+}
+
+pub data OutboxFolder { path: Path }
+
+pub OutboxFolder is Outbox {
+  fn send(self, acknowledgement: Acknowledgement) -> Outbox.send {
+    save_acknowledgement(@path, acknowledgement) catch e { return :failed(e.text()) }
+    :done
+  }
+}
+
+// The save has to be durable, or a power cut could keep an acknowledgement and lose its limit.
+fn save_limit(path: Path, limit: Watts) { io.save(path, "{limit}\n") }
+
+fn save_acknowledgement(outbox: Path, acknowledgement: Acknowledgement) {
+  Acknowledgement { choice, applied_at } = acknowledgement
+  stamp = time.Timestamp.of(applied_at).format_fixed(6)
+  source = match choice {
+    :fixed(_) => "fixed"
+    :envelope(envelope) => "issue {envelope.issue}"
+  }
+
+  // Names sort by time, and have no colons, which some disks refuse.
+  name = "{stamp.replace("-", "").replace(":", "")}-{source.replace(" ", "-")}.ack"
+
+  // Whoever collects the acknowledgements may have taken the whole folder.
+  io.make_folders(outbox)
+  io.save("{outbox}/{name}", "{source}\nlimit {choice.limit()}\napplied {stamp}\nend\n")
+}

@@ -1,0 +1,54 @@
+import clock { FakeClock }
+import io
+import system { FakeDisk, FakeLog }
+import ./applying { Applier }
+import ./choices { Choice }
+import ./envelopes { Envelope }
+
+with Fs, Disk, FileInfo, FileControl = FakeDisk.new(),
+  Clock = FakeClock { ms: 1_799_316_000_000, frozen: true },
+  Log = FakeLog.new()
+
+fn apply(choice: Choice) {
+  var applier = Applier.new()
+  with Inverter = ControlFile { path: "limit" }, Outbox = OutboxFolder { path: "outbox" } {
+    applier.apply(choice)
+  }
+}
+
+fn issue_42() -> Choice {
+  :envelope(Envelope { issue: 42, from: Clock.now(), until: Clock.now() + 1h, limit: 3500 })
+}
+
+test "an envelope's limit and acknowledgement" {
+  apply(issue_42())
+  expect io.read_text("limit") == "3500\n"
+  expect io.read_text("outbox/20270107T100000.000000Z-issue-42.ack")
+    == "issue 42\nlimit 3500\napplied 2027-01-07T10:00:00.000000Z\nend\n"
+}
+
+test "the fixed limit and its acknowledgement" {
+  apply(:fixed(1500))
+  expect io.read_text("limit") == "1500\n"
+  expect io.read_text("outbox/20270107T100000.000000Z-fixed.ack")
+    == "fixed\nlimit 1500\napplied 2027-01-07T10:00:00.000000Z\nend\n"
+}
+
+test "nothing is acknowledged if the control file can't be written" {
+  io.make_folders("limit")
+  apply(issue_42())
+  expect not io.exists("outbox")
+  expect Log.lines == [`error: failing work=set-limit reason="limit": it's a folder`]
+}
+
+test "a power cut never leaves half a limit, or an acknowledgement without its limit" {
+  io.save("limit", "1500\n")
+  io.make_folders("outbox")
+  Disk.power_loss_after = each(0..16)
+  apply(issue_42())
+  Disk.restart(each(0..10))
+
+  limit = io.read_text("limit")
+  is_acknowledged = io.list_names("outbox").any(name => name.ends_with(".ack"))
+  expect limit == "3500\n" or (limit == "1500\n" and not is_acknowledged)
+}
