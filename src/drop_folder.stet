@@ -1,0 +1,56 @@
+// Reads every file below the drop folder. The utility fills it, so no link in it is followed.
+import io
+import system
+import ./envelopes { Envelope, Issue }
+
+// An envelope is five short lines. This keeps a stray download from filling the memory.
+const max_file_bytes = 4096
+
+pub data Rejected { file: Text, issue: Issue?, reason: LogLine }
+
+pub data Contents {
+  envelopes: List<Envelope> = [],
+  rejected: List<Rejected> = [],
+  // Something couldn't be read, for a reason that may pass with no change to the folder.
+  needs_retry: Bool = false,
+}
+
+pub fn read_all(path: Path) -> Contents {
+  folder = io.Folder.open_to_read(path)
+  var contents = Contents {}
+  entries = folder.walk(
+    enter: _ => true,
+    on_failure: (subfolder, e) => contents.add_unreadable(subfolder, e.reason),
+  )
+
+  for entry in entries {
+    if entry.stat.kind is :folder { continue }
+    bytes = folder.read(entry.name, max_file_bytes) catch e {
+      if e.reason is :canceled { fail e }
+      contents.add_unreadable(entry.name, e.reason)
+      continue
+    }
+
+    contents.add_file(entry.name, bytes)
+  }
+
+  contents
+}
+
+fn Contents.add_file(edit self, file: Str, bytes: [u8]) {
+  // A file without its closing line adds no envelope.
+  claim if not bytes.trim_end().ends_with("\nend") { @envelopes == old @envelopes }
+
+  envelope = envelopes.parse(bytes) catch problem {
+    @rejected.push(Rejected { file, issue: envelopes.named_issue(bytes), reason: problem.message })
+    return
+  }
+
+  @envelopes.push(envelope)
+}
+
+fn Contents.add_unreadable(edit self, file: Str, reason: system.FsError) {
+  if reason is :missing { return }  // It was removed after it was listed.
+  if reason.is_transient() or reason is :changed | :other { @needs_retry = true }
+  @rejected.push(Rejected { file, issue: none, reason: "{reason}" })
+}
