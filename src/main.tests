@@ -1,0 +1,139 @@
+// These tests run the real main on a simulated machine.
+import json
+import server/scenarios {
+  CommandResult, HostProcess, becomes_true, consistently, main_host, move_clock, read_file,
+  remove_file, run_command, start_command, wait, write_file,
+}
+import ./envelopes { Issue }
+
+const arguments = "--drop drop --control limit --outbox outbox --fixed-limit 1500"
+
+fn on_site(scene: fn()) {
+  scenarios.run(main, autostart: false, () => {
+    main_host().edit_disk(disk => { disk.folders["drop"] = true })
+    scene()
+  })
+}
+
+// The window is counted from the start of the current second.
+fn envelope_file(issue: Issue, from: Duration, until: Duration, limit: Watts) -> Text {
+  now = Clock.now().round_down(1s)
+  "issue {issue}\nfrom {now + from}\nuntil {now + until}\nlimit {limit}\nend\n"
+}
+
+fn limit_is(limit: Watts) -> Bool { read_file("limit") == "{limit}\n" }
+fn limit_becomes(limit: Watts) -> Bool { becomes_true(1200ms, () => limit_is(limit)) }
+fn limit_stays(limit: Watts) -> Bool { consistently(3s, () => limit_is(limit)) }
+
+// Returns the first two lines of each acknowledgement, in the order of their names.
+fn acknowledgements() -> List<Text> {
+  paths = main_host().edit_disk(disk => disk.files.keys())
+  paths
+    .filter(path => path.starts_with("outbox/") and path.ends_with(".ack"))
+    .sorted()
+    .map(path => {
+      (read_file(path) else panic("it was listed")).lines().first_items(2).join(", ")
+    })
+}
+
+// Returns each line of the log as its message, followed by those of these fields that it has.
+fn logged(process: HostProcess, fields: [Str]) -> List<Text> {
+  process.stderr().lines().map(line => {
+    record = json.parse(line)
+    (["msg"] + fields).filter_map(name => record.at(name).opt_text()).join(" ")
+  })
+}
+
+test "the limit follows the windows as time passes" with scenarios {
+  on_site(() => {
+    write_file("drop/a", envelope_file(1, 5s, 20s, 5000))
+    write_file("drop/b", envelope_file(2, 10s, 15s, 0))
+    start = Clock.now().round_down(1s)
+    process = start_command(arguments)
+    expect limit_becomes(1500)
+
+    for (edge, earlier, later) in [
+      (5s, 1500, 5000),
+      (10s, 5000, 0),
+      (15s, 0, 5000),
+      (20s, 5000, 1500),
+    ] {
+      wait(start + edge - 10ms - Clock.now())
+      expect limit_is(earlier)
+      wait(100ms)
+      expect limit_is(later)
+    }
+
+    expect acknowledgements() == [
+      "fixed, limit 1500",
+      "issue 1, limit 5000",
+      "issue 2, limit 0",
+      "issue 1, limit 5000",
+      "fixed, limit 1500",
+    ]
+    expect logged(process, ["issue", "limit"])
+      == ["fallback 1500", "applied 1 5000", "applied 2 0", "applied 1 5000", "fallback 1500"]
+  })
+}
+
+test "a file counts only once it has its closing line, and is logged once before that"
+    with scenarios {
+  on_site(() => {
+    whole = envelope_file(7, 0s, 1h, 9000)
+    write_file("drop/a", whole.trim_suffix("end\n"))
+    process = start_command(arguments)
+    expect limit_becomes(1500) and limit_stays(1500)
+
+    write_file("drop/a", whole)
+    expect limit_becomes(9000)
+    remove_file("drop/a")
+    expect limit_becomes(1500)
+    expect logged(process, ["issue", "file", "reason"])
+      == ["rejected 7 a it has no closing line", "fallback", "applied 7", "fallback"]
+  })
+}
+
+test "a clock that's set forward or back is followed" with scenarios {
+  on_site(() => {
+    write_file("drop/a", envelope_file(1, 0s, 1h, 5000))
+    _ = start_command(arguments)
+    expect limit_becomes(5000)
+    move_clock(2h)
+    expect limit_becomes(1500)
+    move_clock(-2h)
+    expect limit_becomes(5000)
+  })
+}
+
+test "the fixed limit applies while the drop folder is missing" with scenarios {
+  on_site(() => {
+    process = start_command(arguments.replace("--drop drop", "--drop later"))
+    expect limit_becomes(1500) and limit_stays(1500)
+    expect logged(process, ["work"]).count(line => line == "failing read-drop-folder") == 1
+    write_file("later/a", envelope_file(1, 0s, 1h, 5000))
+    expect limit_becomes(5000)
+  })
+}
+
+test "a second follower refuses to start" with scenarios {
+  on_site(() => {
+    _ = start_command(arguments)
+    expect limit_becomes(1500)
+    expect run_command(arguments.replace("1500", "9"))
+      == CommandResult { exit_code: 1, stderr: "follower: another follower is using outbox\n" }
+    expect limit_stays(1500)
+  })
+}
+
+test "a wrong command line changes nothing" with scenarios {
+  wrong = each(
+    arguments.replace("1500", "-1"),
+    arguments.replace(" --fixed-limit 1500", ""),
+    arguments.replace("--control limit", "--control drop/limit"),
+    arguments.replace("--outbox outbox", "--outbox drop/outbox"),
+  )
+  on_site(() => {
+    expect run_command(wrong).exit_code == 2
+    expect main_host().edit_disk(disk => disk.files.is_empty())
+  })
+}
