@@ -16,7 +16,7 @@ pub fn follow(drop: Path, fixed_limit: Watts) {
 }
 
 // Choosing again at each whole second meets the edges of windows, follows a clock that's been set,
-// and retries whatever failed. This is 0s if that second has already come.
+// and retries whatever failed. It's never 0s, since the watcher couldn't then notice a change.
 fn time_to_next_second(chosen_at: Moment) -> Duration {
-  (chosen_at.round_down(1s) + 1s - Clock.now()).clamp(0s, 1s)
+  (chosen_at.round_down(1s) + 1s - Clock.now()).clamp(5ms, 1s)
 }

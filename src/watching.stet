@@ -1,28 +1,98 @@
 // Keeps an up-to-date list of the envelopes in the drop folder.
+import clock
+import file_watch { TreeWatch }
 import logging
 import tasks
 import ./alarms { Alarm }
 import ./drop_folder { Contents, Rejected }
 import ./envelopes { Envelope }
 
-pub type Watcher { folder: Path, contents: Contents = Contents {}, read_alarm: Alarm }
+// A reading of the folder is trusted once this long has passed with no change.
+const settle_time = 50ms
+
+// A folder that never stops changing mustn't hold up the limit for longer than this.
+const max_settle_time = 500ms
+
+// Linux reports nothing when a disk is mounted on the folder, a link to it is repointed, or another
+// machine writes to it. So the watch and the list are made afresh this often.
+const restart_interval = 1m
+
+pub type Watcher {
+  folder: Path,
+  // While this is none, each wait ends by reading the folder and trying to watch it again.
+  watch: TreeWatch? = none,
+  restarted_at: MonotonicTime,
+  contents: Contents = Contents {},
+  read_alarm: Alarm,
+  watch_alarm: Alarm,
+}
 
 pub fn Watcher.start(folder: Path) -> Watcher {
-  var watcher = Watcher { folder, read_alarm: Alarm.new("read-drop-folder") }
-  watcher.read_folder()
+  var watcher = Watcher {
+    folder,
+    restarted_at: Clock.monotonic(),
+    read_alarm: Alarm.new("read-drop-folder"),
+    watch_alarm: Alarm.new("watch-drop-folder"),
+  }
+
+  watcher.restart()
   watcher
 }
 
 pub fn Watcher.envelopes(self) -> [Envelope] { @contents.envelopes }
 
-// Waits for `time`, and reads the folder again.
+// Waits until the folder changes or `time` has passed, and brings the envelopes up to date.
 pub fn Watcher.wait(edit self, time: Duration) {
-  _ = tasks.sleep(time)
+  if clock.since(@restarted_at) >= restart_interval { return @restart() }
+
+  has_changed = @sees_change(time)
+  if @watch is none { @restart() } else if has_changed or @contents.needs_retry { @read_folder() }
+}
+
+// The watch begins before the reading, so that no file can arrive unseen between the two.
+fn Watcher.restart(edit self) {
+  @restarted_at = Clock.monotonic()
+  @watch = none
+  {
+    @watch = file_watch.watch_tree(@folder, [])
+    @watch_alarm.clear()
+  } catch e {
+    if not tasks.is_canceled() { @watch_alarm.raise(e.text()) }
+  }
+
   @read_folder()
 }
 
+// Any change leads to reading the whole folder, so lost events and moved subfolders need no special
+// care. A watch that fails or ends counts as a change.
+fn Watcher.sees_change(edit self, time: Duration) -> Bool {
+  edit watch = @watch else {
+    _ = tasks.sleep(time)
+    return false
+  }
+
+  changes = tasks.limit_waits(time, () => watch.next()) catch _ {
+    @watch = none
+    return true
+  }
+
+  changes is not none
+}
+
+// A reading can miss a file that's being renamed or rewritten at that moment, and the limit would
+// then jump for an instant. So it's repeated if the folder changed meanwhile, or just afterward.
 fn Watcher.read_folder(edit self) {
-  contents = @read_once()
+  began = Clock.monotonic()
+  var contents = @read_once()
+  while @sees_change(settle_time) {
+    if clock.since(began) >= max_settle_time {
+      contents.needs_retry = true
+      break
+    }
+
+    contents = @read_once()
+  }
+
   if tasks.is_canceled() { return }
   log_rejected(contents.rejected, @contents.rejected)
   @contents = contents

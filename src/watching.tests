@@ -1,0 +1,100 @@
+import io
+import system { Disks, FakeDisk, FakeLog }
+import unix { FakeWatch }
+import ./envelopes { Issue }
+
+with Fs, Disk, Disks, FileInfo, FileControl = FakeDisk.new(),
+  Watch = FakeWatch.new(),
+  Log = FakeLog.new()
+
+fn envelope_file(issue: Issue) -> Text {
+  "issue {issue}\nfrom 2027-01-07T10:00:00Z\nuntil 2027-01-07T10:30:00Z\nlimit 3500\nend\n"
+}
+
+fn deliver(path: Path, issue: Issue) { io.save(path, envelope_file(issue)) }
+fn Watcher.issues(self) -> List<Issue> { @envelopes().map(envelope => envelope.issue).sorted() }
+
+fn watcher_with_issue_1() -> Watcher {
+  io.make_folders("drop")
+  deliver("drop/a", 1)
+  Watcher.start("drop")
+}
+
+// Checks that a change ends the wait early.
+fn Watcher.wait_for_change(edit self) {
+  began = Clock.monotonic()
+  @wait(30s)
+  expect clock.since(began) < 1s
+}
+
+test "files that arrive, change or vanish are noticed at any depth" {
+  var watcher = watcher_with_issue_1()
+  io.make_folders("drop/2027/01")
+  deliver("drop/2027/01/b", 2)
+  watcher.wait_for_change()
+  expect watcher.issues() == [1, 2]
+
+  deliver("drop/2027/01/b", 3)
+  watcher.wait_for_change()
+  expect watcher.issues() == [1, 3]
+
+  io.rename("drop/2027", "archive")
+  watcher.wait_for_change()
+  expect watcher.issues() == [1]
+}
+
+test "a change that isn't reported is found after a minute" {
+  var watcher = watcher_with_issue_1()
+  Fs.files["drop/b"] = envelope_file(2).bytes
+  for _ in 0..60 { watcher.wait(1s) }
+  expect watcher.issues() == [1]
+  watcher.wait(1s)
+  expect watcher.issues() == [1, 2]
+}
+
+test "a folder that's removed and made again is watched again" {
+  var watcher = watcher_with_issue_1()
+  io.remove_tree("drop")
+  watcher.wait_for_change()
+  expect watcher.issues() == []
+
+  io.make_folders("drop")
+  watcher.wait(1s)
+  deliver("drop/b", 2)
+  watcher.wait_for_change()
+  expect watcher.issues() == [2]
+}
+
+test "with no watches left, the folder is read after each wait" {
+  Fs.max_watches = 0
+  var watcher = watcher_with_issue_1()
+  deliver("drop/b", 2)
+  watcher.wait(1s)
+  expect watcher.issues() == [1, 2]
+  expect Log.lines.count(line => line.contains("failing work=watch-drop-folder")) == 1
+}
+
+test "a file that's quickly rewritten in place never drops out" {
+  var watcher = watcher_with_issue_1()
+  _ = Fs.write("drop/a", [])
+  _ = tasks.all(
+    () => watcher.wait(1s),
+    () => {
+      _ = tasks.sleep(10ms)
+      _ = Fs.write("drop/a", envelope_file(1))
+    },
+  )
+  expect watcher.issues() == [1] and Log.lines.is_empty()
+}
+
+test "a folder that never stops changing doesn't hold up a new envelope" {
+  var watcher = watcher_with_issue_1()
+  deliver("drop/b", 2)
+  tasks.cancel_when(
+    () => watcher.wait_for_change(),
+    () => {
+      while tasks.sleep(10ms) is :woke { _ = Fs.write("drop/download", "more") }
+    },
+  )
+  expect watcher.issues() == [1, 2]
+}
