@@ -1,18 +1,42 @@
 // The loop that keeps the inverter at the limit that applies now.
+import logging
 import tasks
 import ./applying { Applier }
-import ./choices
-import ./envelopes { Watts }
+import ./choices { Choice }
+import ./envelopes { Envelope, Watts }
 import ./watching { Watcher }
 
 // Follows the envelopes in `drop` until the task is canceled.
 pub fn follow(drop: Path, fixed_limit: Watts) {
-  var watcher = Watcher.start(drop), applier = Applier.new()
+  var watcher = Watcher.start(drop), applier = Applier.new(), superseded = Set<Envelope>()
   while not tasks.is_canceled() {
     now = Clock.now()
-    applier.apply(choices.choose(watcher.envelopes(), now, fixed_limit))
+    choice = choices.choose(watcher.envelopes(), now, fixed_limit)
+    applier.apply(choice)
+    superseded = log_superseded(watcher.envelopes(), now, choice, superseded)
     watcher.wait(time_to_next_second(now))
   }
+}
+
+// Logs the envelopes that cover now and have lost to the choice, and returns them all.
+fn log_superseded(
+  offered: [Envelope],
+  now: Moment,
+  choice: Choice,
+  already_logged: Set<Envelope>,
+) -> Set<Envelope> {
+  var superseded = Set<Envelope>()
+  :envelope(chosen) = choice else return superseded
+  for envelope in offered {
+    if envelope == chosen or not choices.covers(envelope, now) { continue }
+    if not superseded.has(envelope) and not already_logged.has(envelope) {
+      logging.info("superseded", [("issue", "{envelope.issue}"), ("by", "{chosen.issue}")])
+    }
+
+    superseded.add(envelope)
+  }
+
+  superseded
 }
 
 // Choosing again at each whole second meets the edges of windows, follows a clock that's been set,

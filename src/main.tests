@@ -71,8 +71,10 @@ test "the limit follows the windows as time passes" with scenarios {
       "issue 1, limit 5000",
       "fixed, limit 1500",
     ]
-    expect logged(process, ["issue", "limit"])
-      == ["fallback 1500", "applied 1 5000", "applied 2 0", "applied 1 5000", "fallback 1500"]
+    expect logged(process, ["issue", "limit"]) == [
+      "fallback 1500", "applied 1 5000", "applied 2 0", "superseded 1", "applied 1 5000",
+      "fallback 1500",
+    ]
   })
 }
 
@@ -90,6 +92,21 @@ test "a file counts only once it has its closing line, and is logged once before
     expect limit_becomes(1500)
     expect logged(process, ["issue", "file", "reason"])
       == ["rejected 7 a it has no closing line", "fallback", "applied 7", "fallback"]
+  })
+}
+
+test "an earlier issue that arrives late is logged once, and changes nothing" with scenarios {
+  on_site(() => {
+    current = envelope_file(10, 0s, 1h, 0)
+    write_file("drop/a", current)
+    process = start_command(arguments)
+    expect limit_becomes(0)
+
+    write_file("drop/copy-of-a", current)
+    write_file("drop/z", envelope_file(9, 0s, 1h, 9000))
+    expect limit_stays(0)
+    expect logged(process, ["issue", "by"]) == ["applied 10", "superseded 9 10"]
+    expect acknowledgements() == ["issue 10, limit 0"]
   })
 }
 
