@@ -49,3 +49,12 @@ pub fn choose(offered: [Envelope], now: Moment, fixed_limit: Watts) -> Choice {
 
   if best is some(winner) { :envelope(winner) } else { :fixed(fixed_limit) }
 }
+
+// Returns what to leave in force when the follower stops, since nobody will then end an envelope.
+pub fn choose_at_stop(current: Choice, fixed_limit: Watts) -> Choice {
+  // A stop never lets the site export more, and never leaves it above the fixed limit.
+  claim result.limit() == min(current.limit(), fixed_limit)
+  claim result == current or result == :fixed(fixed_limit)
+
+  if current.limit() > fixed_limit { :fixed(fixed_limit) } else { current }
+}

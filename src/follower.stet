@@ -6,16 +6,27 @@ import ./choices { Choice }
 import ./envelopes { Envelope, Watts }
 import ./watching { Watcher }
 
-// Follows the envelopes in `drop` until the task is canceled.
-pub fn follow(drop: Path, fixed_limit: Watts) {
-  var watcher = Watcher.start(drop), applier = Applier.new(), superseded = Set<Envelope>()
+// Follows the envelopes in `drop` until the task is canceled. Returns false if the last limit or an
+// acknowledgement was still unwritten then.
+pub fn follow(drop: Path, fixed_limit: Watts) -> Bool {
+  // Even a stop needs the envelopes, since the fixed limit could be more than the utility allows.
+  var watcher = tasks.uncanceled(forever, () => Watcher.start(drop))
+  var applier = Applier.new(), superseded = Set<Envelope>()
+
   while not tasks.is_canceled() {
     now = Clock.now()
     choice = choices.choose(watcher.envelopes(), now, fixed_limit)
-    applier.apply(choice)
+
+    // A stop doesn't interrupt this, so that a limit isn't left without its acknowledgement.
+    tasks.uncanceled(forever, () => applier.apply(choice))
     superseded = log_superseded(watcher.envelopes(), now, choice, superseded)
     watcher.wait(time_to_next_second(now))
   }
+
+  logging.info("stopping")
+  current = choices.choose(watcher.envelopes(), Clock.now(), fixed_limit)
+  tasks.uncanceled(forever, () => applier.apply(choices.choose_at_stop(current, fixed_limit)))
+  applier.is_done()
 }
 
 // Logs the envelopes that cover now and have lost to the choice, and returns them all.

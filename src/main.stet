@@ -2,10 +2,14 @@
 import cli
 import io
 import logging
+import sockets
 import ./applying { Inverter, Outbox }
 import ./envelopes { Watts }
 import ./follower
 import ./site_files { ControlFile, OutboxFolder }
+
+// How long a stop may take to write the last limit and its acknowledgement.
+const stop_grace = 1m
 
 // Keeps an inverter's export limit at the utility's envelope that covers now.
 data Options {
@@ -40,10 +44,12 @@ fn run(options: Options) -> u8 {
   with Inverter = ControlFile { path: control },
       Outbox = OutboxFolder { path: outbox },
       Log = logging.JsonLogger.new() {
-    follower.follow(drop, options.fixed_limit)
-  }
+    (is_done, _) = sockets.until_signal([:int, :term, :hup], stop_grace, () => {
+      follower.follow(drop, options.fixed_limit)
+    })
 
-  0
+    if is_done { 0 } else { 1 }
+  }
 }
 
 fn main() -> u8 {

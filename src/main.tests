@@ -2,7 +2,7 @@
 import json
 import server/scenarios {
   CommandResult, HostProcess, becomes_true, consistently, main_host, move_clock, read_file,
-  remove_file, run_command, start_command, wait, write_file,
+  remove_file, run_command, set_disk_fault, start_command, wait, write_file,
 }
 import ./envelopes { Issue }
 
@@ -152,5 +152,51 @@ test "a wrong command line changes nothing" with scenarios {
   on_site(() => {
     expect run_command(wrong).exit_code == 2
     expect main_host().edit_disk(disk => disk.files.is_empty())
+  })
+}
+
+test "a stop lowers a high limit to the fixed one, and acknowledges that" with scenarios {
+  on_site(() => {
+    write_file("drop/a", envelope_file(1, 0s, 1h, 9000))
+    process = start_command(arguments)
+    expect limit_becomes(9000)
+    process.signal(each(:term, :int, :hup))
+    expect process.wait_for_exit(1s) == 0 and limit_is(1500)
+    expect acknowledgements().sorted() == ["fixed, limit 1500", "issue 1, limit 9000"]
+  })
+}
+
+test "a stop leaves a low limit in force" with scenarios {
+  on_site(() => {
+    write_file("drop/a", envelope_file(1, 0s, 1h, 0))
+    process = start_command(arguments)
+    expect limit_becomes(0)
+    process.signal(:term)
+    expect process.wait_for_exit(1s) == 0 and limit_is(0)
+    expect acknowledgements() == ["issue 1, limit 0"]
+  })
+}
+
+test "a stop that can't write the fixed limit exits with 1" with scenarios {
+  on_site(() => {
+    write_file("drop/a", envelope_file(1, 0s, 1h, 9000))
+    process = start_command(arguments)
+    expect limit_becomes(9000) and limit_stays(9000)
+    set_disk_fault(:full)
+    process.signal(:term)
+    expect process.wait_for_exit(1s) == 1
+    expect acknowledgements() == ["issue 1, limit 9000"]
+  })
+}
+
+test "a stop just after a crash and a restart leaves the lower limit too" with scenarios {
+  on_site(() => {
+    limit = each(0, 9000)
+    write_file("drop/a", envelope_file(1, 0s, 1h, limit))
+    write_file("limit", "{limit}\n")
+    process = start_command(arguments)
+    wait(each(10ms, 100ms))
+    process.signal(:term)
+    expect process.wait_for_exit(1s) == 0 and limit_is(min(limit, 1500))
   })
 }
