@@ -200,3 +200,89 @@ test "a stop just after a crash and a restart leaves the lower limit too" with s
     expect process.wait_for_exit(1s) == 0 and limit_is(min(limit, 1500))
   })
 }
+
+test "a full disk delays a limit, which is written and acknowledged once there's room"
+    with scenarios {
+  on_site(() => {
+    write_file("drop/a", envelope_file(1, 3s, 1h, 0))
+    process = start_command(arguments)
+    expect limit_becomes(1500)
+    wait(100ms)
+    set_disk_fault(:full)
+    wait(10s)
+    expect limit_is(1500) and acknowledgements() == ["fixed, limit 1500"]
+
+    set_disk_fault(:ok)
+    expect limit_becomes(0) and limit_stays(0)
+    expect acknowledgements() == ["fixed, limit 1500", "issue 1, limit 0"]
+    expect logged(process, ["work"])
+      == ["fallback", "failing set-limit", "recovered set-limit", "applied"]
+  })
+}
+
+test "whatever fails, no acknowledgement is ahead of the limit, and a restart catches up"
+    with scenarios {
+  on_site(() => {
+    write_file("drop/a", envelope_file(1, -1000h, 1000h, 5000))
+    write_file("drop/unfinished", envelope_file(3, -1000h, 1000h, 9000).trim_suffix("end\n"))
+    write_file("limit", "1500\n")
+    was_stopped = simulate(() => {
+      process = start_command(arguments)
+      wait(500ms)
+      process.signal(:kill)
+      _ = process.wait_for_exit(1m)
+      process.stderr().contains(`"msg":"stopping"`)
+    })
+
+    // One of the faults is SIGTERM, which rightly puts the fixed limit back.
+    expect limit_is(1500) or limit_is(5000)
+    if acknowledgements().has("issue 1, limit 5000") and not was_stopped { expect limit_is(5000) }
+
+    _ = start_command(arguments)
+    expect limit_becomes(5000) and limit_stays(5000)
+    expect acknowledgements().has("issue 1, limit 5000")
+  })
+}
+
+// With so few values, steps often name the same file, issues tie and windows overlap.
+type Few = Int where 0 <= it <= 3
+data Sent { issue: Few, delay: Few, length: Few, kilowatts: Few, is_finished: Bool }
+type Step = send(file: Few, Sent) | withdraw(file: Few) | idle
+type Steps = List<Step> where it.size <= 10
+
+// The spec's rule, for files that were each sent in the given round.
+fn model_limit(files: Map<Int, (Int, Sent)>, round: Int) -> Watts {
+  covering = files.values().filter_map(((sent_in, sent)) => {
+    first_round = sent_in + sent.delay
+    is_covering = sent.is_finished and first_round <= round <= first_round + sent.length
+    if is_covering { some(sent) } else { none }
+  })
+
+  highest = covering.map(sent => sent.issue).max() else return 1500
+  limits = covering.filter(sent => sent.issue == highest).map(sent => sent.kilowatts * 1000)
+  limits.min() else panic("one of them has the highest issue")
+}
+
+test "the control file matches a simple model" (steps: Steps) with scenarios {
+  on_site(() => {
+    var files = Map<Int, (Int, Sent)>()
+    _ = start_command(arguments)
+    for round, step in steps {
+      wait(Clock.now().round_down(1s) + 1100ms - Clock.now())  // Each round is one second.
+      match step {
+        :send(file, sent) => {
+          from = 1s * sent.delay
+          text =
+            envelope_file(sent.issue, from, from + 1s * (sent.length + 1), sent.kilowatts * 1000)
+          write_file("drop/{file}", if sent.is_finished { text } else { text.trim_suffix("end\n") })
+          files[file] = (round, sent)
+        }
+        :withdraw(file) => if files.swap_remove(file) is not none { remove_file("drop/{file}") }
+        :idle => {}
+      }
+
+      wait(300ms)
+      expect limit_is(model_limit(files, round))
+    }
+  })
+}
