@@ -10,8 +10,8 @@ import ./envelopes { Envelope }
 // A reading of the folder is trusted once this long has passed with no change.
 const settle_time = 50ms
 
-// A folder that never stops changing mustn't hold up the limit for longer than this.
-const max_settle_time = 500ms
+// A folder that never stops changing mustn't hold up the limit, so this reading is taken as it is.
+const max_readings = 4
 
 // Linux reports nothing when a disk is mounted on the folder, a link to it is repointed, or another
 // machine writes to it. So the watch and the list are made afresh this often.
@@ -82,15 +82,16 @@ fn Watcher.sees_change(edit self, time: Duration) -> Bool {
 // A reading can miss a file that's being renamed or rewritten at that moment, and the limit would
 // then jump for an instant. So it's repeated if the folder changed meanwhile, or just afterward.
 fn Watcher.read_folder(edit self) {
-  began = Clock.monotonic()
-  var contents = @read_once()
+  var contents = @read_once(), readings = 1
   while @sees_change(settle_time) {
-    if clock.since(began) >= max_settle_time {
+    if readings >= max_readings {
       contents.needs_retry = true
       break
     }
 
+    _ = tasks.sleep(settle_time)  // Without a pause, a long download would take a whole core.
     contents = @read_once()
+    readings += 1
   }
 
   if tasks.is_canceled() { return }
