@@ -4,6 +4,9 @@ import ./envelopes { Envelope, Issue, Watts }
 pub type Choice = fixed(Watts) | envelope(Envelope)
 
 pub fn Choice.limit(self) -> Watts {
+  claim if self is :fixed(limit) { result == limit }
+  claim if self is :envelope(envelope) { result == envelope.limit }
+
   match self {
     :fixed(limit) => limit
     :envelope(envelope) => envelope.limit

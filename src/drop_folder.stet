@@ -16,6 +16,11 @@ pub data Contents {
 }
 
 pub fn read_all(path: Path) -> Contents {
+  // Every envelope that's offered is one that the parser accepted.
+  claim if succeeds {
+    every envelope in result.envelopes { envelopes.parse returned envelope }
+  }
+
   folder = io.Folder.open_to_read(path)
   var contents = Contents {}
   entries = folder.walk(
@@ -40,6 +45,9 @@ pub fn read_all(path: Path) -> Contents {
 fn Contents.add_file(edit self, file: Str, bytes: [u8]) {
   // A file without its closing line adds no envelope.
   claim if not bytes.trim_end().ends_with("\nend") { @envelopes == old @envelopes }
+
+  // No file is passed over: each one is either offered or rejected.
+  claim @envelopes.size + @rejected.size == (old @envelopes).size + (old @rejected).size + 1
 
   envelope = envelopes.parse(bytes) catch problem {
     @rejected.push(Rejected { file, issue: envelopes.named_issue(bytes), reason: problem.message })

@@ -1,7 +1,7 @@
 // The loop that keeps the inverter at the limit that applies now.
 import logging
 import tasks
-import ./applying { Applier }
+import ./applying { Applier, Inverter, Outbox }
 import ./choices { Choice }
 import ./envelopes { Envelope, Watts }
 import ./watching { Watcher }
@@ -9,6 +9,19 @@ import ./watching { Watcher }
 // Follows the envelopes in `drop` until the task is canceled. Returns false if the last limit or an
 // acknowledgement was still unwritten then.
 pub fn follow(drop: Path, fixed_limit: Watts) -> Bool {
+  // No acknowledgement is sent until the inverter has taken its limit.
+  claim before Outbox.send(sent) {
+    Inverter.set_limit(limit: sent.choice.limit()) returned :done
+  }
+
+  // Every limit that's written was just chosen, or is the fixed limit.
+  claim before Inverter.set_limit(limit) {
+    limit == fixed_limit or (last choices.choose returned chosen and limit == chosen.limit())
+  }
+
+  // Each choice falls back on the site's fixed limit, and no other.
+  claim before choices.choose(_, _, fallback) { fallback == fixed_limit }
+
   // Even a stop needs the envelopes, since the fixed limit could be more than the utility allows.
   var watcher = tasks.uncanceled(forever, () => Watcher.start(drop))
   var applier = Applier.new(), superseded = Set<Envelope>()

@@ -8,6 +8,8 @@ import ./envelopes { Watts }
 import ./follower
 import ./site_files { ControlFile, OutboxFolder }
 
+must only panic explicitly
+
 // How long a stop may take to write the last limit and its acknowledgement.
 const stop_grace = 1m
 

@@ -8,7 +8,13 @@ pub data ControlFile { path: Path }
 
 pub ControlFile is Inverter {
   fn set_limit(self, limit: Watts) -> Inverter.set_limit {
-    save_limit(@path, limit) catch e { return :failed(e.text()) }
+    // The limit counts as set only once it's durably in the control file. Otherwise a power cut
+    // could keep an acknowledgement and lose its limit.
+    claim if result is :done {
+      any io.save(_, written, durable) returned _ { written == "{limit}\n".bytes and durable }
+    }
+
+    io.save(@path, "{limit}\n") catch e { return :failed(e.text()) }
     :done
   }
 }
@@ -21,9 +27,6 @@ pub OutboxFolder is Outbox {
     :done
   }
 }
-
-// The save has to be durable, or a power cut could keep an acknowledgement and lose its limit.
-fn save_limit(path: Path, limit: Watts) { io.save(path, "{limit}\n") }
 
 fn save_acknowledgement(outbox: Path, acknowledgement: Acknowledgement) {
   Acknowledgement { choice, applied_at } = acknowledgement
