@@ -17,3 +17,18 @@
 3. A file without its closing line never sets my limit.
 4. The utility never gets an acknowledgement before its limit has reached the control file.
 5. Stopping the follower never lets me export more, and never leaves me above the fixed limit.
+
+## Other rules
+- An envelope's limit may be above the fixed limit.
+- The follower never changes the drop folder. To drop a file means to ignore it.
+- Links, pipes and unreadable files below the drop folder are rejected, and the other files still count.
+- A rejected file is logged once, and again if its issue or its reason changes.
+- While the drop folder is missing or unreadable, the fixed limit applies.
+- The choice is made again at each whole second, and when the folder has changed. A change that Linux
+  doesn't report, such as a mount, is found after about a minute.
+- A new issue with the same limit is a change, and so is the first choice after each start. So the
+  utility may get more than one acknowledgement of an issue. An envelope that's never applied gets none.
+- A write that fails is tried again every second. A failing outbox doesn't stop new limits, though one
+  that hangs delays them. Acknowledgements that are still waiting when the follower ends are lost.
+- The outbox is made if it's missing. The control file and the outbox can't be inside the drop folder.
+- The control file isn't read back. If something else changes it, that lasts until the next change.
