@@ -53,3 +53,9 @@ test "a disk error asks for another try, and a removed file doesn't" {
   contents.add_unreadable("a", each(:other, :busy, :too_many, :changed))
   expect contents.needs_retry
 }
+
+test "a reading that's stopped partway fails, and doesn't pass for the whole folder" {
+  put("drop/a", envelope_file(1))
+  Fs.read.answer_next(:canceled)
+  expect read_all("drop") fails io.Error { reason: :canceled, .. }
+}

@@ -177,6 +177,22 @@ test "a stop leaves a low limit in force" with scenarios {
   })
 }
 
+test "a stop while the folder is being read leaves a low limit in force" with scenarios {
+  on_site(() => {
+    write_file("drop/a", envelope_file(1, 0s, 1h, 0))
+    process = start_command(arguments)
+    expect limit_becomes(0) and limit_stays(0)
+    for _ in 0..each(1..10) {
+      write_file("drop/download", "more")
+      wait(20ms)
+    }
+
+    process.signal(:term)
+    expect process.wait_for_exit(1s) == 0 and limit_is(0)
+    expect acknowledgements() == ["issue 1, limit 0"]
+  })
+}
+
 test "a stop that can't write the fixed limit exits with 1" with scenarios {
   on_site(() => {
     write_file("drop/a", envelope_file(1, 0s, 1h, 9000))

@@ -27,6 +27,11 @@ fn Watcher.wait_for_change(edit self) {
   expect clock.since(began) < 1s
 }
 
+// Changes the folder every 10 ms, until it's canceled or out of time.
+fn keep_downloading() {
+  while tasks.sleep(10ms) is :woke { _ = Fs.write("drop/download", "more") }
+}
+
 test "files that arrive, change or vanish are noticed at any depth" {
   var watcher = watcher_with_issue_1()
   io.make_folders("drop/2027/01")
@@ -90,11 +95,13 @@ test "a file that's quickly rewritten in place never drops out" {
 test "a folder that never stops changing doesn't hold up a new envelope" {
   var watcher = watcher_with_issue_1()
   deliver("drop/b", 2)
-  tasks.cancel_when(
-    () => watcher.wait_for_change(),
-    () => {
-      while tasks.sleep(10ms) is :woke { _ = Fs.write("drop/download", "more") }
-    },
-  )
+  tasks.cancel_when(() => watcher.wait_for_change(), keep_downloading)
   expect watcher.issues() == [1, 2]
+}
+
+test "a stop at any point in a reading loses no envelope" {
+  var watcher = watcher_with_issue_1()
+  stop_after = 10ms * each(0..30)
+  tasks.cancel_when(() => watcher.wait(1s), () => tasks.limit_waits(stop_after, keep_downloading))
+  expect watcher.issues() == [1] and not Log.lines.any(line => line.contains("failing"))
 }

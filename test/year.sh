@@ -31,7 +31,15 @@ wait_for_limit 1500
 printf 'issue 200000\nfrom 2020-01-01T00:00:00Z\nuntil 9999-01-01T00:00:00Z\nlimit 0\nend\n' > drop/364/new
 wait_for_limit 0
 
+# A stop in the middle of a reading, which takes about a second, leaves the low limit in force.
+touch drop/0/0
+sleep 0.3
 kill -TERM $follower
 wait $follower
 trap - EXIT
+if [ "$(cat limit)" != 0 ]; then
+  echo "the stop raised the limit to $(cat limit)"
+  exit 1
+fi
+
 if grep -v '"file":"364/new"' log | grep -e rejected -e failing; then exit 1; fi
