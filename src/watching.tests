@@ -105,3 +105,46 @@ test "a stop at any point in a reading loses no envelope" {
   tasks.cancel_when(() => watcher.wait(1s), () => tasks.limit_waits(stop_after, keep_downloading))
   expect watcher.issues() == [1] and not Log.lines.any(line => line.contains("failing"))
 }
+
+test "the last change of a burst of any length is picked up by the next wait" {
+  var watcher = watcher_with_issue_1()
+  burst = 10ms * each(1..60)
+  _ = tasks.all(
+    () => {
+      while not Fs.files.has("drop/b") { watcher.wait(1s) }
+    },
+    () => {
+      tasks.limit_waits(burst, keep_downloading)
+      _ = Fs.write("drop/b", envelope_file(2))
+    },
+  )
+  watcher.wait(1s)
+  expect watcher.issues() == [1, 2]
+}
+
+test "a file that couldn't be read for a moment is read again by the next wait" {
+  var watcher = watcher_with_issue_1()
+  deliver("drop/b", 2)
+  Fs.read.answer_next(each(:failed(:other), :failed(:too_many), :failed(:changed), :timed_out))
+  watcher.wait_for_change()
+  expect watcher.issues().size == 1
+  watcher.wait(1s)
+  expect watcher.issues() == [1, 2]
+}
+
+test "whichever call to the disk fails, the next wait finds every envelope" {
+  var watcher = watcher_with_issue_1()
+  io.make_folders("drop/2027")
+  deliver("drop/2027/b", 2)
+  Fs.failing_calls = [each(0..30)]
+  watcher.wait_for_change()
+  Fs.failing_calls = []
+  watcher.wait(1s)
+  expect watcher.issues() == [1, 2]
+}
+
+test "a folder that doesn't change is read only once a minute" {
+  var watcher = watcher_with_issue_1()
+  for _ in 0..150 { watcher.wait(1s) }
+  expect Fs.read.calls.size == 3
+}
