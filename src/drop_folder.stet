@@ -21,6 +21,26 @@ pub fn read_all(path: Path) -> Contents {
     every envelope in result.envelopes { envelopes.parse returned envelope }
   }
 
+  // The whole of this folder is listed, and each file in the list is read.
+  claim before io.Folder.open_to_read(opened) { opened == path }
+  claim if succeeds {
+    last io.Folder.walk(path: below) returned entries and below == "" and every entry in entries {
+      entry.stat.kind is :folder or io.Folder.read(path: entry.name) called
+    }
+  }
+
+  // The parser gets each file just as it was read, and no envelope that it accepts is left out.
+  claim before envelopes.parse(parsed) { last io.Folder.read returned bytes and parsed == bytes }
+  claim after io.Folder.read returned bytes { envelopes.parse(bytes) called }
+  claim if succeeds {
+    every envelopes.parse returned envelope { result.envelopes.has(envelope) }
+  }
+
+  // A reading that's stopped partway never passes for the whole folder.
+  claim if succeeds {
+    every io.Folder.read failed e { e.reason is not :canceled }
+  }
+
   folder = io.Folder.open_to_read(path)
   var contents = Contents {}
   entries = folder.walk(

@@ -148,3 +148,52 @@ test "a folder that doesn't change is read only once a minute" {
   for _ in 0..150 { watcher.wait(1s) }
   expect Fs.read.calls.size == 3
 }
+
+test "a rejected file is logged again when its issue or its reason changes, and only then" {
+  var watcher = watcher_with_issue_1()
+  for text in ["iss", "issue 7", "issue 7\n", "issue 7\nfrom", "issue 8\n", "issue 8\nend\n"] {
+    io.save("drop/b", text)
+    watcher.wait_for_change()
+  }
+
+  expect Log.lines == [
+    `warn: rejected issue=unknown file="b" reason=it has no closing line`,
+    `warn: rejected issue=7 file="b" reason=it has no closing line`,
+    `warn: rejected issue=8 file="b" reason=it has no closing line`,
+    `warn: rejected issue=8 file="b" reason=it needs exactly four lines before the closing line`,
+  ]
+}
+
+test "each rejected file is logged, and again if it comes back" {
+  var watcher = watcher_with_issue_1()
+  for name in ["b", "c"] {
+    io.save("drop/{name}", "issue 7\n")
+    watcher.wait_for_change()
+  }
+
+  io.rename("drop/b", "aside")
+  watcher.wait_for_change()
+  io.rename("aside", "drop/b")
+  watcher.wait_for_change()
+  expect Log.lines == ["b", "c", "b"].map(
+    name => "warn: rejected issue=7 file=\"{name}\" reason=it has no closing line"
+  )
+}
+
+test "a folder that can't be read is logged each time it fails, and each time it recovers" {
+  var watcher = watcher_with_issue_1()
+  for _ in 0..2 {
+    io.rename("drop", "aside")
+    for _ in 0..3 { watcher.wait(1s) }
+    io.rename("aside", "drop")
+    for _ in 0..3 { watcher.wait(1s) }
+  }
+
+  outage: List<Text> = [
+    `error: failing work=read-drop-folder reason="drop": no such file or folder`,
+    `error: failing work=watch-drop-folder reason="drop": no such file or folder`,
+    "info: recovered work=watch-drop-folder",
+    "info: recovered work=read-drop-folder",
+  ]
+  expect Log.lines == outage + outage
+}
