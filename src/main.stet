@@ -10,6 +10,19 @@ import ./site_files { ControlFile, OutboxFolder }
 
 must only panic explicitly
 
+// Nothing else writes a file, and only `follow` sends a limit or an acknowledgement, so new code
+// can't get around the claims of these functions.
+claim never uses files except [
+  files.read,
+  io.make_folders,
+  io.lock,
+  ControlFile.set_limit,
+  OutboxFolder.send,
+]
+
+claim never uses ControlFile.set_limit except [follower.follow]
+claim never uses OutboxFolder.send except [follower.follow]
+
 // How long a stop may take to write the last limit and its acknowledgement.
 const stop_grace = 1m
 
@@ -29,6 +42,14 @@ Options is cli.Cli {
 }
 
 fn run(options: Options) -> u8 {
+  // Each option is used for its own job.
+  claim before follower.follow(followed, fixed_limit) {
+    followed == options.drop.path() and fixed_limit == options.fixed_limit
+  }
+
+  claim before ControlFile.set_limit(file, _) { file.path == options.control.path() }
+  claim before OutboxFolder.send(folder, _) { folder.path == options.outbox.path() }
+
   drop = options.drop.path()
   control = options.control.path()
   outbox = options.outbox.path()

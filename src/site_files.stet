@@ -10,9 +10,13 @@ pub ControlFile is Inverter {
   fn set_limit(self, limit: Watts) -> Inverter.set_limit {
     // The limit counts as set only once it's durably in the control file. Otherwise a power cut
     // could keep an acknowledgement and lose its limit.
-    claim if result is :done {
-      any io.save(_, written, durable) returned _ { written == "{limit}\n".bytes and durable }
+    claim (result is :done) == (io.save returned _)
+    claim before io.save(path, written, durable) {
+      path == @path and written == "{limit}\n".bytes and durable
     }
+
+    claim io.save called
+    claim never uses files except [io.save]
 
     io.save(@path, "{limit}\n") catch e { return :failed(e.text()) }
     :done
@@ -23,6 +27,22 @@ pub data OutboxFolder { path: Path }
 
 pub OutboxFolder is Outbox {
   fn send(self, acknowledgement: Acknowledgement) -> Outbox.send {
+    // It counts as sent only once it's durably in the outbox, with its issue and its limit.
+    claim (result is :done) == (io.save returned _)
+    claim before io.save(_, written, durable) {
+      durable and match acknowledgement.choice {
+        :fixed(limit) => written.starts_with("fixed\nlimit {limit}\n")
+        :envelope(applied) => written.starts_with("issue {applied.issue}\nlimit {applied.limit}\n")
+      }
+    }
+
+    // Saving to an invalid path just fails.
+    claim before io.save(path, _, _) {
+      if path.is_valid() { path.bytes.starts_with(@path.bytes) }
+    }
+
+    claim never uses files except [io.make_folders, io.save]
+
     save_acknowledgement(@path, acknowledgement) catch e { return :failed(e.text()) }
     :done
   }
