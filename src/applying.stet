@@ -18,7 +18,7 @@ pub port Outbox {
 pub type Applier {
   // This is none while we don't know what the inverter has: at the start, and after a failed write,
   // which may have taken effect.
-  in_force: Choice? = none,
+  pub readonly in_force: Choice? = none,
   // A broken outbox mustn't hold up new limits, so their acknowledgements wait here, oldest first.
   unsent: List<Acknowledgement> = [],
   inverter_alarm: Alarm,

@@ -3,6 +3,7 @@ import logging
 import tasks
 import ./applying { Applier, Inverter, Outbox }
 import ./choices { Choice }
+import ./drop_folder
 import ./envelopes { Envelope, Watts }
 import ./watching { Watcher }
 
@@ -14,21 +15,40 @@ pub fn follow(drop: Path, fixed_limit: Watts) -> Bool {
     Inverter.set_limit(limit: sent.choice.limit()) returned :done
   }
 
-  // Every limit that's written was just chosen, or is the fixed limit.
-  claim before Inverter.set_limit(limit) {
-    limit == fixed_limit or (last choices.choose returned chosen and limit == chosen.limit())
+  // Each choice is made with the site's fixed limit, and the one watcher of its drop folder.
+  claim before choose_now(_, fallback) { fallback == fixed_limit }
+  claim before drop_folder.read_all(folder) { folder == drop }
+  claim Watcher.start.calls.size <= 1
+
+  // A stop starts from the latest choice, and nothing is chosen after it.
+  claim before choices.choose_at_stop(from, fallback) {
+    fallback == fixed_limit and last choose_now returned (chosen, _) and from == chosen
   }
 
-  // Each choice falls back on the site's fixed limit, and no other.
-  claim before choices.choose(_, _, fallback) { fallback == fixed_limit }
+  claim before choose_now { choices.choose_at_stop never called }
+
+  // No limit is ever written but the one that's wanted then, not even the fixed limit.
+  claim before Inverter.set_limit(limit) { is_wanted(limit) }
+
+  // It never waits or ends without having tried to write that limit.
+  claim before Watcher.wait { has_tried_wanted() }
+  claim choices.choose_at_stop called and has_tried_wanted()
+
+  // A stop that reports success has left the fixed limit or a lower one.
+  claim if result {
+    last Inverter.set_limit(limit) returned :done and limit <= fixed_limit
+  }
 
   // Even a stop needs the envelopes, since the fixed limit could be more than the utility allows.
   var watcher = tasks.uncanceled(forever, () => Watcher.start(drop))
   var applier = Applier.new(), superseded = Set<Envelope>()
 
   while not tasks.is_canceled() {
-    now = Clock.now()
-    choice = choices.choose(watcher.envelopes(), now, fixed_limit)
+    invariant if applier.in_force is some(held) {
+      last Inverter.set_limit(limit) returned :done and limit == held.limit()
+    }
+
+    (choice, now) = choose_now(watcher, fixed_limit)
 
     // A stop doesn't interrupt this, so that a limit isn't left without its acknowledgement.
     tasks.uncanceled(forever, () => applier.apply(choice))
@@ -37,9 +57,36 @@ pub fn follow(drop: Path, fixed_limit: Watts) -> Bool {
   }
 
   logging.info("stopping")
-  current = choices.choose(watcher.envelopes(), Clock.now(), fixed_limit)
+  (current, _) = choose_now(watcher, fixed_limit)
   tasks.uncanceled(forever, () => applier.apply(choices.choose_at_stop(current, fixed_limit)))
   applier.is_done()
+}
+
+// Whether this is the limit that the stop chose, or before a stop, that of the latest choice. Every
+// wait makes the choices before it stale.
+spec fn is_wanted(limit: Watts) -> Bool {
+  is_fresh = after Watcher.wait returned _ { choose_now called }
+  is_fresh
+    and if choices.choose_at_stop called {
+      last choices.choose_at_stop returned left and limit == left.limit()
+    } else {
+      last choose_now returned (chosen, _) and limit == chosen.limit()
+    }
+}
+
+// Whether the latest write, which may have failed, was of the wanted limit.
+spec fn has_tried_wanted() -> Bool {
+  last Inverter.set_limit(limit) returned _ and is_wanted(limit)
+}
+
+// Returns the choice, and the time that it was made for.
+fn choose_now(watcher: Watcher, fixed_limit: Watts) -> (Choice, Moment) {
+  // The choice is made from all of the watcher's envelopes, at the present time.
+  claim last Clock.now returned now
+    and result == (choices.choose(watcher.envelopes(), now, fixed_limit), now)
+
+  now = Clock.now()
+  (choices.choose(watcher.envelopes(), now, fixed_limit), now)
 }
 
 // Logs the envelopes that cover now and have lost to the choice, and returns them all.
