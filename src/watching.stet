@@ -28,6 +28,8 @@ pub type Watcher {
 }
 
 pub fn Watcher.start(folder: Path) -> Watcher {
+  claim result.envelopes().is_empty() or is_latest_reading(result.envelopes())
+
   var watcher = Watcher {
     folder,
     restarted_at: Clock.monotonic(),
@@ -43,10 +45,18 @@ pub fn Watcher.envelopes(self) -> [Envelope] { @contents.envelopes }
 
 // Waits until the folder changes or `time` has passed, and brings the envelopes up to date.
 pub fn Watcher.wait(edit self, time: Duration) {
+  // The envelopes only ever change to those of the latest reading, all at once.
+  claim @envelopes() == (old self).envelopes() or is_latest_reading(@envelopes())
+
   if clock.since(@restarted_at) >= restart_interval { return @restart() }
 
   has_changed = @sees_change(time)
   if @watch is none { @restart() } else if has_changed or @contents.needs_retry { @read_folder() }
+}
+
+// Whether these are all the envelopes that the latest reading found, and no others.
+spec fn is_latest_reading(envelopes: [Envelope]) -> Bool {
+  last Watcher.read_once returned reading and envelopes == reading.envelopes
 }
 
 // The watch begins before the reading, so that no file can arrive unseen between the two.
@@ -101,6 +111,10 @@ fn Watcher.read_folder(edit self) {
 
 // A folder that can't be read offers no envelopes, so the fixed limit applies.
 fn Watcher.read_once(edit self) -> Contents {
+  claim drop_folder.read_all.calls.size == 1
+  claim every drop_folder.read_all returned found { result == found }
+  claim if drop_folder.read_all failed { result.envelopes.is_empty() and result.needs_retry }
+
   contents = drop_folder.read_all(@folder) catch e {
     if not tasks.is_canceled() { @read_alarm.raise(e.text()) }
     return Contents { needs_retry: true }
