@@ -32,8 +32,30 @@ pub fn Applier.new() -> Applier {
 // Does whatever is still needed for `choice` to be in force and acknowledged. What fails is logged,
 // and tried again by the next call.
 pub fn Applier.apply(edit self, choice: Choice) {
+  // A change is written, and nothing else is.
+  claim Inverter.set_limit.calls.size == if (old @in_force) == some(choice) { 0 } else { 1 }
+
+  // An acknowledgement is only made for a write that has just succeeded. An earlier write of the
+  // same number won't do, since the inverter may have had another limit in between.
+  claim before Outbox.send(sent) { (old @unsent).has(sent) or is_just_written(sent, choice) }
+  claim every waiting in @unsent {
+    (old @unsent).has(waiting) or is_just_written(waiting, choice)
+  }
+
+  // Each such write gets one, and it's kept until the outbox has taken it.
+  claim after Inverter.set_limit returned :done {
+    @unsent.any(waiting => waiting.choice == choice)
+      or any Outbox.send(sent) returned :done { sent.choice == choice }
+  }
+
+  claim every waiting in old @unsent { @unsent.has(waiting) or Outbox.send(waiting) returned :done }
+
   if @in_force != some(choice) { @set_limit(choice) }
   @send_acknowledgements()
+}
+
+spec fn is_just_written(acknowledgement: Acknowledgement, choice: Choice) -> Bool {
+  acknowledgement.choice == choice and Inverter.set_limit(choice.limit()) returned :done
 }
 
 // Whether the latest `apply` left nothing to try again.
