@@ -26,6 +26,9 @@
 - While the drop folder is missing or unreadable, the fixed limit applies.
 - The choice is made again at each whole second, and when the folder has changed. A change that Linux
   doesn't report, such as a mount, is found after about a minute.
+- Renaming or moving an envelope within the drop folder doesn't change the limit. While the folder
+  keeps changing, an envelope is dropped only once two readings in a row have missed it. That relies
+  on Linux reporting the changes.
 - A new issue with the same limit is a change, and so is the first choice after each start. So the
   utility may get more than one acknowledgement of an issue. An envelope that's never applied gets none.
 - A write that fails is tried again every second. A failing outbox doesn't stop new limits, though one

@@ -10,7 +10,7 @@ import ./envelopes { Envelope }
 // A reading of the folder is trusted once this long has passed with no change.
 const settle_time = 50ms
 
-// A folder that never stops changing mustn't hold up the limit, so this reading is taken as it is.
+// A folder that never stops changing mustn't hold up the limit, so it gets only this many readings.
 const max_readings = 4
 
 // Linux reports nothing when a disk is mounted on the folder, a link to it is repointed, or another
@@ -28,7 +28,7 @@ pub type Watcher {
 }
 
 pub fn Watcher.start(folder: Path) -> Watcher {
-  claim result.envelopes().is_empty() or is_latest_reading(result.envelopes())
+  claim result.envelopes().is_empty() or result.is_freshly_read()
 
   var watcher = Watcher {
     folder,
@@ -45,8 +45,7 @@ pub fn Watcher.envelopes(self) -> [Envelope] { @contents.envelopes }
 
 // Waits until the folder changes or `time` has passed, and brings the envelopes up to date.
 pub fn Watcher.wait(edit self, time: Duration) {
-  // The envelopes only ever change to those of the latest reading, all at once.
-  claim @envelopes() == (old self).envelopes() or is_latest_reading(@envelopes())
+  claim @envelopes() == (old self).envelopes() or @is_freshly_read()
 
   if clock.since(@restarted_at) >= restart_interval { return @restart() }
 
@@ -54,9 +53,15 @@ pub fn Watcher.wait(edit self, time: Duration) {
   if @watch is none { @restart() } else if has_changed or @contents.needs_retry { @read_folder() }
 }
 
-// Whether these are all the envelopes that the latest reading found, and no others.
-spec fn is_latest_reading(envelopes: [Envelope]) -> Bool {
-  last Watcher.read_once returned reading and envelopes == reading.envelopes
+// Whether it offers every envelope that the latest reading found, and none that no reading found.
+// Unless another reading is due, they're exactly the latest one's.
+spec fn Watcher.is_freshly_read(self) -> Bool {
+  last Watcher.read_once returned latest
+    and (@contents.needs_retry or @envelopes() == latest.envelopes)
+    and (every envelope in latest.envelopes { @envelopes().has(envelope) })
+    and every envelope in @envelopes() {
+      any Watcher.read_once returned reading { reading.envelopes.has(envelope) }
+    }
 }
 
 // The watch begins before the reading, so that no file can arrive unseen between the two.
@@ -92,14 +97,18 @@ fn Watcher.sees_change(edit self, time: Duration) -> Bool {
 // A reading can miss a file that's being renamed or rewritten at that moment, and the limit would
 // then jump for an instant. So it's repeated if the folder changed meanwhile, or just afterward.
 fn Watcher.read_folder(edit self) {
-  var contents = @read_once(), readings = 1
+  var contents = @read_once(), readings = 1, found_before = List<Envelope>()
   while @sees_change(settle_time) {
     if readings >= max_readings {
+      // No reading can be trusted alone, so an envelope is dropped only if two in a row missed it.
+      found = Set.of(contents.envelopes)
+      contents.envelopes.append(found_before.filter(envelope => not found.has(envelope)))
       contents.needs_retry = true
       break
     }
 
     _ = tasks.sleep(settle_time)  // Without a pause, a long download would take a whole core.
+    found_before = take contents.envelopes
     contents = @read_once()
     readings += 1
   }

@@ -99,6 +99,39 @@ test "a folder that never stops changing doesn't hold up a new envelope" {
   expect watcher.issues() == [1, 2]
 }
 
+test "an envelope that's renamed at any point while the folder is busy never drops out" {
+  var watcher = watcher_with_issue_1()
+  rename_after = 2ms * each(0..150)
+  tasks.cancel_when(
+    () => for _ in 0..2 {
+      watcher.wait(1s)
+      expect watcher.issues() == [1]
+    },
+    () => {
+      tasks.limit_waits(rename_after, keep_downloading)
+      io.rename("drop/a", "drop/b", durable: false) catch _ { panic("the rename works") }
+      keep_downloading()
+    },
+  )
+}
+
+test "an envelope that's removed at any point while the folder is busy is gone by the next wait" {
+  var watcher = watcher_with_issue_1()
+  remove_after = 10ms * each(0..30)
+  tasks.cancel_when(
+    () => {
+      while Fs.files.has("drop/a") { watcher.wait(1s) }
+      watcher.wait_for_change()
+    },
+    () => {
+      tasks.limit_waits(remove_after, keep_downloading)
+      io.remove("drop/a", durable: false) catch _ { panic("the removal works") }
+      keep_downloading()
+    },
+  )
+  expect watcher.issues() == []
+}
+
 test "a stop at any point in a reading loses no envelope" {
   var watcher = watcher_with_issue_1()
   stop_after = 10ms * each(0..30)
