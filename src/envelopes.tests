@@ -43,6 +43,13 @@ expect parse(sample.replace("10:30", "25:30")) fails :bad_until
 expect parse(sample.replace("10:30", "10:00")) fails :empty_window
 expect parse(sample.replace("10:30", "09:00")) fails :empty_window
 
+test "each line needs its own label, so that one field can't pass for another" {
+  expect parse(sample.replace("issue", "limit")) fails :bad_issue
+  expect parse(sample.replace("from", "until")) fails :bad_from
+  expect parse(sample.replace("until", "from")) fails :bad_until
+  expect parse(sample.replace("limit", each("issue", "limit_kw"))) fails :bad_limit
+}
+
 test "a limit is a whole number of watts" {
   limit = each("", "-5", "+5", "3.5", "3500 W", "9223372036854775808")
   expect parse(sample.replace("3500", limit)) fails :bad_limit

@@ -230,3 +230,44 @@ test "a folder that can't be read is logged each time it fails, and each time it
   ]
   expect Log.lines == outage + outage
 }
+
+test "a file that arrives at any point while the watcher starts is noticed" {
+  io.make_folders("drop")
+  arrive_after = 2ms * each(0..40)
+  (started, _) = tasks.all(
+    () => Watcher.start("drop"),
+    () => {
+      _ = tasks.sleep(arrive_after)
+      _ = Fs.write("drop/a", envelope_file(1))
+    },
+  )
+  var watcher = take started
+  watcher.wait(1s)
+  expect watcher.issues() == [1]
+}
+
+test "a change is noticed in a folder that's hidden or deep" {
+  var watcher = watcher_with_issue_1()
+  folder: Path = each("drop/.incoming", "drop/a1/2/3/4/5/6/7/8/9/10")
+  io.make_folders(folder)
+  watcher.wait_for_change()
+  deliver("{folder}/b", 2)
+  watcher.wait_for_change()
+  expect watcher.issues() == [1, 2]
+}
+
+test "a watch is made afresh even if there's no room for a second one" {
+  Fs.max_watches = 1
+  var watcher = watcher_with_issue_1()
+  for _ in 0..70 { watcher.wait(1s) }
+  expect Log.lines.is_empty()
+}
+
+test "a folder that's busy or can't be watched isn't read without a pause" {
+  Fs.max_watches = each(0, 1)
+  var watcher = watcher_with_issue_1()
+  began = Clock.monotonic()
+  tasks.cancel_when(() => for _ in 0..10 { watcher.wait(1s) }, keep_downloading)
+  readings = Fs.list_with_stat.calls.size
+  expect clock.since(began) >= if Fs.max_watches == 0 { 10s } else { 30ms * readings }
+}
