@@ -88,6 +88,17 @@ test "a broken outbox holds up no limit, is logged once, and later gets every ac
     == ["error: failing work=acknowledge reason=full", "info: recovered work=acknowledge"]
 }
 
+test "an acknowledgement that gets no answer is logged, and sent again" {
+  var applier = Applier.new()
+  Outbox.send.answer_next(each(:timed_out, :canceled, :malformed))
+  applier.apply(:fixed(1500))
+  expect Log.lines.last() == "error: failing work=acknowledge reason=no answer"
+  expect not applier.is_done()
+
+  applier.apply(:fixed(1500))
+  expect acknowledged() == [:fixed(1500)] and applier.is_done()
+}
+
 test "whatever is lost or late, a limit is written before it's acknowledged" {
   var applier = Applier.new()
   simulate(() => {

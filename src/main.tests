@@ -142,6 +142,13 @@ test "a second follower refuses to start" with scenarios {
   })
 }
 
+test "a follower that can't make its outbox doesn't start" with scenarios {
+  on_site(() => {
+    write_file("outbox", "a file")
+    expect run_command(arguments).exit_code == 1 and read_file("limit") is none
+  })
+}
+
 test "a wrong command line changes nothing" with scenarios {
   wrong = each(
     arguments.replace("1500", "-1"),
@@ -201,6 +208,32 @@ test "a stop that can't write the fixed limit exits with 1" with scenarios {
     set_disk_fault(:full)
     process.signal(:term)
     expect process.wait_for_exit(1s) == 1
+    expect acknowledgements() == ["issue 1, limit 9000"]
+  })
+}
+
+test "a stop at any point in a slow write still lowers the limit, and acknowledges each change"
+    with scenarios {
+  on_site(() => {
+    process = start_command(arguments)
+    expect limit_becomes(1500) and limit_stays(1500)
+    set_disk_fault(:slow(1s))
+    write_file("drop/a", envelope_file(1, 0s, 1h, 9000))
+    wait(500ms * each(1..10))
+    process.signal(:term)
+    expect process.wait_for_exit(30s) == 0 and limit_is(1500)
+    expect acknowledgements() == ["fixed, limit 1500", "issue 1, limit 9000", "fixed, limit 1500"]
+  })
+}
+
+test "a stop with a broken outbox still lowers the limit, and exits with 1" with scenarios {
+  on_site(() => {
+    write_file("drop/a", envelope_file(1, 0s, 1h, 9000))
+    process = start_command(arguments)
+    expect limit_becomes(9000) and limit_stays(9000)
+    main_host().edit_disk(disk => disk.denied.push("outbox"))
+    process.signal(:term)
+    expect process.wait_for_exit(1s) == 1 and limit_is(1500)
     expect acknowledgements() == ["issue 1, limit 9000"]
   })
 }
@@ -279,10 +312,11 @@ fn model_limit(files: Map<Int, (Int, Sent)>, round: Int) -> Watts {
   limits.min() else panic("one of them has the highest issue")
 }
 
-test "the control file matches a simple model" (steps: Steps) with scenarios {
+test "the control file matches a simple model, up to and after a stop" (steps: Steps)
+    with scenarios {
   on_site(() => {
     var files = Map<Int, (Int, Sent)>()
-    _ = start_command(arguments)
+    process = start_command(arguments)
     for round, step in steps {
       wait(Clock.now().round_down(1s) + 1100ms - Clock.now())  // Each round is one second.
       match step {
@@ -300,5 +334,10 @@ test "the control file matches a simple model" (steps: Steps) with scenarios {
       wait(300ms)
       expect limit_is(model_limit(files, round))
     }
+
+    wait(100ms)
+    process.signal(:term)
+    expect process.wait_for_exit(1s) == 0
+    expect limit_is(min(model_limit(files, steps.size - 1), 1500))
   })
 }

@@ -34,6 +34,17 @@ test "the fixed limit and its acknowledgement" {
     == "fixed\nlimit 1500\napplied 2027-01-07T10:00:00.000000Z\nend\n"
 }
 
+test "an acknowledgement that's sent late, and twice, is one file with the time it was applied" {
+  late = Acknowledgement { choice: :fixed(1500), applied_at: Clock.now() - 1h }
+  with Outbox = OutboxFolder { path: "outbox" } {
+    for _ in 0..2 { expect Outbox.send(late) is :done }
+  }
+
+  expect io.list_names("outbox") == ["20270107T090000.000000Z-fixed.ack"]
+  expect io.read_text("outbox/20270107T090000.000000Z-fixed.ack")
+    == "fixed\nlimit 1500\napplied 2027-01-07T09:00:00.000000Z\nend\n"
+}
+
 test "nothing is acknowledged if the control file can't be written" {
   io.make_folders("limit")
   apply(issue_42())
