@@ -10,6 +10,11 @@
   exporting too much is the worse mistake.
 - **What should the limit be while the follower is stopped?** Nobody would end the envelope in force.
   So a stop lowers a higher limit to the fixed one, and leaves a lower limit where it is.
+- **Should an envelope outlast a failure to read its file?** Today it doesn't. So a disk error can lift
+  a 0 W limit to the fixed one, or to an earlier issue's, until the file is read again a second later.
+- **How late may a limit be?** No choice is made during a reading of the drop folder. With a year of
+  files that's about a second, or five if the folder is busy. A drop folder on a mount that hangs
+  leaves the limit as it is, even past the end of its window.
 
 ## Rules that always hold
 1. While envelopes cover now, my limit is that of the highest-numbered issue among them.
@@ -22,7 +27,9 @@
 - An envelope's limit may be above the fixed limit.
 - The follower never changes the drop folder. To drop a file means to ignore it.
 - Links, pipes and unreadable files below the drop folder are rejected, and the other files still count.
-- A rejected file is logged once, and again if its issue or its reason changes.
+- A rejected file is logged once, and again if its issue or its reason changes, or if it goes away and
+  comes back.
+- What couldn't be read, for a reason that may pass, is tried again every second.
 - While the drop folder is missing or unreadable, the fixed limit applies.
 - The choice is made again at each whole second, and when the folder has changed. A change that Linux
   doesn't report, such as a mount, is found after about a minute.
@@ -31,6 +38,8 @@
   on Linux reporting the changes.
 - A new issue with the same limit is a change, and so is the first choice after each start. So the
   utility may get more than one acknowledgement of an issue. An envelope that's never applied gets none.
+- A stop doesn't finish a reading that's under way, except the first. So it may miss an envelope that
+  has only just arrived.
 - A write that fails is tried again every second. A failing outbox doesn't stop new limits, though one
   that hangs delays them. Acknowledgements that are still waiting when the follower ends are lost.
 - The outbox is made if it's missing. The control file and the outbox can't be inside the drop folder.
