@@ -132,6 +132,23 @@ test "the fixed limit applies while the drop folder is missing" with scenarios {
   })
 }
 
+test "the fixed limit applies while the folder or the envelope can't be read" with scenarios {
+  on_site(() => {
+    write_file("drop/a", envelope_file(1, 0s, 1h, 5000))
+    _ = start_command(arguments)
+    expect limit_becomes(5000) and limit_stays(5000)
+    unreadable = each("drop", "drop/a")
+    main_host().edit_disk(disk => disk.denied.push(unreadable))
+    write_file("drop/download", "more")
+    expect limit_becomes(1500) and limit_stays(1500)
+
+    main_host().edit_disk(disk => disk.denied.clear())
+    remove_file("drop/download")
+    expect limit_becomes(5000) and limit_stays(5000)
+    expect acknowledgements() == ["issue 1, limit 5000", "fixed, limit 1500", "issue 1, limit 5000"]
+  })
+}
+
 test "a second follower refuses to start" with scenarios {
   on_site(() => {
     _ = start_command(arguments)
@@ -275,17 +292,21 @@ test "whatever fails, no acknowledgement is ahead of the limit, and a restart ca
     write_file("drop/a", envelope_file(1, -1000h, 1000h, 5000))
     write_file("drop/unfinished", envelope_file(3, -1000h, 1000h, 9000).trim_suffix("end\n"))
     write_file("limit", "1500\n")
-    was_stopped = simulate(() => {
+    log = simulate(() => {
       process = start_command(arguments)
       wait(500ms)
       process.signal(:kill)
       _ = process.wait_for_exit(1m)
-      process.stderr().contains(`"msg":"stopping"`)
+      process.stderr()
     })
 
-    // One of the faults is SIGTERM, which rightly puts the fixed limit back.
+    // The fixed limit is rightly put back after SIGTERM, or if the envelope can no longer be read.
+    since_applied = log.cut_text(`"msg":"applied"`).1 else ""
+    may_fall_back = [`"msg":"stopping"`, `"failing","work":"read-drop-folder"`, `"file":"a"`].any(
+      cause => since_applied.contains(cause)
+    )
     expect limit_is(1500) or limit_is(5000)
-    if acknowledgements().has("issue 1, limit 5000") and not was_stopped { expect limit_is(5000) }
+    if acknowledgements().has("issue 1, limit 5000") and not may_fall_back { expect limit_is(5000) }
 
     _ = start_command(arguments)
     expect limit_becomes(5000) and limit_stays(5000)
