@@ -132,6 +132,16 @@ test "the fixed limit applies while the drop folder is missing" with scenarios {
   })
 }
 
+test "the fixed limit applies while the drop folder's parent is missing too" with scenarios {
+  on_site(() => {
+    write_file("limit", "9000\n")
+    _ = start_command(arguments.replace("--drop drop", "--drop share/drop"))
+    expect limit_becomes(1500) and limit_stays(1500)
+    write_file("share/drop/a", envelope_file(1, 0s, 1h, 5000))
+    expect limit_becomes(5000)
+  })
+}
+
 test "the fixed limit applies while the folder or the envelope can't be read" with scenarios {
   on_site(() => {
     write_file("drop/a", envelope_file(1, 0s, 1h, 5000))
@@ -159,10 +169,18 @@ test "a second follower refuses to start" with scenarios {
   })
 }
 
-test "a follower that can't make its outbox doesn't start" with scenarios {
+test "a follower that can't make its outbox still sets the limit, and acknowledges it later"
+    with scenarios {
   on_site(() => {
+    write_file("limit", "9000\n")
+    write_file("drop/a", envelope_file(1, 0s, 1h, 0))
     write_file("outbox", "a file")
-    expect run_command(arguments).exit_code == 1 and read_file("limit") is none
+    process = start_command(arguments)
+    expect limit_becomes(0) and limit_stays(0)
+    expect logged(process, ["work"]).has("failing acknowledge")
+
+    remove_file("outbox")
+    expect becomes_true(1200ms, () => acknowledgements() == ["issue 1, limit 0"])
   })
 }
 
