@@ -42,6 +42,12 @@ Options is cli.Cli {
 }
 
 fn run(options: Options) -> u8 {
+  // An old limit may be in force, so only a wrong command line or another follower prevents a
+  // start.
+  claim follower.follow called
+    or io.is_within returned true
+    or io.lock failed io.Error { reason: :busy, .. }
+
   // Each option is used for its own job.
   claim before follower.follow(followed, fixed_limit) {
     followed == options.drop.path() and fixed_limit == options.fixed_limit
