@@ -43,4 +43,6 @@
 - A write that fails is tried again every second. A failing outbox doesn't stop new limits, though one
   that hangs delays them. Acknowledgements that are still waiting when the follower ends are lost.
 - The outbox is made if it's missing. The control file and the outbox can't be inside the drop folder.
+  That's checked at the start, if the paths can be looked up then.
+- The follower starts even if its outbox can't be made or locked. A second one then isn't kept out.
 - The control file isn't read back. If something else changes it, that lasts until the next change.

@@ -61,13 +61,18 @@ fn run(options: Options) -> u8 {
   outbox = options.outbox.path()
 
   // Otherwise the follower would find its own files among the envelopes.
-  if io.is_within(control, drop) or io.is_within(outbox, drop) {
+  if is_inside(control, drop) or is_inside(outbox, drop) {
     return io.report(2, "follower: --control and --outbox have to be outside the drop folder")
   }
 
-  io.make_folders(outbox)
-  _lock = io.lock("{outbox}/", 0s) catch io.Error { reason: :busy, .. } {
-    return io.report(1, "follower: another follower is using {outbox.display()}")
+  // A broken outbox mustn't prevent a start. It's logged when the first acknowledgement fails.
+  io.make_folders(outbox) catch _ {}
+  _lock = some(io.lock("{outbox}/", 0s)) catch e {
+    if e.reason is :busy {
+      return io.report(1, "follower: another follower is using {outbox.display()}")
+    }
+
+    none
   }
 
   with Inverter = ControlFile { path: control },
@@ -81,7 +86,12 @@ fn run(options: Options) -> u8 {
   }
 }
 
+// A path that can't be looked up yet, as on a share that isn't mounted, passes for being outside.
+fn is_inside(path: Path, folder: Path) -> Bool {
+  io.is_within(path, folder) catch _ { false }
+}
+
 fn main() -> u8 {
   options = cli.read<Options>("follower") catch e { return cli.report(e) }
-  run(options) catch e { io.report(1, "follower: {e}") }
+  run(options)
 }
