@@ -142,20 +142,22 @@ test "the fixed limit applies while the drop folder's parent is missing too" wit
   })
 }
 
-test "the fixed limit applies while the folder or the envelope can't be read" with scenarios {
+test "a failure to read an envelope doesn't bring back the issue that it replaced" with scenarios {
   on_site(() => {
-    write_file("drop/a", envelope_file(1, 0s, 1h, 5000))
+    write_file("drop/a", envelope_file(1, 0s, 1h, 9000))
+    write_file("drop/today/b", envelope_file(2, 0s, 20s, 0))
+    write_file("drop/today/c", envelope_file(3, 10s, 15s, 500))
     _ = start_command(arguments)
-    expect limit_becomes(5000) and limit_stays(5000)
-    unreadable = each("drop", "drop/a")
+    expect limit_becomes(0) and limit_stays(0)
+    unreadable = each("drop", "drop/today", "drop/today/b")
     main_host().edit_disk(disk => disk.denied.push(unreadable))
     write_file("drop/download", "more")
-    expect limit_becomes(1500) and limit_stays(1500)
+    expect limit_stays(0)
 
-    main_host().edit_disk(disk => disk.denied.clear())
-    remove_file("drop/download")
-    expect limit_becomes(5000) and limit_stays(5000)
-    expect acknowledgements() == ["issue 1, limit 5000", "fixed, limit 1500", "issue 1, limit 5000"]
+    // The windows still begin and end.
+    wait(20s)
+    expect acknowledgements()
+      == ["issue 2, limit 0", "issue 3, limit 500", "issue 2, limit 0", "issue 1, limit 9000"]
   })
 }
 
