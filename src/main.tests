@@ -320,11 +320,8 @@ test "whatever fails, no acknowledgement is ahead of the limit, and a restart ca
       process.stderr()
     })
 
-    // The fixed limit is rightly put back after SIGTERM, or if the envelope can no longer be read.
-    since_applied = log.cut_text(`"msg":"applied"`).1 else ""
-    may_fall_back = [`"msg":"stopping"`, `"failing","work":"read-drop-folder"`, `"file":"a"`].any(
-      cause => since_applied.contains(cause)
-    )
+    // The fixed limit is rightly put back after SIGTERM.
+    may_fall_back = log.contains(`"msg":"stopping"`)
     expect limit_is(1500) or limit_is(5000)
     if acknowledgements().has("issue 1, limit 5000") and not may_fall_back { expect limit_is(5000) }
 

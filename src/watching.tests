@@ -1,3 +1,4 @@
+import file_details
 import io
 import system { Disks, FakeDisk, FakeLog }
 import unix { FakeWatch }
@@ -165,15 +166,53 @@ test "a file that couldn't be read for a moment is read again by the next wait" 
   expect watcher.issues() == [1, 2]
 }
 
-test "whichever call to the disk fails, the next wait finds every envelope" {
+test "whichever calls to the disk fail, no envelope is lost, and the next wait finds a new one" {
+  io.make_folders("drop/2027/01")
+  deliver("drop/2027/01/b", 2)
   var watcher = watcher_with_issue_1()
-  io.make_folders("drop/2027")
-  deliver("drop/2027/b", 2)
-  Fs.failing_calls = [each(0..30)]
+  deliver("drop/2027/c", 3)
+  Fs.failing_calls = [each(0..30)] + List.filled(each(0, 1, 100), 0)
   watcher.wait_for_change()
+  expect watcher.issues() == [1, 2] or watcher.issues() == [1, 2, 3]
+
   Fs.failing_calls = []
   watcher.wait(1s)
-  expect watcher.issues() == [1, 2]
+  expect watcher.issues() == [1, 2, 3]
+}
+
+test "whatever can't be read keeps its envelopes, and all the others can still be withdrawn" {
+  files: List<Text> = ["drop/a", "drop/ab", "drop/b/a", "drop/b/c/a", "drop/bc/a"]
+  for issue, file in files { Fs.files[file] = envelope_file(issue).bytes }
+  var watcher = Watcher.start("drop")
+
+  unreadable = each("drop", "drop/a", "drop/b", "drop/b/a", "drop/b/c")
+  is_hidden = files.map(file => "{file}/".starts_with("{unreadable}/"))
+  for issue, file in files {
+    if not is_hidden[issue] { _ = Fs.files.swap_remove(file) }
+  }
+
+  Fs.denied.push(unreadable)
+  for _ in 0..130 { watcher.wait(1s) }
+  expect watcher.issues() == [0, 1, 2, 3, 4].filter(issue => is_hidden[issue])
+
+  Fs.denied.clear()
+  Fs.files.clear()
+  for _ in 0..70 { watcher.wait(1s) }
+  expect watcher.issues() == []
+}
+
+test "an envelope is dropped when something that isn't one takes its place" {
+  var watcher = watcher_with_issue_1()
+  io.remove("drop/a")
+  match each("link", "folder", "huge", "unfinished") {
+    "link" => file_details.make_symlink("../elsewhere", "drop/a")
+    "folder" => io.make_folders("drop/a")
+    "huge" => io.save("drop/a", envelope_file(1).pad_end(5000))
+    else => io.save("drop/a", "issue 1\n")
+  }
+
+  watcher.wait_for_change()
+  expect watcher.issues() == []
 }
 
 test "a folder that doesn't change is read only once a minute" {
