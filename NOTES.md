@@ -10,8 +10,8 @@
   exporting too much is the worse mistake.
 - **What should the limit be while the follower is stopped?** Nobody would end the envelope in force.
   So a stop lowers a higher limit to the fixed one, and leaves a lower limit where it is.
-- **Should an envelope outlast a failure to read its file?** Today it doesn't. So a disk error can lift
-  a 0 W limit to the fixed one, or to an earlier issue's, until the file is read again a second later.
+- **Should an envelope outlast a failure to read its file?** It does, until its window ends, so that a
+  disk error can't lift a limit. So a high limit also stays if its withdrawal can't be seen.
 - **How late may a limit be?** No choice is made during a reading of the drop folder. With a year of
   files that's about a second, or five if the folder is busy. A drop folder on a mount that hangs
   leaves the limit as it is, even past the end of its window.
@@ -30,7 +30,9 @@
 - A rejected file is logged once, and again if its issue or its reason changes, or if it goes away and
   comes back.
 - What couldn't be read, for a reason that may pass, is tried again every second.
-- While the drop folder is missing or unreadable, the fixed limit applies.
+- A file that can't be read, or whose folder can't, keeps the envelope that was last read at that path.
+  That isn't remembered across a restart.
+- While the drop folder is missing, the fixed limit applies.
 - The choice is made again at each whole second, and when the folder has changed. A change that Linux
   doesn't report, such as a mount, is found after about a minute.
 - Renaming or moving an envelope within the drop folder doesn't change the limit. While the folder

@@ -6,11 +6,14 @@ import ./envelopes { Envelope, Issue }
 // An envelope is five short lines. This keeps a stray download from filling the memory.
 const max_file_bytes = 4096
 
+pub data Offer { file: Text, envelope: Envelope }
 pub data Rejected { file: Text, issue: Issue?, reason: LogLine }
 
 pub data Contents {
-  envelopes: List<Envelope> = [],
+  offers: List<Offer> = [],
   rejected: List<Rejected> = [],
+  // The files and folders that may hold envelopes, but couldn't be read. "" is the drop folder.
+  unreadable: Set<Text> = Set(),
   // Something couldn't be read, for a reason that may pass with no change to the folder.
   needs_retry: Bool = false,
 }
@@ -18,7 +21,7 @@ pub data Contents {
 pub fn read_all(path: Path) -> Contents {
   // Every envelope that's offered is one that the parser accepted.
   claim if succeeds {
-    every envelope in result.envelopes { envelopes.parse returned envelope }
+    every offer in result.offers { envelopes.parse returned offer.envelope }
   }
 
   // The whole of this folder is listed, and each file in the list is read.
@@ -33,7 +36,9 @@ pub fn read_all(path: Path) -> Contents {
   claim before envelopes.parse(parsed) { last io.Folder.read returned bytes and parsed == bytes }
   claim after io.Folder.read returned bytes { envelopes.parse(bytes) called }
   claim if succeeds {
-    every envelopes.parse returned envelope { result.envelopes.has(envelope) }
+    every envelopes.parse returned envelope {
+      result.offers.any(offer => offer.envelope == envelope)
+    }
   }
 
   // A reading that's stopped partway never passes for the whole folder.
@@ -64,21 +69,47 @@ pub fn read_all(path: Path) -> Contents {
 
 fn Contents.add_file(edit self, file: Str, bytes: [u8]) {
   // A file without its closing line adds no envelope.
-  claim if not bytes.trim_end().ends_with("\nend") { @envelopes == old @envelopes }
+  claim if not bytes.trim_end().ends_with("\nend") { @offers == old @offers }
 
   // No file is passed over: each one is either offered or rejected.
-  claim @envelopes.size + @rejected.size == (old @envelopes).size + (old @rejected).size + 1
+  claim @offers.size + @rejected.size == (old @offers).size + (old @rejected).size + 1
 
   envelope = envelopes.parse(bytes) catch problem {
     @rejected.push(Rejected { file, issue: envelopes.named_issue(bytes), reason: problem.message })
     return
   }
 
-  @envelopes.push(envelope)
+  @offers.push(Offer { file, envelope })
 }
 
 fn Contents.add_unreadable(edit self, file: Str, reason: system.FsError) {
   if reason is :missing { return }  // It was removed after it was listed.
   if reason.is_transient() or reason is :changed | :other { @needs_retry = true }
+  if not shows_no_envelope(reason) { @unreadable.add(file) }
   @rejected.push(Rejected { file, issue: none, reason: "{reason}" })
+}
+
+// Returns what's known of a drop folder that couldn't be opened or listed.
+pub fn Contents.after_failure(reason: system.FsError) -> Contents {
+  var contents = Contents { needs_retry: true }
+  if not shows_no_envelope(reason) { contents.unreadable.add("") }
+  contents
+}
+
+// Any other failure says nothing about what's there.
+fn shows_no_envelope(reason: system.FsError) -> Bool {
+  reason is :missing | :not_folder | :is_folder | :not_file | :link | :too_large
+}
+
+// Whether this reading couldn't see what the file holds.
+pub fn Contents.hides(self, file: Str) -> Bool {
+  if @unreadable.is_empty() { return false }
+
+  var place = file
+  while not @unreadable.has(place) {
+    (parent, some(_)) = place.cut_last('/') else return @unreadable.has("")
+    place = parent
+  }
+
+  true
 }

@@ -9,7 +9,7 @@ fn envelope_file(issue: Issue) -> Text {
 }
 
 fn put(path: Str, text: Str) { Fs.files[path] = text.bytes }
-fn Contents.issues(self) -> List<Issue> { @envelopes.map(envelope => envelope.issue).sorted() }
+fn Contents.issues(self) -> List<Issue> { @offers.map(offer => offer.envelope.issue).sorted() }
 
 expect read_all("drop") fails io.Error { reason: :missing, .. }
 

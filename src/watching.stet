@@ -4,7 +4,7 @@ import file_watch { TreeWatch }
 import logging
 import tasks
 import ./alarms { Alarm }
-import ./drop_folder { Contents, Rejected }
+import ./drop_folder { Contents, Offer, Rejected }
 import ./envelopes { Envelope }
 
 // A reading of the folder is trusted once this long has passed with no change.
@@ -28,7 +28,7 @@ pub type Watcher {
 }
 
 pub fn Watcher.start(folder: Path) -> Watcher {
-  claim result.envelopes().is_empty() or result.is_freshly_read()
+  claim result.contents.offers.is_empty() or result.is_freshly_read()
 
   var watcher = Watcher {
     folder,
@@ -41,11 +41,16 @@ pub fn Watcher.start(folder: Path) -> Watcher {
   watcher
 }
 
-pub fn Watcher.envelopes(self) -> [Envelope] { @contents.envelopes }
+pub fn Watcher.envelopes(self) -> List<Envelope> {
+  claim every offer in @contents.offers { result.has(offer.envelope) }
+  claim every envelope in result { @contents.offers.any(offer => offer.envelope == envelope) }
+
+  @contents.offers.map(offer => offer.envelope)
+}
 
 // Waits until the folder changes or `time` has passed, and brings the envelopes up to date.
 pub fn Watcher.wait(edit self, time: Duration) {
-  claim @envelopes() == (old self).envelopes() or @is_freshly_read()
+  claim @contents.offers == old @contents.offers or @is_freshly_read()
 
   if clock.since(@restarted_at) >= restart_interval { return @restart() }
 
@@ -57,10 +62,10 @@ pub fn Watcher.wait(edit self, time: Duration) {
 // Unless another reading is due, they're exactly the latest one's.
 spec fn Watcher.is_freshly_read(self) -> Bool {
   last Watcher.read_once returned latest
-    and (@contents.needs_retry or @envelopes() == latest.envelopes)
-    and (every envelope in latest.envelopes { @envelopes().has(envelope) })
-    and every envelope in @envelopes() {
-      any Watcher.read_once returned reading { reading.envelopes.has(envelope) }
+    and (@contents.needs_retry or @contents.offers == latest.offers)
+    and (every offer in latest.offers { @contents.offers.has(offer) })
+    and every offer in @contents.offers {
+      any Watcher.read_once returned reading { reading.offers.has(offer) }
     }
 }
 
@@ -97,18 +102,18 @@ fn Watcher.sees_change(edit self, time: Duration) -> Bool {
 // A reading can miss a file that's being renamed or rewritten at that moment, and the limit would
 // then jump for an instant. So it's repeated if the folder changed meanwhile, or just afterward.
 fn Watcher.read_folder(edit self) {
-  var contents = @read_once(), readings = 1, found_before = List<Envelope>()
+  var contents = @read_once(), readings = 1, found_before = List<Offer>()
   while @sees_change(settle_time) {
     if readings >= max_readings {
       // No reading can be trusted alone, so an envelope is dropped only if two in a row missed it.
-      found = Set.of(contents.envelopes)
-      contents.envelopes.append(found_before.filter(envelope => not found.has(envelope)))
+      found = Set.of(contents.offers.map(offer => offer.envelope))
+      contents.offers.append(found_before.filter(offer => not found.has(offer.envelope)))
       contents.needs_retry = true
       break
     }
 
     _ = tasks.sleep(settle_time)  // Without a pause, a long download would take a whole core.
-    found_before = take contents.envelopes
+    found_before = take contents.offers
     contents = @read_once()
     readings += 1
   }
@@ -118,18 +123,30 @@ fn Watcher.read_folder(edit self) {
   @contents = contents
 }
 
-// A folder that can't be read offers no envelopes, so the fixed limit applies.
+// A file that can't be read keeps the envelope that it had, or a disk error could lift the limit.
 fn Watcher.read_once(edit self) -> Contents {
   claim drop_folder.read_all.calls.size == 1
-  claim every drop_folder.read_all returned found { result == found }
-  claim if drop_folder.read_all failed { result.envelopes.is_empty() and result.needs_retry }
-
-  contents = drop_folder.read_all(@folder) catch e {
-    if not tasks.is_canceled() { @read_alarm.raise(e.text()) }
-    return Contents { needs_retry: true }
+  claim every drop_folder.read_all returned found {
+    result.offers == found.offers + (old @contents.offers).filter(had => found.hides(had.file))
   }
 
-  @read_alarm.clear()
+  claim every drop_folder.read_all failed e {
+    result.needs_retry
+      and if e.reason is :missing { result.offers.is_empty() }
+      and if e.reason is :other | :denied | :busy { result.offers == old @contents.offers }
+  }
+
+  var contents = {
+    found = drop_folder.read_all(@folder)
+    @read_alarm.clear()
+    found
+  } catch e {
+    if not tasks.is_canceled() { @read_alarm.raise(e.text()) }
+    Contents.after_failure(e.reason)
+  }
+
+  kept = @contents.offers.filter(had => contents.hides(had.file))
+  contents.offers.append(kept)
   contents
 }
 

@@ -158,10 +158,10 @@ test "the last change of a burst of any length is picked up by the next wait" {
 
 test "a file that couldn't be read for a moment is read again by the next wait" {
   var watcher = watcher_with_issue_1()
-  deliver("drop/b", 2)
+  deliver("drop/0", 2)  // This is read first.
   Fs.read.answer_next(each(:failed(:other), :failed(:too_many), :failed(:changed), :timed_out))
   watcher.wait_for_change()
-  expect watcher.issues().size == 1
+  expect watcher.issues() == [1]
   watcher.wait(1s)
   expect watcher.issues() == [1, 2]
 }
@@ -185,17 +185,17 @@ test "whatever can't be read keeps its envelopes, and all the others can still b
   for issue, file in files { Fs.files[file] = envelope_file(issue).bytes }
   var watcher = Watcher.start("drop")
 
-  unreadable = each("drop", "drop/a", "drop/b", "drop/b/a", "drop/b/c")
-  is_hidden = files.map(file => "{file}/".starts_with("{unreadable}/"))
+  unreadable: Path = each("drop", "drop/a", "drop/b", "drop/b/a", "drop/b/c")
+  is_hidden = files.map(file => "{file}/".starts_with("{unreadable.display()}/"))
   for issue, file in files {
     if not is_hidden[issue] { _ = Fs.files.swap_remove(file) }
   }
 
-  Fs.denied.push(unreadable)
+  file_details.chmod(unreadable, 0)
   for _ in 0..130 { watcher.wait(1s) }
   expect watcher.issues() == [0, 1, 2, 3, 4].filter(issue => is_hidden[issue])
 
-  Fs.denied.clear()
+  file_details.chmod(unreadable, 0x1c0)
   Fs.files.clear()
   for _ in 0..70 { watcher.wait(1s) }
   expect watcher.issues() == []
