@@ -161,6 +161,38 @@ test "a failure to read an envelope doesn't bring back the issue that it replace
   })
 }
 
+test "a window ends on time while a reading hangs" with scenarios {
+  on_site(() => {
+    write_file("drop/a", envelope_file(1, 0s, 10s, 9000))
+    end = Clock.now().round_down(1s) + 10s
+    _ = start_command(arguments)
+    expect limit_becomes(9000)
+    set_disk_fault(:stalled("drop/a"))
+    write_file("drop/b", envelope_file(2, 0s, 1h, 0))
+    wait(end + 100ms - Clock.now())
+    expect limit_is(1500)
+
+    set_disk_fault(:ok)
+    expect limit_becomes(0)
+  })
+}
+
+test "a new limit is written while the outbox hangs, and acknowledged afterward" with scenarios {
+  on_site(() => {
+    _ = start_command(arguments)
+    expect limit_becomes(1500) and limit_stays(1500)
+    set_disk_fault(:stalled("outbox"))
+    for (issue, limit) in [(1, 9000), (2, 0)] {
+      write_file("drop/a", envelope_file(issue, 0s, 1h, limit))
+      expect limit_becomes(limit) and limit_stays(limit)
+    }
+
+    set_disk_fault(:ok)
+    wait(1s)
+    expect acknowledgements() == ["fixed, limit 1500", "issue 1, limit 9000", "issue 2, limit 0"]
+  })
+}
+
 test "a second follower refuses to start" with scenarios {
   on_site(() => {
     _ = start_command(arguments)
