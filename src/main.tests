@@ -193,6 +193,33 @@ test "a new limit is written while the outbox hangs, and acknowledged afterward"
   })
 }
 
+test "whatever hangs and whenever, the known windows are kept, and a stop lowers the limit"
+    with scenarios {
+  on_site(() => {
+    write_file("drop/a", envelope_file(1, 0s, 1h, 9000))
+    write_file("drop/later/b", envelope_file(2, 5s, 70s, 0))
+    start = Clock.now().round_down(1s)
+    process = start_command(arguments)
+    expect limit_becomes(9000)
+
+    // A reading may be under way as it hangs, or may only begin when the watch is made afresh.
+    if each(true, false) { write_file("drop/download", "more") }
+    wait(each(0ms, 30ms, 1s))
+    stalled = each("drop", "drop/a", "drop/later", "outbox")
+    set_disk_fault(:stalled(stalled))
+    for (edge, earlier, later) in [(5s, 9000, 0), (70s, 0, 9000)] {
+      wait(start + edge - 10ms - Clock.now())
+      expect limit_is(earlier)
+      wait(100ms)
+      expect limit_is(later)
+    }
+
+    process.signal(:term)
+    expect limit_becomes(1500)
+    expect process.wait_for_exit(30s) == if stalled == "outbox" { 1 } else { 0 }
+  })
+}
+
 test "a second follower refuses to start" with scenarios {
   on_site(() => {
     _ = start_command(arguments)
