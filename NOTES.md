@@ -12,9 +12,8 @@
   So a stop lowers a higher limit to the fixed one, and leaves a lower limit where it is.
 - **Should an envelope outlast a failure to read its file?** It does, until its window ends, so that a
   disk error can't lift a limit. So a high limit also stays if its withdrawal can't be seen.
-- **How late may a limit be?** No choice is made during a reading of the drop folder. With a year of
-  files that's about a second, or five if the folder is busy. A drop folder on a mount that hangs
-  leaves the limit as it is, even past the end of its window.
+- **What if the drop folder hangs at the start?** No limit is written until the first reading ends,
+  since the fixed limit could lift a 0 W one. So after a crash, a high limit stays as long as it hangs.
 
 ## Rules that always hold
 1. While envelopes cover now, my limit is that of the highest-numbered issue among them.
@@ -35,6 +34,8 @@
 - While the drop folder is missing, the fixed limit applies.
 - The choice is made again at each whole second, and when the folder has changed. A change that Linux
   doesn't report, such as a mount, is found after about a minute.
+- While a reading is slow or hangs, the envelopes that were read before it begin and end on time. A new
+  one counts once the reading ends. A hang isn't logged.
 - Renaming or moving an envelope within the drop folder doesn't change the limit. While the folder
   keeps changing, an envelope is dropped only once two readings in a row have missed it. That relies
   on Linux reporting the changes.

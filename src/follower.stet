@@ -1,28 +1,63 @@
 // The loop that keeps the inverter at the limit that applies now.
+import cores
 import logging
 import tasks
 import ./applying { Applier, Inverter, Outbox }
 import ./choices { Choice }
 import ./drop_folder
 import ./envelopes { Envelope, Watts }
+import ./published { Latest, Published }
 import ./watching { Watcher }
 
-// Follows the envelopes in `drop` until the task is canceled. Returns false if the last limit or an
-// acknowledgement was still unwritten then.
-pub fn follow(drop: Path, fixed_limit: Watts) -> Bool {
+// Follows the envelopes in `drop` until the task is canceled, and then ends the program.
+pub fn follow(drop: Path, fixed_limit: Watts) -> never {
   // No acknowledgement is sent until the inverter has taken its limit.
   claim before Outbox.send(sent) {
     Inverter.set_limit(limit: sent.choice.limit()) returned :done
   }
 
-  // Each choice is made with the site's fixed limit, and the one watcher of its drop folder.
-  claim before choose_now(_, fallback) { fallback == fixed_limit }
+  // The limit comes from the site's fixed limit, and from its drop folder.
+  claim before keep_limit(fallback) { fallback == fixed_limit }
   claim before drop_folder.read_all(folder) { folder == drop }
+  claim never uses Published.replace except [keep_publishing]
+  claim never uses Inverter except [keep_limit]
+
+  // A call on a file blocks its thread for as long as the disk takes, so the reading has its own.
+  // A stop doesn't interrupt that one, or wait for it.
+  with Published = Latest.new() {
+    cores.each(2, thread => match thread {
+      0 => tasks.quit(if keep_limit(fixed_limit) { 0 } else { 1 })
+      else => tasks.uncanceled(forever, () => keep_publishing(drop))
+    })
+  }
+
+  panic("the first thread ends the program")
+}
+
+fn keep_publishing(drop: Path) {
+  // What's published is the one watcher's whole list, and it's never left out of date for a wait.
   claim Watcher.start.calls.size <= 1
+  claim before Published.replace(list) { last Watcher.envelopes returned read and list == read }
+  claim before Watcher.wait { Published.replace.calls.size > Watcher.wait.calls.size }
+
+  var watcher = Watcher.start(drop)
+  loop {
+    Published.replace(watcher.envelopes())
+    watcher.wait(1s)
+  }
+}
+
+// Returns false if the last limit or an acknowledgement was still unwritten at the stop.
+fn keep_limit(fixed_limit: Watts) -> Bool {
+  // It never touches the drop folder, which may hang.
+  claim never uses files except [Inverter, Outbox]
+
+  // Each choice is made with the site's fixed limit.
+  claim before choose_now(fallback) { fallback == fixed_limit }
 
   // A stop starts from the latest choice, and nothing is chosen after it.
   claim before choices.choose_at_stop(from, fallback) {
-    fallback == fixed_limit and last choose_now returned (chosen, _) and from == chosen
+    fallback == fixed_limit and last choose_now returned (chosen, _, _) and from == chosen
   }
 
   claim before choose_now { choices.choose_at_stop never called }
@@ -31,7 +66,7 @@ pub fn follow(drop: Path, fixed_limit: Watts) -> Bool {
   claim before Inverter.set_limit(limit) { is_wanted(limit) }
 
   // It never waits or ends without having tried to write that limit.
-  claim before Watcher.wait { has_tried_wanted() }
+  claim before published.wait_for_change { has_tried_wanted() }
   claim choices.choose_at_stop called and has_tried_wanted()
 
   // A stop that reports success has left the fixed limit or a lower one.
@@ -39,8 +74,6 @@ pub fn follow(drop: Path, fixed_limit: Watts) -> Bool {
     last Inverter.set_limit(limit) returned :done and limit <= fixed_limit
   }
 
-  // Even a stop needs the envelopes, since the fixed limit could be more than the utility allows.
-  var watcher = tasks.uncanceled(forever, () => Watcher.start(drop))
   var applier = Applier.new(), superseded = Set<Envelope>()
 
   while not tasks.is_canceled() {
@@ -48,16 +81,16 @@ pub fn follow(drop: Path, fixed_limit: Watts) -> Bool {
       last Inverter.set_limit(limit) returned :done and limit == held.limit()
     }
 
-    (choice, now) = choose_now(watcher, fixed_limit)
+    (choice, offered, now) = choose_now(fixed_limit)
 
     // A stop doesn't interrupt this, so that a limit isn't left without its acknowledgement.
     tasks.uncanceled(forever, () => applier.apply(choice))
-    superseded = log_superseded(watcher.envelopes(), now, choice, superseded)
-    watcher.wait(time_to_next_second(now))
+    superseded = log_superseded(offered, now, choice, superseded)
+    published.wait_for_change(offered, time_to_next_second(now))
   }
 
   logging.info("stopping")
-  (current, _) = choose_now(watcher, fixed_limit)
+  (current, _, _) = choose_now(fixed_limit)
   tasks.uncanceled(forever, () => applier.apply(choices.choose_at_stop(current, fixed_limit)))
   applier.is_done()
 }
@@ -65,12 +98,12 @@ pub fn follow(drop: Path, fixed_limit: Watts) -> Bool {
 // Whether this is the limit that the stop chose, or before a stop, that of the latest choice. Every
 // wait makes the choices before it stale.
 spec fn is_wanted(limit: Watts) -> Bool {
-  is_fresh = after Watcher.wait returned _ { choose_now called }
+  is_fresh = after published.wait_for_change returned _ { choose_now called }
   is_fresh
     and if choices.choose_at_stop called {
       last choices.choose_at_stop returned left and limit == left.limit()
     } else {
-      last choose_now returned (chosen, _) and limit == chosen.limit()
+      last choose_now returned (chosen, _, _) and limit == chosen.limit()
     }
 }
 
@@ -79,14 +112,16 @@ spec fn has_tried_wanted() -> Bool {
   last Inverter.set_limit(limit) returned _ and is_wanted(limit)
 }
 
-// Returns the choice, and the time that it was made for.
-fn choose_now(watcher: Watcher, fixed_limit: Watts) -> (Choice, Moment) {
-  // The choice is made from all of the watcher's envelopes, at the present time.
-  claim last Clock.now returned now
-    and result == (choices.choose(watcher.envelopes(), now, fixed_limit), now)
+// Returns the choice, and the envelopes and the time that it was made from.
+fn choose_now(fixed_limit: Watts) -> (Choice, List<Envelope>, Moment) {
+  // The choice is made from all of the published envelopes, at the present time.
+  claim last published.envelopes returned offered
+    and last Clock.now returned now
+    and result == (choices.choose(offered, now, fixed_limit), offered, now)
 
+  offered = published.envelopes()
   now = Clock.now()
-  (choices.choose(watcher.envelopes(), now, fixed_limit), now)
+  (choices.choose(offered, now, fixed_limit), offered, now)
 }
 
 // Logs the envelopes that cover now and have lost to the choice, and returns them all.
@@ -111,7 +146,7 @@ fn log_superseded(
 }
 
 // Choosing again at each whole second meets the edges of windows, follows a clock that's been set,
-// and retries whatever failed. It's never 0s, since the watcher couldn't then notice a change.
+// and retries whatever failed. It's never 0s, so the loop can't spin.
 fn time_to_next_second(chosen_at: Moment) -> Duration {
   (chosen_at.round_down(1s) + 1s - Clock.now()).clamp(5ms, 1s)
 }

@@ -42,11 +42,9 @@ Options is cli.Cli {
 }
 
 fn run(options: Options) -> u8 {
-  // An old limit may be in force, so only a wrong command line or another follower prevents a
-  // start.
-  claim follower.follow called
-    or io.is_within returned true
-    or io.lock failed io.Error { reason: :busy, .. }
+  // This only returns if it doesn't start. An old limit may be in force, so that takes a wrong
+  // command line or another follower.
+  claim io.is_within returned true or io.lock failed io.Error { reason: :busy, .. }
 
   // Each option is used for its own job.
   claim before follower.follow(followed, fixed_limit) {
@@ -78,11 +76,11 @@ fn run(options: Options) -> u8 {
   with Inverter = ControlFile { path: control },
       Outbox = OutboxFolder { path: outbox },
       Log = logging.JsonLogger.new() {
-    (is_done, _) = sockets.until_signal([:int, :term, :hup], stop_grace, () => {
+    _ = sockets.until_signal([:int, :term, :hup], stop_grace, () => {
       follower.follow(drop, options.fixed_limit)
     })
 
-    if is_done { 0 } else { 1 }
+    panic("following ends the program")
   }
 }
 

@@ -197,17 +197,19 @@ test "whatever hangs and whenever, the known windows are kept, and a stop lowers
     with scenarios {
   on_site(() => {
     write_file("drop/a", envelope_file(1, 0s, 1h, 9000))
-    write_file("drop/later/b", envelope_file(2, 5s, 70s, 0))
+    write_file("drop/later/b", envelope_file(2, 58s, 63s, 0))
     start = Clock.now().round_down(1s)
     process = start_command(arguments)
     expect limit_becomes(9000)
 
     // A reading may be under way as it hangs, or may only begin when the watch is made afresh.
+    // The hang is short, since after 30 s of one the simulator slows calls on other files too.
+    wait(55s)
     if each(true, false) { write_file("drop/download", "more") }
     wait(each(0ms, 30ms, 1s))
     stalled = each("drop", "drop/a", "drop/later", "outbox")
     set_disk_fault(:stalled(stalled))
-    for (edge, earlier, later) in [(5s, 9000, 0), (70s, 0, 9000)] {
+    for (edge, earlier, later) in [(58s, 9000, 0), (63s, 0, 9000)] {
       wait(start + edge - 10ms - Clock.now())
       expect limit_is(earlier)
       wait(100ms)

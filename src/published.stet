@@ -1,0 +1,49 @@
+// Hands the envelopes from the thread that reads the drop folder to the one that sets the limit.
+import tasks
+import ./envelopes { Envelope }
+
+const changed = tasks.Notify.new()
+
+pub locked port Published = Latest { envelopes, replace }
+
+// The list is none until the first reading has ended.
+pub type Latest { pub readonly list: List<Envelope>? = none }
+
+pub fn Latest.new() -> Latest {
+  claim result.list is none
+
+  Latest {}
+}
+
+fn Latest.envelopes(self) -> List<Envelope>? {
+  claim result == @list
+
+  @list
+}
+
+fn Latest.replace(edit self, take list: List<Envelope>) {
+  claim @list == some(list)
+
+  if @list is some(earlier) and earlier == list { return }
+  @list = list
+  changed.wake_all()
+}
+
+// Waits for the first reading. So does a stop, since the fixed limit could be more than the utility
+// allows.
+pub fn envelopes() -> List<Envelope> {
+  claim last Published.envelopes returned latest and latest == some(result)
+
+  loop {
+    if Published.envelopes() is some(list) { return list }
+    _ = tasks.uncanceled(
+      forever,
+      () => changed.wait_until(test: () => Published.envelopes() is not none),
+    )
+  }
+}
+
+// Waits until the envelopes differ from `known`, or `time` has passed.
+pub fn wait_for_change(known: [Envelope], time: Duration) {
+  _ = changed.wait_until(time, () => Published.envelopes() is some(list) and list != known)
+}
