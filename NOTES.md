@@ -43,8 +43,9 @@
   utility may get more than one acknowledgement of an issue. An envelope that's never applied gets none.
 - A stop doesn't finish a reading that's under way, except the first. So it may miss an envelope that
   has only just arrived.
-- A write that fails is tried again every second. A failing outbox doesn't stop new limits, though one
-  that hangs delays them. Acknowledgements that are still waiting when the follower ends are lost.
+- A write that fails is tried again every second. An outbox that fails or hangs doesn't delay a limit.
+- A stop waits up to 20 seconds for the outbox. Acknowledgements that are still waiting then, or at a
+  crash, are lost.
 - The outbox is made if it's missing. The control file and the outbox can't be inside the drop folder.
   That's checked at the start, if the paths can be looked up then.
 - The follower starts even if its outbox can't be made or locked. A second one then isn't kept out.

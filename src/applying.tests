@@ -1,4 +1,6 @@
 import system { FakeLog }
+import tasks
+import ./acknowledging { Backlog, Outbox }
 import ./envelopes { Envelope, Issue }
 
 shared type FakeInverter { limit: Watts? = none }
@@ -20,7 +22,21 @@ FakeOutbox is Outbox {
   }
 }
 
-with Inverter = FakeInverter {}, Outbox = FakeOutbox {}, Log = FakeLog.new()
+with Inverter = FakeInverter {}, Outbox = FakeOutbox {}, Unsent = Backlog.new(), Log = FakeLog.new()
+
+// Takes one turn of the limit's thread, and then one of the outbox's.
+type Site { applier: Applier, outbox_alarm: Alarm }
+
+fn Site.new() -> Site {
+  Site { applier: Applier.new(), outbox_alarm: Alarm.new("acknowledge") }
+}
+
+fn Site.is_done(self) -> Bool { @applier.in_force is not none and Unsent.oldest() is none }
+
+fn Site.apply(edit self, choice: Choice) {
+  @applier.apply(choice)
+  _ = acknowledging.send_waiting(edit @outbox_alarm)
+}
 
 fn issued(issue: Issue, limit: Watts) -> Choice {
   :envelope(Envelope { issue, from: Moment.epoch(), until: Moment.epoch() + 1h, limit })
@@ -29,9 +45,9 @@ fn issued(issue: Issue, limit: Watts) -> Choice {
 fn acknowledged() -> List<Choice> { Outbox.received.map(each_one => each_one.choice) }
 
 test "each change is written, logged and then acknowledged, once" {
-  var applier = Applier.new()
+  var site = Site.new()
   for choice in [issued(1, 5000), issued(1, 5000), :fixed(1500), :fixed(1500)] {
-    applier.apply(choice)
+    site.apply(choice)
   }
 
   expect before Outbox.send(sent) {
@@ -47,68 +63,88 @@ test "each change is written, logged and then acknowledged, once" {
 }
 
 test "a new issue with the same limit is acknowledged too" {
-  var applier = Applier.new()
-  applier.apply(issued(1, 5000))
-  applier.apply(issued(2, 5000))
+  var site = Site.new()
+  site.apply(issued(1, 5000))
+  site.apply(issued(2, 5000))
   expect acknowledged() == [issued(1, 5000), issued(2, 5000)]
 }
 
 test "a limit isn't acknowledged until a write of it succeeds" {
-  var applier = Applier.new()
+  var site = Site.new()
   Inverter.set_limit.answer_next(each(:failed("full"), :timed_out, :canceled, :malformed))
-  applier.apply(issued(1, 0))
+  site.apply(issued(1, 0))
   expect Outbox.send never called
-  expect not applier.is_done()
+  expect not site.is_done()
 
-  applier.apply(issued(1, 0))
-  expect Inverter.limit == 0 and acknowledged() == [issued(1, 0)] and applier.is_done()
+  site.apply(issued(1, 0))
+  expect Inverter.limit == 0 and acknowledged() == [issued(1, 0)] and site.is_done()
 }
 
 test "the earlier limit is written again after a failed write, which may have taken effect" {
-  var applier = Applier.new()
-  applier.apply(:fixed(1500))
+  var site = Site.new()
+  site.apply(:fixed(1500))
   Inverter.set_limit.answer_next(:timed_out)
-  applier.apply(issued(1, 9000))
-  applier.apply(:fixed(1500))
+  site.apply(issued(1, 9000))
+  site.apply(:fixed(1500))
   expect Inverter.set_limit.calls.map(call => call.args.limit) == [1500, 9000, 1500]
 }
 
 test "a broken outbox holds up no limit, is logged once, and later gets every acknowledgement" {
-  var applier = Applier.new()
+  var site = Site.new()
   Outbox.is_broken = true
-  applier.apply(issued(1, 5000))
-  applier.apply(issued(2, 0))
-  expect Inverter.limit == 0 and not applier.is_done()
+  site.apply(issued(1, 5000))
+  site.apply(issued(2, 0))
+  expect Inverter.limit == 0 and not site.is_done()
 
   Outbox.is_broken = false
-  applier.apply(issued(2, 0))
-  expect acknowledged() == [issued(1, 5000), issued(2, 0)] and applier.is_done()
+  site.apply(issued(2, 0))
+  expect acknowledged() == [issued(1, 5000), issued(2, 0)] and site.is_done()
   expect Inverter.set_limit.calls.size == 2
   expect Log.lines.filter(line => line.contains("work="))
     == ["error: failing work=acknowledge reason=full", "info: recovered work=acknowledge"]
 }
 
 test "an acknowledgement that gets no answer is logged, and sent again" {
-  var applier = Applier.new()
+  var site = Site.new()
   Outbox.send.answer_next(each(:timed_out, :canceled, :malformed))
-  applier.apply(:fixed(1500))
+  site.apply(:fixed(1500))
   expect Log.lines.last() == "error: failing work=acknowledge reason=no answer"
-  expect not applier.is_done()
+  expect not site.is_done()
 
-  applier.apply(:fixed(1500))
-  expect acknowledged() == [:fixed(1500)] and applier.is_done()
+  site.apply(:fixed(1500))
+  expect acknowledged() == [:fixed(1500)] and site.is_done()
 }
 
 test "whatever is lost or late, a limit is written before it's acknowledged" {
-  var applier = Applier.new()
+  var site = Site.new()
   simulate(() => {
-    for choice in [issued(1, 5000), issued(2, 0), :fixed(1500)] { applier.apply(choice) }
+    for choice in [issued(1, 5000), issued(2, 0), :fixed(1500)] { site.apply(choice) }
   })
 
-  applier.apply(:fixed(1500))
+  site.apply(:fixed(1500))
   expect before Outbox.send(sent) {
     Inverter.set_limit(limit: sent.choice.limit()) returned :done
   }
 
-  expect acknowledged().last() == :fixed(1500) and applier.is_done()
+  expect acknowledged().last() == :fixed(1500) and site.is_done()
+}
+
+test "with both at work at once, each limit is acknowledged after it's written, and in order" {
+  choices = [issued(1, 5000), issued(2, 0), issued(3, 700), :fixed(1500)]
+  var applier = Applier.new()
+  simulate(
+    () => tasks.cancel_when(() => {
+      for choice in choices {
+        while applier.in_force != some(choice) { applier.apply(choice) }
+      }
+
+      expect acknowledging.wait_until_sent(1h)
+    }, acknowledging.keep_acknowledging)
+  )
+
+  expect before Outbox.send(sent) {
+    Inverter.set_limit(limit: sent.choice.limit()) returned :done
+  }
+
+  expect acknowledged() == choices
 }

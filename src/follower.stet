@@ -2,19 +2,24 @@
 import cores
 import logging
 import tasks
-import ./applying { Applier, Inverter, Outbox }
+import ./acknowledging { Backlog, Outbox, Unsent }
+import ./applying { Applier, Inverter }
 import ./choices { Choice }
 import ./drop_folder
 import ./envelopes { Envelope, Watts }
 import ./published { Latest, Published }
 import ./watching { Watcher }
 
+// How long a stop waits for the outbox.
+const stop_patience = 20s
+
 // Follows the envelopes in `drop` until the task is canceled, and then ends the program.
 pub fn follow(drop: Path, fixed_limit: Watts) -> never {
-  // No acknowledgement is sent until the inverter has taken its limit.
-  claim before Outbox.send(sent) {
-    Inverter.set_limit(limit: sent.choice.limit()) returned :done
-  }
+  // No acknowledgement is sent until the inverter has taken its limit. That follows from the claims
+  // of these two functions and of the backlog between them, which nothing else can get around.
+  claim never uses Unsent.add except [Applier.apply]
+  claim never uses Outbox except [acknowledging.send_waiting]
+  claim never uses Unsent.remove except [acknowledging.send_waiting]
 
   // The limit comes from the site's fixed limit, and from its drop folder.
   claim before keep_limit(fallback) { fallback == fixed_limit }
@@ -22,12 +27,17 @@ pub fn follow(drop: Path, fixed_limit: Watts) -> never {
   claim never uses Published.replace except [keep_publishing]
   claim never uses Inverter except [keep_limit]
 
-  // A call on a file blocks its thread for as long as the disk takes, so the reading has its own.
-  // A stop doesn't interrupt that one, or wait for it.
-  with Published = Latest.new() {
-    cores.each(2, thread => match thread {
-      0 => tasks.quit(if keep_limit(fixed_limit) { 0 } else { 1 })
-      else => tasks.uncanceled(forever, () => keep_publishing(drop))
+  // A call on a file blocks its thread for as long as the disk takes, so the drop folder and the
+  // outbox each have their own. A stop doesn't interrupt those, and quits even if they hang.
+  with Published = Latest.new(), Unsent = Backlog.new() {
+    cores.each(3, thread => match thread {
+      0 => {
+        is_saved = keep_limit(fixed_limit)
+        is_sent = tasks.uncanceled(forever, () => acknowledging.wait_until_sent(stop_patience))
+        tasks.quit(if is_saved and is_sent { 0 } else { 1 })
+      }
+      1 => tasks.uncanceled(forever, () => keep_publishing(drop))
+      else => tasks.uncanceled(forever, acknowledging.keep_acknowledging)
     })
   }
 
@@ -47,10 +57,11 @@ fn keep_publishing(drop: Path) {
   }
 }
 
-// Returns false if the last limit or an acknowledgement was still unwritten at the stop.
+// Returns false if the last limit was still unwritten at the stop.
 fn keep_limit(fixed_limit: Watts) -> Bool {
-  // It never touches the drop folder, which may hang.
-  claim never uses files except [Inverter, Outbox]
+  // It never touches the drop folder or the outbox, which may hang.
+  claim never uses files except [Inverter]
+  claim never uses Outbox
 
   // Each choice is made with the site's fixed limit.
   claim before choose_now(fallback) { fallback == fixed_limit }
@@ -92,7 +103,7 @@ fn keep_limit(fixed_limit: Watts) -> Bool {
   logging.info("stopping")
   (current, _, _) = choose_now(fixed_limit)
   tasks.uncanceled(forever, () => applier.apply(choices.choose_at_stop(current, fixed_limit)))
-  applier.is_done()
+  applier.in_force is not none
 }
 
 // Whether this is the limit that the stop chose, or before a stop, that of the latest choice. Every

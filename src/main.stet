@@ -3,7 +3,8 @@ import cli
 import io
 import logging
 import sockets
-import ./applying { Inverter, Outbox }
+import ./acknowledging { Outbox }
+import ./applying { Inverter }
 import ./envelopes { Watts }
 import ./follower
 import ./site_files { ControlFile, OutboxFolder }

@@ -331,8 +331,22 @@ test "a stop with a broken outbox still lowers the limit, and exits with 1" with
     expect limit_becomes(9000) and limit_stays(9000)
     main_host().edit_disk(disk => disk.denied.push("outbox"))
     process.signal(:term)
-    expect process.wait_for_exit(1s) == 1 and limit_is(1500)
+    expect limit_becomes(1500) and process.wait_for_exit(21s) == 1
     expect acknowledgements() == ["issue 1, limit 9000"]
+  })
+}
+
+test "a stop waits for an outbox that's broken for a moment" with scenarios {
+  on_site(() => {
+    write_file("drop/a", envelope_file(1, 0s, 1h, 9000))
+    process = start_command(arguments)
+    expect limit_becomes(9000) and limit_stays(9000)
+    main_host().edit_disk(disk => disk.denied.push("outbox"))
+    process.signal(:term)
+    wait(5s)
+    main_host().edit_disk(disk => disk.denied.clear())
+    expect process.wait_for_exit(2s) == 0
+    expect acknowledgements() == ["issue 1, limit 9000", "fixed, limit 1500"]
   })
 }
 

@@ -1,7 +1,8 @@
 // The two things that the follower writes: the inverter's control file, and the utility's outbox.
 import io
 import time
-import ./applying { Acknowledgement, Inverter, Outbox }
+import ./acknowledging { Acknowledgement, Outbox }
+import ./applying { Inverter }
 import ./envelopes { Watts }
 
 pub data ControlFile { path: Path }

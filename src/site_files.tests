@@ -1,6 +1,8 @@
 import clock { FakeClock }
 import io
 import system { FakeDisk, FakeLog }
+import ./acknowledging { Backlog, Unsent }
+import ./alarms { Alarm }
 import ./applying { Applier }
 import ./choices { Choice }
 import ./envelopes { Envelope }
@@ -10,9 +12,12 @@ with Fs, Disk, FileInfo, FileControl = FakeDisk.new(),
   Log = FakeLog.new()
 
 fn apply(choice: Choice) {
-  var applier = Applier.new()
-  with Inverter = ControlFile { path: "limit" }, Outbox = OutboxFolder { path: "outbox" } {
+  var applier = Applier.new(), alarm = Alarm.new("acknowledge")
+  with Inverter = ControlFile { path: "limit" },
+      Outbox = OutboxFolder { path: "outbox" },
+      Unsent = Backlog.new() {
     applier.apply(choice)
+    _ = acknowledging.send_waiting(edit alarm)
   }
 }
 

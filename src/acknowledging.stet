@@ -1,0 +1,80 @@
+// Sends acknowledgements to the outbox, on a thread of its own, so that it can't hold up a limit.
+import tasks
+import ./alarms { Alarm }
+import ./choices { Choice }
+
+pub data Acknowledgement { choice: Choice, applied_at: Moment }
+
+// Sending the same acknowledgement again is harmless. It has no time limit, since a call on a file
+// can't be cut short, and no limit waits for it.
+pub port Outbox {
+  send(acknowledgement: Acknowledgement) keeps within forever -> done | failed(LogLine)
+}
+
+const changed = tasks.Notify.new()
+
+pub locked port Unsent = Backlog { add, oldest, remove }
+
+// The acknowledgements that the outbox hasn't taken yet, oldest first.
+pub type Backlog { waiting: List<Acknowledgement> = [] }
+
+pub fn Backlog.new() -> Backlog {
+  claim result.waiting.is_empty()
+
+  Backlog {}
+}
+
+fn Backlog.add(edit self, acknowledgement: Acknowledgement) {
+  claim @waiting == old @waiting + [acknowledgement]
+
+  @waiting.push(acknowledgement)
+  changed.wake_all()
+}
+
+fn Backlog.oldest(self) -> Acknowledgement? {
+  claim (result is none) == @waiting.is_empty()
+  claim if result is some(oldest) { oldest == @waiting[0] }
+
+  @waiting.first()
+}
+
+fn Backlog.remove(edit self, sent: Acknowledgement) {
+  claim @waiting == (old @waiting).filter(other => other != sent)
+
+  @waiting.retain(other => other != sent)
+  changed.wake_all()
+}
+
+// Sends each acknowledgement as it comes. What fails is logged, and tried again every second.
+pub fn keep_acknowledging() {
+  var alarm = Alarm.new("acknowledge")
+  while not tasks.is_canceled() {
+    _ = changed.wait_until(test: () => Unsent.oldest() is not none)
+    if not send_waiting(edit alarm) { _ = tasks.sleep(1s) }
+  }
+}
+
+// Returns false if one of them failed.
+pub fn send_waiting(edit alarm: Alarm) -> Bool {
+  // Only what's in the backlog is sent, and it stays there until the outbox has taken it.
+  claim before Outbox.send(sent) { last Unsent.oldest returned oldest and oldest == some(sent) }
+  claim before Unsent.remove(removed) { last Outbox.send(sent) returned :done and sent == removed }
+
+  while Unsent.oldest() is some(oldest) {
+    answer = Outbox.send(oldest)
+    if answer is not :done {
+      alarm.raise(if answer is :failed(reason) { reason } else { "no answer" })
+      return false
+    }
+
+    alarm.clear()
+    Unsent.remove(oldest)
+  }
+
+  true
+}
+
+// Returns false if some are still unsent after `time`.
+pub fn wait_until_sent(time: Duration) -> Bool {
+  changed.wait_until(time, () => Unsent.oldest() is none)
+}
