@@ -298,6 +298,20 @@ test "a stop while the folder is being read leaves a low limit in force" with sc
   })
 }
 
+test "a stop lowers the limit even if the disk is full for a moment" with scenarios {
+  on_site(() => {
+    write_file("drop/a", envelope_file(1, 0s, 1h, 9000))
+    process = start_command(arguments)
+    expect limit_becomes(9000) and limit_stays(9000)
+    set_disk_fault(:full)
+    process.signal(:term)
+    wait(2s)
+    set_disk_fault(:ok)
+    expect process.wait_for_exit(2s) == 0 and limit_is(1500)
+    expect acknowledgements() == ["issue 1, limit 9000", "fixed, limit 1500"]
+  })
+}
+
 test "a stop that can't write the fixed limit exits with 1" with scenarios {
   on_site(() => {
     write_file("drop/a", envelope_file(1, 0s, 1h, 9000))
