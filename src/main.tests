@@ -312,6 +312,21 @@ test "a stop lowers the limit even if the disk is full for a moment" with scenar
   })
 }
 
+test "whichever calls to the disk fail during a stop, it lowers the limit and acknowledges that"
+    with scenarios {
+  on_site(() => {
+    write_file("drop/a", envelope_file(1, 0s, 1h, 9000))
+    process = start_command(arguments)
+    expect limit_becomes(9000) and limit_stays(9000)
+    failing = [each(0..30)] + List.filled(each(0, 5), 0)
+    main_host().edit_disk(disk => { disk.failing_calls = failing })
+    process.signal(:term)
+    expect process.wait_for_exit(10s) == 0
+    main_host().edit_disk(disk => disk.failing_calls.clear())
+    expect limit_is(1500) and acknowledgements() == ["issue 1, limit 9000", "fixed, limit 1500"]
+  })
+}
+
 test "a stop that can't write the fixed limit exits with 1" with scenarios {
   on_site(() => {
     write_file("drop/a", envelope_file(1, 0s, 1h, 9000))
