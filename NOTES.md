@@ -44,8 +44,8 @@
 - A stop doesn't finish a reading that's under way, except the first. So it may miss an envelope that
   has only just arrived.
 - A write that fails is tried again every second. An outbox that fails or hangs doesn't delay a limit.
-- A stop waits up to 20 seconds for the outbox. Acknowledgements that are still waiting then, or at a
-  crash, are lost.
+- A stop keeps trying to write its limit for 20 seconds, and then waits as long for the outbox.
+  Acknowledgements that are still waiting then, or at a crash, are lost.
 - The outbox is made if it's missing. The control file and the outbox can't be inside the drop folder.
   That's checked at the start, if the paths can be looked up then.
 - The follower starts even if its outbox can't be made or locked. A second one then isn't kept out.

@@ -1,4 +1,5 @@
 // The loop that keeps the inverter at the limit that applies now.
+import clock
 import cores
 import logging
 import tasks
@@ -10,7 +11,7 @@ import ./envelopes { Envelope, Watts }
 import ./published { Latest, Published }
 import ./watching { Watcher }
 
-// How long a stop waits for the outbox.
+// How long a stop keeps trying to write the last limit, and then how long it waits for the outbox.
 const stop_patience = 20s
 
 // Follows the envelopes in `drop` until the task is canceled, and then ends the program.
@@ -102,7 +103,16 @@ fn keep_limit(fixed_limit: Watts) -> Bool {
 
   logging.info("stopping")
   (current, _, _) = choose_now(fixed_limit)
-  tasks.uncanceled(forever, () => applier.apply(choices.choose_at_stop(current, fixed_limit)))
+  last_choice = choices.choose_at_stop(current, fixed_limit)
+  began = Clock.monotonic()
+  tasks.uncanceled(forever, () => {
+    applier.apply(last_choice)
+    while applier.in_force is none and clock.since(began) < stop_patience {
+      _ = tasks.sleep(1s)
+      applier.apply(last_choice)
+    }
+  })
+
   applier.in_force is not none
 }
 

@@ -334,7 +334,7 @@ test "a stop that can't write the fixed limit exits with 1" with scenarios {
     expect limit_becomes(9000) and limit_stays(9000)
     set_disk_fault(:full)
     process.signal(:term)
-    expect process.wait_for_exit(1s) == 1
+    expect process.wait_for_exit(22s) == 1
     expect acknowledgements() == ["issue 1, limit 9000"]
   })
 }
