@@ -391,6 +391,20 @@ test "a stop just after a crash and a restart leaves the lower limit too" with s
   })
 }
 
+test "a stop during the first reading never raises the limit, even for a moment" with scenarios {
+  on_site(() => {
+    write_file("drop/a", envelope_file(1, 0s, 1h, 9000))
+    write_file("limit", "1500\n")
+    set_disk_fault(:stalled("drop/a"))
+    process = start_command(arguments)
+    wait(1s)
+    process.signal(:term)
+    wait(1s)
+    set_disk_fault(:ok)
+    expect process.wait_for_exit(2s) == 0 and acknowledgements() == ["fixed, limit 1500"]
+  })
+}
+
 test "a full disk delays a limit, which is written and acknowledged once there's room"
     with scenarios {
   on_site(() => {
