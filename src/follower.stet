@@ -48,7 +48,11 @@ pub fn follow(drop: Path, fixed_limit: Watts) -> never {
 fn keep_publishing(drop: Path) {
   // What's published is the one watcher's whole list, and it's never left out of date for a wait.
   claim Watcher.start.calls.size <= 1
-  claim before Published.replace(list) { last Watcher.envelopes returned read and list == read }
+  claim before Published.replace(list) {
+    is_fresh = after Watcher.wait returned _ { Watcher.envelopes called }
+    is_fresh and last Watcher.envelopes returned read and list == read
+  }
+
   claim before Watcher.wait { Published.replace.calls.size > Watcher.wait.calls.size }
 
   var watcher = Watcher.start(drop)
@@ -74,6 +78,9 @@ fn keep_limit(fixed_limit: Watts) -> Bool {
 
   claim before choose_now { choices.choose_at_stop never called }
 
+  // Nothing is chosen until the folder has been read.
+  claim before choose_now { published.wait_for_first returned _ }
+
   // No limit is ever written but the one that's wanted then, not even the fixed limit.
   claim before Inverter.set_limit(limit) { is_wanted(limit) }
 
@@ -86,6 +93,8 @@ fn keep_limit(fixed_limit: Watts) -> Bool {
     last Inverter.set_limit(limit) returned :done and limit <= fixed_limit
   }
 
+  // Even a stop needs the envelopes, since the fixed limit could be more than the utility allows.
+  tasks.uncanceled(forever, published.wait_for_first)
   var applier = Applier.new(), superseded = Set<Envelope>()
 
   while not tasks.is_canceled() {
@@ -136,11 +145,11 @@ spec fn has_tried_wanted() -> Bool {
 // Returns the choice, and the envelopes and the time that it was made from.
 fn choose_now(fixed_limit: Watts) -> (Choice, List<Envelope>, Moment) {
   // The choice is made from all of the published envelopes, at the present time.
-  claim last published.envelopes returned offered
+  claim last Published.envelopes returned some(offered)
     and last Clock.now returned now
     and result == (choices.choose(offered, now, fixed_limit), offered, now)
 
-  offered = published.envelopes()
+  offered = Published.envelopes() else panic("the first reading has ended")
   now = Clock.now()
   (choices.choose(offered, now, fixed_limit), offered, now)
 }

@@ -29,18 +29,8 @@ fn Latest.replace(edit self, take list: List<Envelope>) {
   changed.wake_all()
 }
 
-// Waits for the first reading. So does a stop, since the fixed limit could be more than the utility
-// allows.
-pub fn envelopes() -> List<Envelope> {
-  claim last Published.envelopes returned latest and latest == some(result)
-
-  loop {
-    if Published.envelopes() is some(list) { return list }
-    _ = tasks.uncanceled(
-      forever,
-      () => changed.wait_until(test: () => Published.envelopes() is not none),
-    )
-  }
+pub fn wait_for_first() {
+  _ = changed.wait_until(test: () => Published.envelopes() is not none)
 }
 
 // Waits until the envelopes differ from `known`, or `time` has passed.
