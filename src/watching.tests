@@ -116,6 +116,15 @@ test "an envelope that's renamed at any point while the folder is busy never dro
   )
 }
 
+test "an envelope that a reading misses is kept, even if its move isn't reported" {
+  Fs.max_watches = 0
+  var watcher = watcher_with_issue_1()
+  deliver("drop/b", 2)
+  Fs.read.answer_next(:failed(:missing))  // As if it had moved since it was listed.
+  watcher.wait(1s)
+  expect watcher.issues() == [1, 2]
+}
+
 test "an envelope that's removed at any point while the folder is busy is gone by the next wait" {
   var watcher = watcher_with_issue_1()
   remove_after = 10ms * each(0..30)
