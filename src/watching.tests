@@ -125,6 +125,22 @@ test "an envelope that a reading misses is kept, even if its move isn't reported
   expect watcher.issues() == [1, 2]
 }
 
+test "however a reading comes about, one miss never drops an envelope, and two in a row do" {
+  Fs.max_watches = each(0, 1)
+  var watcher = watcher_with_issue_1()
+  if each("a change", "a minute") == "a change" {
+    io.save("drop/z", "more")
+  } else {
+    _ = tasks.sleep(1m)
+  }
+
+  misses = each(1, 2)
+  Fs.list_with_stat.answer_next(:ok([]))
+  if misses == 2 { Fs.list_with_stat.answer_next(:ok([])) }
+  watcher.wait(1s)
+  expect watcher.issues() == if misses == 1 { [1] } else { [] }
+}
+
 test "an envelope that's removed at any point while the folder is busy is gone by the next wait" {
   var watcher = watcher_with_issue_1()
   remove_after = 10ms * each(0..30)
