@@ -36,9 +36,8 @@
   doesn't report, such as a mount, is found after about a minute.
 - While a reading is slow or hangs, the envelopes that were read before it begin and end on time. A new
   one counts once the reading ends. A hang isn't logged.
-- Renaming or moving an envelope within the drop folder doesn't change the limit. While the folder
-  keeps changing, an envelope is dropped only once two readings in a row have missed it. That relies
-  on Linux reporting the changes.
+- Renaming or moving an envelope within the drop folder doesn't change the limit: an envelope is
+  dropped only once two readings in a row have missed it.
 - A new issue with the same limit is a change, and so is the first choice after each start. So the
   utility may get more than one acknowledgement of an issue. An envelope that's never applied gets none.
 - A stop doesn't finish a reading that's under way, except the first. So it may miss an envelope that

@@ -4,7 +4,7 @@ import file_watch { TreeWatch }
 import logging
 import tasks
 import ./alarms { Alarm }
-import ./drop_folder { Contents, Offer, Rejected }
+import ./drop_folder { Contents, Rejected }
 import ./envelopes { Envelope }
 
 // A reading of the folder is trusted once this long has passed with no change.
@@ -101,13 +101,16 @@ fn Watcher.sees_change(edit self, time: Duration) -> Bool {
 
 // A reading can miss a file that's being renamed or rewritten at that moment, and the limit would
 // then jump for an instant. So it's repeated if the folder changed meanwhile, or just afterward.
+// Some changes aren't reported, so it also takes two readings in a row to drop an envelope.
 fn Watcher.read_folder(edit self) {
-  var contents = @read_once(), readings = 1, found_before = List<Offer>()
-  while @sees_change(settle_time) {
+  var found_before = copy @contents.offers
+  var contents = @read_once(), readings = 1
+  loop {
+    found = Set.of(contents.offers.map(offer => offer.envelope))
+    missed = found_before.filter(offer => not found.has(offer.envelope))
+    if not @sees_change(settle_time) and missed.is_empty() { break }
     if readings >= max_readings {
-      // No reading can be trusted alone, so an envelope is dropped only if two in a row missed it.
-      found = Set.of(contents.offers.map(offer => offer.envelope))
-      contents.offers.append(found_before.filter(offer => not found.has(offer.envelope)))
+      contents.offers.append(missed)
       contents.needs_retry = true
       break
     }
