@@ -14,13 +14,22 @@
   disk error can't lift a limit. So a high limit also stays if its withdrawal can't be seen.
 - **What if the drop folder hangs at the start?** No limit is written until the first reading ends,
   since the fixed limit could lift a 0 W one. So after a crash, a high limit stays as long as it hangs.
+- **May log lines be dropped to keep the limit moving?** Today none are. So if whatever reads standard
+  error stalls until its pipe is full, the limit freezes after its next change, and a stop waits too.
+- **Should the control file be read back?** It isn't. If something else changes it, that lasts until
+  the next change, and a stop doesn't notice either.
+- **Should the lock be on the control file?** It's on the outbox. So a second follower can start if it
+  has another outbox, or once the outbox folder has been taken away.
+- **How deep may the drop folder be?** There's no limit, but folders nested 1,500 deep take half a
+  minute to watch and read, and deeper ones longer. No new envelope counts meanwhile.
 
 ## Rules that always hold
 1. While envelopes cover now, my limit is that of the highest-numbered issue among them.
 2. When no envelope covers now, my limit is the site's fixed limit.
 3. A file without its closing line never sets my limit.
 4. The utility never gets an acknowledgement before its limit has reached the control file.
-5. Stopping the follower never lets me export more, and never leaves me above the fixed limit.
+5. Stopping the follower never lets me export more, and never leaves me above the fixed limit, as
+   long as the control file can be written.
 
 ## Other rules
 - An envelope's limit may be above the fixed limit.
@@ -48,4 +57,3 @@
 - The outbox is made if it's missing. The control file and the outbox can't be inside the drop folder.
   That's checked at the start, if the paths can be looked up then.
 - The follower starts even if its outbox can't be made or locked. A second one then isn't kept out.
-- The control file isn't read back. If something else changes it, that lasts until the next change.
