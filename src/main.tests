@@ -255,7 +255,7 @@ test "a wrong command line changes nothing" with scenarios {
     arguments.replace("--outbox outbox", "--outbox drop/outbox"),
   )
   on_site(() => {
-    expect run_command(wrong).exit_code == 2
+    expect start_command(wrong).wait_for_exit(1s) == 2
     expect main_host().edit_disk(disk => disk.files.is_empty())
   })
 }
@@ -487,7 +487,8 @@ test "the control file matches a simple model, up to and after a stop" (steps: S
         :idle => {}
       }
 
-      wait(300ms)
+      // The watch reports an emptied folder 200 ms late, and then it takes two readings.
+      wait(if step is :withdraw(_) and files.is_empty() { 400ms } else { 300ms })
       expect limit_is(model_limit(files, round))
     }
 
