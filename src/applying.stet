@@ -30,6 +30,12 @@ pub fn Applier.apply(edit self, choice: Choice) {
     made.choice == choice and Inverter.set_limit(choice.limit()) returned :done
   }
 
+  // Its time is read from the clock after that write has ended.
+  claim before Unsent.add(made) {
+    is_later = after Inverter.set_limit returned _ { stamp called }
+    is_later and last stamp returned stamped and made == stamped
+  }
+
   // Each such write gets one.
   claim after Inverter.set_limit returned :done { Unsent.add called }
   claim Unsent.add.calls.size <= 1
@@ -45,8 +51,14 @@ pub fn Applier.apply(edit self, choice: Choice) {
 
   @alarm.clear()
   @in_force = choice
-  Unsent.add(Acknowledgement { choice, applied_at: Clock.now() })
+  Unsent.add(stamp(choice))
   log_change(choice)
+}
+
+fn stamp(choice: Choice) -> Acknowledgement {
+  claim last Clock.now returned now and result.applied_at == now
+
+  Acknowledgement { choice, applied_at: Clock.now() }
 }
 
 fn log_change(choice: Choice) {

@@ -4,6 +4,7 @@ import server/scenarios {
   CommandResult, HostProcess, becomes_true, consistently, main_host, move_clock, read_file,
   remove_file, run_command, set_disk_fault, start_command, wait, write_file,
 }
+import time
 import ./envelopes { Issue }
 
 const arguments = "--drop drop --control limit --outbox outbox --fixed-limit 1500"
@@ -219,6 +220,23 @@ test "whatever hangs and whenever, the known windows are kept, and a stop lowers
     process.signal(:term)
     expect limit_becomes(1500)
     expect process.wait_for_exit(30s) == if stalled == "outbox" { 1 } else { 0 }
+  })
+}
+
+test "an acknowledgement's time is no earlier than the end of a slow write" with scenarios {
+  on_site(() => {
+    write_file("drop/a", envelope_file(1, 5s, 1h, 0))
+    edge = Clock.now().round_down(1s) + 5s
+    _ = start_command(arguments)
+    expect limit_becomes(1500) and limit_stays(1500)
+    set_disk_fault(:slow(1500ms))  // A write has two syncs.
+    wait(20s)
+
+    paths = main_host().edit_disk(disk => disk.files.keys())
+    path = paths.first_where(path => path.ends_with("issue-1.ack")) else panic("it's acknowledged")
+    text = read_file(path) else panic("it was listed")
+    expect time.parse(text.lines()[2].trim_prefix("applied ")) is some(applied)
+      and applied >= edge + 3s
   })
 }
 
