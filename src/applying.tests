@@ -104,6 +104,21 @@ test "a broken outbox holds up no limit, is logged once, and later gets every ac
     == ["error: failing work=acknowledge reason=full", "info: recovered work=acknowledge"]
 }
 
+test "an outbox that refuses every write is tried once a second" {
+  var applier = Applier.new()
+  Outbox.is_broken = true
+  applier.apply(:fixed(1500))
+  tasks.cancel_when(() => {
+    _ = tasks.sleep(10s)
+    expect 9 <= Outbox.send.calls.size <= 11
+
+    Outbox.is_broken = false
+    expect acknowledging.wait_until_sent(2s)
+  }, acknowledging.keep_acknowledging)
+
+  expect acknowledged() == [:fixed(1500)]
+}
+
 test "an acknowledgement that gets no answer is logged, and sent again" {
   var site = Site.new()
   Outbox.send.answer_next(each(:timed_out, :canceled, :malformed))
