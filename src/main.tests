@@ -1,9 +1,11 @@
 // These tests run the real main on a simulated machine.
+import io
 import json
 import server/scenarios {
   CommandResult, HostProcess, becomes_true, consistently, main_host, move_clock, read_file,
   remove_file, run_command, set_disk_fault, start_command, wait, write_file,
 }
+import system
 import time
 import ./envelopes { Issue }
 
@@ -11,6 +13,34 @@ const arguments = "--drop drop --control limit --outbox outbox --fixed-limit 150
 
 fn on_site(scene: fn()) {
   scenarios.run(main, autostart: false, () => {
+    main_host().edit_disk(disk => { disk.folders["drop"] = true })
+    scene()
+  })
+}
+
+// A file that stands for the pipe on standard error. It has to be where the follower may read.
+const pipe = "outbox/pipe"
+
+// While `pipe` is stalled, nobody reads the log, and a line blocks its thread.
+data PipedLog {}
+
+PipedLog is Log {
+  forward is_enabled
+
+  fn line(self, line: LogLine) {
+    _ = io.exists("outbox/pipe") catch _ { false }
+    Log.line(line)
+  }
+
+  fn record(self, record: system.LogRecord) { @line(record.text()) }
+}
+
+fn main_with_pipe() -> u8 {
+  with Log = PipedLog {} { main() }
+}
+
+fn on_site_with_pipe(scene: fn()) {
+  scenarios.run(main_with_pipe, autostart: false, files: [(pipe, "")], () => {
     main_host().edit_disk(disk => { disk.folders["drop"] = true })
     scene()
   })
@@ -220,6 +250,28 @@ test "whatever hangs and whenever, the known windows are kept, and a stop lowers
     process.signal(:term)
     expect limit_becomes(1500)
     expect process.wait_for_exit(30s) == if stalled == "outbox" { 1 } else { 0 }
+  })
+}
+
+test "a stalled log delays no limit, acknowledgement or stop" with scenarios {
+  on_site_with_pipe(() => {
+    write_file("drop/a", envelope_file(1, 0s, 1h, 9000))
+    process = start_command(arguments)
+    expect limit_becomes(9000) and limit_stays(9000)
+    set_disk_fault(:stalled(pipe))
+    write_file("drop/junk", "junk")
+    wait(1s)
+
+    write_file("drop/b", envelope_file(2, 0s, 6s, 0))
+    end = Clock.now().round_down(1s) + 6s
+    expect limit_becomes(0)
+    wait(end + 100ms - Clock.now())
+    expect limit_is(9000)
+
+    process.signal(:term)
+    expect process.wait_for_exit(2s) == 0 and limit_is(1500)
+    expect acknowledgements()
+      == ["issue 1, limit 9000", "issue 2, limit 0", "issue 1, limit 9000", "fixed, limit 1500"]
   })
 }
 
