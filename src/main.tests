@@ -275,6 +275,34 @@ test "a stalled log delays no limit, acknowledgement or stop" with scenarios {
   })
 }
 
+test "whenever the log stalls, and whatever is being logged, all other work is on time"
+    with scenarios {
+  on_site_with_pipe(() => {
+    stalls_at = each(0..6)
+    if stalls_at == 0 { set_disk_fault(:stalled(pipe)) }
+    process = start_command(arguments)
+    expect limit_becomes(1500)
+
+    // Between them, these steps make each thread log.
+    for step in 1..=4 {
+      wait(500ms)
+      if stalls_at == step { set_disk_fault(:stalled(pipe)) }
+      if step == 2 { write_file("drop/junk", "junk") }
+      if step == 3 { main_host().edit_disk(disk => disk.denied.push("outbox")) }
+      write_file("drop/{step}", envelope_file(step, 0s, 1h, 2000 * step))
+      expect limit_becomes(2000 * step)
+      wait(100ms)
+      main_host().edit_disk(disk => disk.denied.clear())
+      expect becomes_true(1200ms, () => acknowledgements().size == step + 1)
+    }
+
+    if stalls_at == 5 { set_disk_fault(:stalled(pipe)) }
+    process.signal(:term)
+    expect becomes_true(100ms, () => limit_is(1500))
+    expect process.wait_for_exit(1500ms) == 0 and acknowledgements().size == 6
+  })
+}
+
 test "an acknowledgement's time is no earlier than the end of a slow write" with scenarios {
   on_site(() => {
     write_file("drop/a", envelope_file(1, 5s, 1h, 0))
