@@ -14,8 +14,6 @@
   disk error can't lift a limit. So a high limit also stays if its withdrawal can't be seen.
 - **What if the drop folder hangs at the start?** No limit is written until the first reading ends,
   since the fixed limit could lift a 0 W one. So after a crash, a high limit stays as long as it hangs.
-- **May log lines be dropped to keep the limit moving?** Today none are. So if whatever reads standard
-  error stalls until its pipe is full, the limit freezes after its next change, and a stop waits too.
 - **Should the control file be read back?** It isn't. If something else changes it, that lasts until
   the next change, and a stop doesn't notice either.
 - **Should the lock be on the control file?** It's on the outbox. So a second follower can start if it
@@ -30,6 +28,7 @@
 4. The utility never gets an acknowledgement before its limit has reached the control file.
 5. Stopping the follower never lets me export more, and never leaves me above the fixed limit, as
    long as the control file can be written.
+6. Nothing that happens to the log keeps a limit from the inverter.
 
 ## Other rules
 - An envelope's limit may be above the fixed limit.
@@ -57,3 +56,7 @@
 - The outbox is made if it's missing. The control file and the outbox can't be inside the drop folder.
   That's checked at the start, if the paths can be looked up then.
 - The follower starts even if its outbox can't be made or locked. A second one then isn't kept out.
+- The log's reader counts as stalled once one line has waited 2 seconds for it. Only the newest 10,000
+  lines are then kept. A reader that's only slow loses none, however much memory that takes.
+- A stop waits up to a second for the log's last lines, and not at all for a stalled reader. Lines that
+  are still waiting then, or at a crash, are lost.

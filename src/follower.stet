@@ -8,11 +8,15 @@ import ./applying { Applier, Inverter }
 import ./choices { Choice }
 import ./drop_folder
 import ./envelopes { Envelope, Watts }
+import ./log_queue { LineQueue, QueuedLog, Unwritten }
 import ./published { Latest, Published }
 import ./watching { Watcher }
 
 // How long a stop keeps trying to write the last limit, and then how long it waits for the outbox.
 const stop_patience = 20s
+
+// How long a stop waits for the log's last lines, once all else is done.
+const log_patience = 1s
 
 // Follows the envelopes in `drop` until the task is canceled, and then ends the program.
 pub fn follow(drop: Path, fixed_limit: Watts) -> never {
@@ -28,21 +32,26 @@ pub fn follow(drop: Path, fixed_limit: Watts) -> never {
   claim never uses Published.replace except [keep_publishing]
   claim never uses Inverter except [keep_limit]
 
-  // A call on a file blocks its thread for as long as the disk takes, so the drop folder and the
-  // outbox each have their own. A stop doesn't interrupt those, and quits even if they hang.
-  with Published = Latest.new(), Unsent = Backlog.new() {
-    cores.each(3, thread => match thread {
-      0 => {
-        is_saved = keep_limit(fixed_limit)
-        is_sent = tasks.uncanceled(forever, () => acknowledging.wait_until_sent(stop_patience))
-        tasks.quit(if is_saved and is_sent { 0 } else { 1 })
-      }
-      1 => tasks.uncanceled(forever, () => keep_publishing(drop))
-      else => tasks.uncanceled(forever, acknowledging.keep_acknowledging)
+  // A call on a file blocks its thread for as long as it takes, so the drop folder, the outbox and
+  // the log each have their own. The program quits even if they hang.
+  with Published = Latest.new(), Unsent = Backlog.new(), Unwritten = LineQueue.new() {
+    cores.each(4, thread => match thread {
+      0 => with Log = QueuedLog {} { quit_when_sent(keep_limit(fixed_limit)) }
+      1 => with Log = QueuedLog {} { tasks.uncanceled(forever, () => keep_publishing(drop)) }
+      2 => with Log = QueuedLog {} { tasks.uncanceled(forever, acknowledging.keep_acknowledging) }
+      else => tasks.uncanceled(forever, log_queue.keep_writing)
     })
   }
 
   panic("the first thread ends the program")
+}
+
+fn quit_when_sent(is_saved: Bool) {
+  tasks.uncanceled(forever, () => {
+    is_sent = acknowledging.wait_until_sent(stop_patience)
+    log_queue.wait_until_written(log_patience)
+    tasks.quit(if is_saved and is_sent { 0 } else { 1 })
+  })
 }
 
 fn keep_publishing(drop: Path) {

@@ -1,7 +1,7 @@
 // follower --drop FOLDER --control FILE --outbox FOLDER --fixed-limit WATTS
 import cli
 import io
-import logging
+import runtime
 import sockets
 import ./acknowledging { Outbox }
 import ./applying { Inverter }
@@ -74,9 +74,8 @@ fn run(options: Options) -> u8 {
     none
   }
 
-  with Inverter = ControlFile { path: control },
-      Outbox = OutboxFolder { path: outbox },
-      Log = logging.JsonLogger.new() {
+  runtime.use_json_log()
+  with Inverter = ControlFile { path: control }, Outbox = OutboxFolder { path: outbox } {
     _ = sockets.until_signal([:int, :term, :hup], stop_grace, () => {
       follower.follow(drop, options.fixed_limit)
     })
