@@ -56,6 +56,9 @@ fn limit_is(limit: Watts) -> Bool { read_file("limit") == "{limit}\n" }
 fn limit_becomes(limit: Watts) -> Bool { becomes_true(1200ms, () => limit_is(limit)) }
 fn limit_stays(limit: Watts) -> Bool { consistently(3s, () => limit_is(limit)) }
 
+// The follower checks the control file at each whole second.
+fn wait_until_mid_second() { wait(Clock.now().round_down(1s) + 1500ms - Clock.now()) }
+
 // Returns the first two lines of each acknowledgement, in the order of their names.
 fn acknowledgements() -> List<Text> {
   paths = main_host().edit_disk(disk => disk.files.keys())
@@ -320,6 +323,23 @@ test "an acknowledgement's time is no earlier than the end of a slow write" with
   })
 }
 
+test "a control file that's changed or removed is restored, and acknowledged again" with scenarios {
+  on_site(() => {
+    write_file("drop/a", envelope_file(1, 0s, 1h, 0))
+    process = start_command(arguments)
+    expect limit_becomes(0) and limit_stays(0)
+    write_file("limit", "10000\n")
+    expect limit_becomes(0) and limit_stays(0)
+    expect logged(process, ["issue", "limit"]) == ["applied 1 0", "restored 1 0"]
+    expect acknowledgements() == ["issue 1, limit 0", "issue 1, limit 0"]
+
+    remove_file("limit")
+    expect limit_becomes(0) and consistently(10s, () => limit_is(0))
+    expect logged(process, ["issue", "limit"]) == ["applied 1 0", "restored 1 0", "restored 1 0"]
+    expect acknowledgements() == ["issue 1, limit 0", "issue 1, limit 0", "issue 1, limit 0"]
+  })
+}
+
 test "a second follower refuses to start" with scenarios {
   on_site(() => {
     _ = start_command(arguments)
@@ -377,6 +397,20 @@ test "a stop leaves a low limit in force" with scenarios {
     process.signal(:term)
     expect process.wait_for_exit(1s) == 0 and limit_is(0)
     expect acknowledgements() == ["issue 1, limit 0"]
+  })
+}
+
+test "a stop lowers an outside limit that's higher, and leaves one that's lower" with scenarios {
+  on_site(() => {
+    write_file("drop/a", envelope_file(1, 0s, 1h, 1000))
+    process = start_command(arguments)
+    expect limit_becomes(1000)
+    wait_until_mid_second()
+    (outside, left) = each((9000, 1000), (0, 0))
+    write_file("limit", "{outside}\n")
+    wait(20ms)
+    process.signal(:term)
+    expect process.wait_for_exit(1s) == 0 and limit_is(left)
   })
 }
 
