@@ -340,6 +340,67 @@ test "a control file that's changed or removed is restored, and acknowledged aga
   })
 }
 
+// What something else may leave in the control file, and the limit that a reader would see in it.
+fn each_outside_change() -> (Text?, Watts?) {
+  each(
+    (none, none),
+    (some(""), none),
+    (some("off\n"), none),
+    (some("-5\n"), none),
+    (some("0\nand more\n"), none),
+    (some("9".repeat(5000)), none),
+    (some("0"), some(0)),
+    (some("700\n"), some(700)),
+    (some(" 700\r\n"), some(700)),
+    (some("1200\n"), some(1200)),
+    (some("1500"), some(1500)),
+    (some("9001\n"), some(9001)),
+  )
+}
+
+fn set_control_file(contents: Text?) {
+  if contents is some(text) { write_file("limit", text) } else { remove_file("limit") }
+}
+
+test "whatever else the control file holds, the chosen limit is back within a second"
+    with scenarios {
+  on_site(() => {
+    (source, limit) = each(("fixed", 1500), ("issue 1", 0), ("issue 1", 9000))
+    if source != "fixed" { write_file("drop/a", envelope_file(1, 0s, 1h, limit)) }
+    process = start_command(arguments)
+    expect limit_becomes(limit)
+    wait_until_mid_second()
+    set_control_file(each_outside_change().0)
+    wait(1s)
+    expect limit_stays(limit)
+    expect acknowledgements() == ["{source}, limit {limit}", "{source}, limit {limit}"]
+    expect logged(process, ["issue", "limit"])[1..]
+      == ["restored {source.trim_prefix("issue ")} {limit}"]
+  })
+}
+
+test "whatever a stop finds in the control file, it leaves the lowest of the three limits"
+    with scenarios {
+  on_site(() => {
+    limit = each(0, 1000, 9000)
+    write_file("drop/a", envelope_file(1, 0s, 1h, limit))
+    process = start_command(arguments)
+    expect limit_becomes(limit)
+    wait_until_mid_second()
+    (contents, found) = each_outside_change()
+    set_control_file(contents)
+    process.signal(:term)
+    expect process.wait_for_exit(1s) == 0
+
+    allowed = min(limit, 1500)
+    if found is some(lower) and lower < allowed {
+      expect read_file("limit") == contents and acknowledgements().size == 1
+    } else {
+      expect limit_is(allowed)
+    }
+  })
+}
+
 test "a second follower refuses to start" with scenarios {
   on_site(() => {
     _ = start_command(arguments)
