@@ -14,8 +14,6 @@
   disk error can't lift a limit. So a high limit also stays if its withdrawal can't be seen.
 - **What if the drop folder hangs at the start?** No limit is written until the first reading ends,
   since the fixed limit could lift a 0 W one. So after a crash, a high limit stays as long as it hangs.
-- **Should the control file be read back?** It isn't. If something else changes it, that lasts until
-  the next change, and a stop doesn't notice either.
 - **Should the lock be on the control file?** It's on the outbox. So a second follower can start if it
   has another outbox, or once the outbox folder has been taken away.
 - **How deep may the drop folder be?** There's no limit, but folders nested 1,500 deep take half a
@@ -50,6 +48,11 @@
   utility may get more than one acknowledgement of an issue. An envelope that's never applied gets none.
 - A stop doesn't finish a reading that's under way, except the first. So it may miss an envelope that
   has only just arrived.
+- The control file is restored unless it holds exactly the limit and a newline. But a number with
+  other spacing still counts as a limit that mustn't be raised. For the fixed limit, `restored` gives
+  `fixed` as the issue.
+- A control file that isn't a regular file, or takes over a second to read, counts as unreadable.
+- A lower limit that a stop finds in the control file is left as it is, and isn't acknowledged.
 - A write that fails is tried again every second. An outbox that fails or hangs doesn't delay a limit.
 - A stop keeps trying to write its limit for 20 seconds, and then waits as long for the outbox.
   Acknowledgements that are still waiting then, or at a crash, are lost.

@@ -1,22 +1,83 @@
 // Puts a chosen limit into force: first at the inverter, and only then in an acknowledgement.
 import logging
+import tasks
 import ./acknowledging { Acknowledgement, Unsent }
 import ./alarms { Alarm }
 import ./choices { Choice }
 import ./envelopes { Watts }
 
+// A check that takes longer than this has failed.
+pub const check_time = 1s
+
 pub port Inverter {
   set_limit(limit: Watts) keeps within 10s -> done | failed(LogLine)
+
+  // `roughly` is a limit that isn't written as `set_limit` writes it, such as one with no newline.
+  read_limit() readonly within 1m -> exactly(Watts) | roughly(Watts) | no_limit | failed(LogLine)
 }
+
+pub type Held = limit(Watts) | no_limit | unknown
 
 pub type Applier {
-  // This is none while we don't know what the inverter has: at the start, and after a failed write,
-  // which may have taken effect.
+  // This is none at the start, after a failed write, which may have taken effect, and once a check
+  // has found something else.
   pub readonly in_force: Choice? = none,
-  alarm: Alarm,
+  // The latest write that succeeded.
+  pub readonly written: Choice? = none,
+  // What the inverter had when it was last read or written.
+  pub readonly held: Held = :unknown,
+  is_overwritten: Bool = false,
+  has_hung: Bool = false,
+  write_alarm: Alarm,
+  check_alarm: Alarm,
+}
+  claim if @in_force is some(choice) {
+    @written == some(choice) and @held == :limit(choice.limit())
+  }
+
+pub fn Applier.new() -> Applier {
+  Applier { write_alarm: Alarm.new("set-limit"), check_alarm: Alarm.new("check-limit") }
 }
 
-pub fn Applier.new() -> Applier { Applier { alarm: Alarm.new("set-limit") } }
+// Reads the inverter's limit back, so that the next `apply` undoes any outside change. Each read
+// that's given up on keeps a thread until the disk answers, so after one, it waits for `patience`.
+pub fn Applier.check(edit self, patience: Duration = 1m) {
+  claim Inverter.read_limit.calls.size == 1 and Inverter.set_limit never called
+  claim @written == old @written
+
+  // A limit stays in force if it's found there, or if nothing could be read, and only then.
+  claim every Inverter.read_limit returned answer {
+    match answer {
+      :exactly(found) => @held == :limit(found)
+        and @in_force == if old @held == :limit(found) { old @in_force } else { none }
+      :roughly(found) => @held == :limit(found) and @in_force is none
+      :no_limit => @held is :no_limit and @in_force is none
+      else => @held == old @held and @in_force == old @in_force
+    }
+  }
+
+  time = if @has_hung { patience } else { check_time }
+  answer = tasks.limit_waits(time, () => Inverter.read_limit())
+  @has_hung = false
+  held: Held = match answer {
+    :exactly(found) | :roughly(found) => :limit(found)
+    :no_limit => :no_limit
+    :failed(reason) => return @check_alarm.raise(reason)
+    :timed_out | :canceled | :malformed | :cut_short(_) => {
+      @has_hung = true
+      if not tasks.is_canceled() { @check_alarm.raise("no answer") }
+      return
+    }
+  }
+
+  @check_alarm.clear()
+  if @in_force is some(choice) and not (answer is :exactly(found) and found == choice.limit()) {
+    @in_force = none
+    @is_overwritten = true
+  }
+
+  @held = held
+}
 
 // Writes `choice` unless it's in force already, and then has it acknowledged. A write that fails is
 // logged, and tried again by the next call.
@@ -40,19 +101,51 @@ pub fn Applier.apply(edit self, choice: Choice) {
   claim after Inverter.set_limit returned :done { Unsent.add called }
   claim Unsent.add.calls.size <= 1
 
+  // A limit counts as held only once its write has succeeded.
+  claim if (old @in_force) == some(choice) or Inverter.set_limit(choice.limit()) returned :done {
+    @in_force == some(choice)
+  } else {
+    @in_force is none and @held is :unknown and @written == old @written
+  }
+
   if @in_force == some(choice) { return }
 
   @in_force = none
+  @held = :unknown
   match Inverter.set_limit(choice.limit()) {
     :done => {}
-    :failed(reason) => return @alarm.raise(reason)
-    :timed_out | :canceled | :malformed | :cut_short(_) => return @alarm.raise("no answer")
+    :failed(reason) => return @write_alarm.raise(reason)
+    :timed_out | :canceled | :malformed | :cut_short(_) => return @write_alarm.raise("no answer")
   }
 
-  @alarm.clear()
+  is_restored = @is_overwritten and @written == some(choice)
+  @write_alarm.clear()
   @in_force = choice
+  @written = choice
+  @held = :limit(choice.limit())
+  @is_overwritten = false
   Unsent.add(stamp(choice))
-  log_change(choice)
+  if is_restored { log_restored(choice) } else { log_change(choice) }
+}
+
+// Like `apply`, but it never raises the limit. Returns false if that may still be above `choice`.
+pub fn Applier.lower_to(edit self, choice: Choice) -> Bool {
+  // What it writes is no higher than the limit that was last found there, or last written.
+  claim before Inverter.set_limit(limit) {
+    limit <= choice.limit()
+      and (if old @held is :limit(found) { limit <= found })
+      and if old @written is some(earlier) { limit <= earlier.limit() }
+  }
+
+  // It makes up no limit, and only gives up after a write has failed.
+  claim before Applier.apply(_, applied) { applied == choice or (old @written) == some(applied) }
+  claim result == (@held is :limit(left) and left <= choice.limit())
+  claim result or Inverter.set_limit called
+
+  if @held is :limit(found) and found < choice.limit() { return true }
+
+  @apply(choices.lower(@written, choice))
+  @in_force is not none
 }
 
 fn stamp(choice: Choice) -> Acknowledgement {
@@ -70,4 +163,9 @@ fn log_change(choice: Choice) {
       ("until", "{envelope.until}"),
     ])
   }
+}
+
+fn log_restored(choice: Choice) {
+  issue: LogLine = if choice is :envelope(envelope) { "{envelope.issue}" } else { "fixed" }
+  logging.warn("restored", [("issue", issue), ("limit", "{choice.limit()}")])
 }

@@ -3,12 +3,17 @@ import tasks
 import ./acknowledging { Backlog, Outbox }
 import ./envelopes { Envelope, Issue }
 
-shared type FakeInverter { limit: Watts? = none }
+shared type FakeInverter { limit: Watts? = none, is_unreadable: Bool = false }
 
 FakeInverter is Inverter {
   fn set_limit(edit self, limit: Watts) -> Inverter.set_limit {
     @limit = limit
     :done
+  }
+
+  fn read_limit(self) -> Inverter.read_limit {
+    if @is_unreadable { return :failed("denied") }
+    if @limit is some(limit) { :exactly(limit) } else { :no_limit }
   }
 }
 
@@ -87,6 +92,46 @@ test "the earlier limit is written again after a failed write, which may have ta
   site.apply(issued(1, 9000))
   site.apply(:fixed(1500))
   expect Inverter.set_limit.calls.map(call => call.args.limit) == [1500, 9000, 1500]
+}
+
+test "an inverter that can't be read is logged once, and gets only changes" {
+  var site = Site.new()
+  Inverter.is_unreadable = true
+  for choice in [issued(1, 5000), issued(1, 5000), issued(2, 0), issued(2, 0)] {
+    site.applier.check()
+    site.apply(choice)
+  }
+
+  expect acknowledged() == [issued(1, 5000), issued(2, 0)]
+  expect Log.lines.filter(line => line.contains("work="))
+    == ["error: failing work=check-limit reason=denied"]
+}
+
+test "a limit is logged as restored once its write succeeds, and the next change isn't" {
+  var site = Site.new()
+  site.apply(issued(1, 0))
+  Inverter.limit = 9000
+  Inverter.set_limit.answer_next(:failed("full"))
+  for _ in 0..2 {
+    site.applier.check()
+    site.apply(issued(1, 0))
+  }
+
+  expect Log.lines.last() == "warn: restored issue=1 limit=0"
+
+  Inverter.limit = 9000
+  site.applier.check()
+  site.apply(:fixed(1500))
+  expect Log.lines.last() == "info: fallback limit=1500"
+}
+
+test "lowering never raises the last limit that was written, even if it can't be read back" {
+  var site = Site.new()
+  site.apply(issued(1, 1000))
+  Inverter.is_unreadable = each(true, false)
+  if not Inverter.is_unreadable { Inverter.limit = each(1000, 9000) }
+  site.applier.check()
+  expect site.applier.lower_to(issued(2, 1200)) and Inverter.limit == 1000
 }
 
 test "a broken outbox holds up no limit, is logged once, and later gets every acknowledgement" {

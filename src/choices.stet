@@ -61,3 +61,8 @@ pub fn choose_at_stop(current: Choice, fixed_limit: Watts) -> Choice {
 
   if current.limit() > fixed_limit { :fixed(fixed_limit) } else { current }
 }
+
+// Returns whichever has the lower limit. An equal limit isn't worth a change.
+pub fn lower(earlier: Choice?, later: Choice) -> Choice {
+  if earlier is some(kept) and kept.limit() <= later.limit() { kept } else { later }
+}

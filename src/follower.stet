@@ -77,39 +77,46 @@ fn keep_limit(fixed_limit: Watts) -> Bool {
   claim never uses files except [Inverter]
   claim never uses Outbox
 
-  // Each choice is made with the site's fixed limit.
-  claim before choose_now(fallback) { fallback == fixed_limit }
-
-  // A stop starts from the latest choice, and nothing is chosen after it.
-  claim before choices.choose_at_stop(from, fallback) {
-    fallback == fixed_limit and last choose_now returned (chosen, _, _) and from == chosen
-  }
-
-  claim before choose_now { choices.choose_at_stop never called }
-
   // Nothing is chosen until the folder has been read.
   claim before choose_now { published.wait_for_first returned _ }
+
+  // Only these write a limit, each with the site's fixed limit, and the stop has the last word.
+  claim never uses Inverter except [follow_envelopes, stop]
+  claim before follow_envelopes(_, fallback) { fallback == fixed_limit and stop never called }
+  claim before stop(_, fallback) { fallback == fixed_limit }
+  claim last stop returned is_saved and result == is_saved
+
+  // Even a stop needs the envelopes, since the fixed limit could be more than the utility allows.
+  tasks.uncanceled(forever, published.wait_for_first)
+  var applier = Applier.new()
+  follow_envelopes(edit applier, fixed_limit)
+  logging.info("stopping")
+  tasks.uncanceled(forever, () => stop(edit applier, fixed_limit))
+}
+
+// Keeps the inverter at the limit that applies now, until the task is canceled.
+fn follow_envelopes(edit applier: Applier, fixed_limit: Watts) {
+  // Each choice is made with the site's fixed limit.
+  claim before choose_now(fallback) { fallback == fixed_limit }
 
   // No limit is ever written but the one that's wanted then, not even the fixed limit.
   claim before Inverter.set_limit(limit) { is_wanted(limit) }
 
-  // It never waits or ends without having tried to write that limit.
-  claim before published.wait_for_change { has_tried_wanted() }
-  claim choices.choose_at_stop called and has_tried_wanted()
-
-  // A stop that reports success has left the fixed limit or a lower one.
-  claim if result {
-    last Inverter.set_limit(limit) returned :done and limit <= fixed_limit
+  // It never waits without having checked the inverter, and applied the latest choice.
+  claim before published.wait_for_change {
+    is_checked = after published.wait_for_change returned _ { Inverter.read_limit called }
+    is_applied = after Inverter.read_limit returned _ { Applier.apply called }
+    is_checked
+      and is_applied
+      and last Applier.apply(_, choice) returned _
+      and is_wanted(choice.limit())
   }
 
-  // Even a stop needs the envelopes, since the fixed limit could be more than the utility allows.
-  tasks.uncanceled(forever, published.wait_for_first)
-  var applier = Applier.new(), superseded = Set<Envelope>()
-
-  while not tasks.is_canceled() {
-    invariant if applier.in_force is some(held) {
-      last Inverter.set_limit(limit) returned :done and limit == held.limit()
-    }
+  var superseded = Set<Envelope>()
+  loop {
+    // A stop that came during the check mustn't have what it finds raised.
+    applier.check()
+    if tasks.is_canceled() { return }
 
     (choice, offered, now) = choose_now(fixed_limit)
 
@@ -118,37 +125,51 @@ fn keep_limit(fixed_limit: Watts) -> Bool {
     superseded = log_superseded(offered, now, choice, superseded)
     published.wait_for_change(offered, time_to_next_second(now))
   }
+}
 
-  logging.info("stopping")
+// Whether this is the limit of the latest choice. Every wait makes the choices before it stale.
+spec fn is_wanted(limit: Watts) -> Bool {
+  is_fresh = after published.wait_for_change returned _ { choose_now called }
+  is_fresh and last choose_now returned (chosen, _, _) and limit == chosen.limit()
+}
+
+// Leaves the lowest of the chosen limit, the fixed one and the inverter's own. Returns false if
+// that couldn't be written.
+fn stop(edit applier: Applier, fixed_limit: Watts) -> Bool {
+  // It starts from a fresh choice, with the site's fixed limit.
+  claim before choose_now(fallback) { fallback == fixed_limit }
+  claim before choices.choose_at_stop(from, fallback) {
+    fallback == fixed_limit and last choose_now returned (chosen, _, _) and from == chosen
+  }
+
+  claim never uses Inverter.set_limit except [Applier.lower_to]
+  claim before Applier.lower_to(_, choice) { choices.choose_at_stop returned choice }
+
+  // It never writes more than the fixed limit, or than it has just read back.
+  claim before Inverter.set_limit(limit) {
+    limit <= fixed_limit
+      and last Inverter.read_limit returned answer
+      and if answer is :exactly(found) | :roughly(found) { limit <= found }
+  }
+
+  // It reports success only if it has left no more than the fixed limit and the last choice.
+  claim result or Inverter.set_limit called
+  claim if result {
+    applier.held is :limit(left)
+      and left <= fixed_limit
+      and last choose_now returned (chosen, _, _)
+      and left <= chosen.limit()
+  }
+
   (current, _, _) = choose_now(fixed_limit)
   last_choice = choices.choose_at_stop(current, fixed_limit)
   began = Clock.monotonic()
-  tasks.uncanceled(forever, () => {
-    applier.apply(last_choice)
-    while applier.in_force is none and clock.since(began) < stop_patience {
-      _ = tasks.sleep(1s)
-      applier.apply(last_choice)
-    }
-  })
-
-  applier.in_force is not none
-}
-
-// Whether this is the limit that the stop chose, or before a stop, that of the latest choice. Every
-// wait makes the choices before it stale.
-spec fn is_wanted(limit: Watts) -> Bool {
-  is_fresh = after published.wait_for_change returned _ { choose_now called }
-  is_fresh
-    and if choices.choose_at_stop called {
-      last choices.choose_at_stop returned left and limit == left.limit()
-    } else {
-      last choose_now returned (chosen, _, _) and limit == chosen.limit()
-    }
-}
-
-// Whether the latest write, which may have failed, was of the wanted limit.
-spec fn has_tried_wanted() -> Bool {
-  last Inverter.set_limit(limit) returned _ and is_wanted(limit)
+  loop {
+    applier.check(applying.check_time)
+    if applier.lower_to(last_choice) { return true }
+    if clock.since(began) >= stop_patience { return false }
+    _ = tasks.sleep(1s)
+  }
 }
 
 // Returns the choice, and the envelopes and the time that it was made from.

@@ -401,6 +401,27 @@ test "whatever a stop finds in the control file, it leaves the lowest of the thr
   })
 }
 
+test "a control file that hangs is logged, doesn't hold up a stop, and is checked once it answers"
+    with scenarios {
+  on_site(() => {
+    write_file("drop/a", envelope_file(1, 0s, 1h, 0))
+    process = start_command(arguments)
+    expect limit_becomes(0) and limit_stays(0)
+    set_disk_fault(:stalled("limit"))
+    wait(10s)
+    expect logged(process, ["work"]) == ["applied", "failing check-limit"]
+
+    if each("stop", "answer") == "stop" {
+      process.signal(:term)
+      expect process.wait_for_exit(3s) == 0
+    } else {
+      set_disk_fault(:ok)
+      write_file("limit", "9000\n")
+      expect limit_becomes(0)
+    }
+  })
+}
+
 test "a second follower refuses to start" with scenarios {
   on_site(() => {
     _ = start_command(arguments)

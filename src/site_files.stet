@@ -1,9 +1,13 @@
 // The two things that the follower writes: the inverter's control file, and the utility's outbox.
+import cores
 import io
 import time
 import ./acknowledging { Acknowledgement, Outbox }
 import ./applying { Inverter }
 import ./envelopes { Watts }
+
+// A limit is one short line, so a longer file holds none.
+const max_control_bytes = 4096
 
 pub data ControlFile { path: Path }
 
@@ -22,6 +26,28 @@ pub ControlFile is Inverter {
     io.save(@path, "{limit}\n") catch e { return :failed(e.text()) }
     :done
   }
+
+  fn read_limit(self) -> Inverter.read_limit {
+    claim before io.read(path) { path == @path }
+
+    cores.without_blocking(() => read_control_file(@path)) catch e {
+      match e {
+        io.Error { reason: :missing | :too_large, .. } => :no_limit
+        io.Error(failure) => :failed(failure.text())
+        cores.Interrupted(_) => :failed("no answer")
+      }
+    }
+  }
+}
+
+fn read_control_file(path: Path) -> Inverter.read_limit {
+  // Reading a pipe or a device could wait forever, or take away what's meant for the inverter.
+  stat = io.stat(path) else return :no_limit
+  if stat.kind is not :file { fail io.error(path, :not_file) }
+
+  contents = io.read(path, max_control_bytes)
+  limit = contents.trim().parse_digits(10) else return :no_limit
+  if contents == "{limit}\n".bytes { :exactly(limit) } else { :roughly(limit) }
 }
 
 pub data OutboxFolder { path: Path }

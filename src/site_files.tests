@@ -57,6 +57,14 @@ test "nothing is acknowledged if the control file can't be written" {
   expect Log.lines == [`error: failing work=set-limit reason="limit": it's a folder`]
 }
 
+test "a control file that's a folder or is denied can't be read, which isn't the same as missing" {
+  with Inverter = ControlFile { path: "limit" } {
+    expect Inverter.read_limit() is :no_limit
+    if each(true, false) { io.make_folders("limit") } else { Fs.denied.push("limit") }
+    expect Inverter.read_limit() is :failed(_)
+  }
+}
+
 test "a power cut never leaves half a limit, or an acknowledgement without its limit" {
   io.save("limit", "1500\n")
   io.make_folders("outbox")

@@ -72,6 +72,20 @@ if "$PROGRAM" --drop drop --control limit --outbox outbox --fixed-limit 1; then
   exit 1
 fi
 
+# An outside change to the control file is undone.
+echo 10000 > limit
+wait_for logged '"restored","issue":"16","limit":"1600"'
+limit_is 1600
+rm limit
+wait_for limit_is 1600
+
+# A pipe in its place isn't waited for.
+mkfifo pipe
+mv pipe limit
+wait_for logged '"failing","work":"check-limit"'
+rm limit
+wait_for limit_is 1600
+
 # Both folders can be taken away, and the work goes on.
 mv outbox collected
 mv drop archive
