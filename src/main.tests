@@ -619,6 +619,45 @@ test "a stop during the first reading never raises the limit, even for a moment"
   })
 }
 
+test "a first reading that hangs lowers an old high limit, and is followed once it ends"
+    with scenarios {
+  on_site(() => {
+    old_limit = each(9000, 0)
+    write_file("limit", "{old_limit}\n")
+    write_file("drop/a", envelope_file(1, 0s, 1h, 4000))
+    set_disk_fault(:stalled("drop/a"))
+    process = start_command(arguments)
+    expect consistently(4900ms, () => limit_is(old_limit))
+    wait(1100ms)
+    expect logged(process, ["work"]).has("failing first-reading")
+    expect consistently(14s, () => limit_is(min(old_limit, 1500)))
+
+    set_disk_fault(:ok)
+    expect limit_becomes(4000) and limit_stays(4000)
+    expect logged(process, ["work"]).has("recovered first-reading")
+    expect acknowledgements().join("; ")
+      == if old_limit == 0 {
+        "issue 1, limit 4000"
+      } else {
+        "fixed, limit 1500; issue 1, limit 4000"
+      }
+  })
+}
+
+test "a stop lowers an old high limit while the first reading hangs" with scenarios {
+  on_site(() => {
+    write_file("limit", "9000\n")
+    write_file("drop/a", envelope_file(1, 0s, 1h, 4000))
+    set_disk_fault(:stalled("drop/a"))
+    process = start_command(arguments)
+    wait(1s)
+    process.signal(:term)
+    wait(2s)
+    expect limit_is(1500) and acknowledgements() == ["fixed, limit 1500"]
+    expect process.wait_for_exit(5s) == 0
+  })
+}
+
 test "a full disk delays a limit, which is written and acknowledged once there's room"
     with scenarios {
   on_site(() => {
