@@ -658,6 +658,37 @@ test "a stop lowers an old high limit while the first reading hangs" with scenar
   })
 }
 
+test "whatever hangs at the start, no old limit stays above the fixed one, and none is raised"
+    with scenarios {
+  on_site(() => {
+    write_file("drop/today/a", envelope_file(1, 0s, 1h, 1500))
+    write_file("outbox/collected", "")
+    (contents, found) = each_outside_change()
+    if contents is some(text) { write_file("limit", text) }
+    stalled = each("drop/today/a", "drop/today", "drop", "outbox")
+    set_disk_fault(:stalled(stalled))
+    process = start_command(arguments)
+    stops_after = each(10ms, 1s, 1h)
+    if stops_after == 1h {
+      wait(6s)
+    } else {
+      wait(stops_after)
+      process.signal(:term)
+      wait(3500ms)
+    }
+
+    if stalled == "outbox" {
+      // The envelope has been read, and only a stop keeps it from applying.
+      is_left = stops_after != 1h and found is some(lower) and lower < 1500
+      expect if is_left { read_file("limit") == contents } else { limit_is(1500) }
+    } else if found is some(lower) and lower <= 1500 {
+      expect read_file("limit") == contents and acknowledgements().is_empty()
+    } else {
+      expect limit_is(1500) and acknowledgements() == ["fixed, limit 1500"]
+    }
+  })
+}
+
 test "a full disk delays a limit, which is written and acknowledged once there's room"
     with scenarios {
   on_site(() => {
