@@ -12,8 +12,9 @@
   So a stop lowers a higher limit to the fixed one, and leaves a lower limit where it is.
 - **Should an envelope outlast a failure to read its file?** It does, until its window ends, so that a
   disk error can't lift a limit. So a high limit also stays if its withdrawal can't be seen.
-- **What if the drop folder hangs at the start?** No limit is written until the first reading ends,
-  since the fixed limit could lift a 0 W one. So after a crash, a high limit stays as long as it hangs.
+- **What should a stop leave if it has read neither the drop folder nor the control file?** It writes
+  0 W, acknowledged as `fixed` with `limit 0`, since no other limit is sure to keep rule 5. Before a
+  stop, such a file is left alone.
 - **Should the lock be on the control file?** It's on the outbox. So a second follower can start if it
   has another outbox, or once the outbox folder has been taken away.
 - **How deep may the drop folder be?** There's no limit, but folders nested 1,500 deep take half a
@@ -41,7 +42,8 @@
 - The choice is made again at each whole second, and when the folder has changed. A change that Linux
   doesn't report, such as a mount, is found after about a minute.
 - While a reading is slow or hangs, the envelopes that were read before it begin and end on time. A new
-  one counts once the reading ends. A hang isn't logged.
+  one counts once the reading ends. A hang is only logged at the start and at a stop.
+- While the first reading is late, the control file is checked every second, and is only ever lowered.
 - Renaming or moving an envelope within the drop folder doesn't change the limit: an envelope is
   dropped only once two readings in a row have missed it.
 - A new issue with the same limit is a change, and so is the first choice after each start. So the
@@ -57,8 +59,9 @@
 - A stop keeps trying to write its limit for 20 seconds, and then waits as long for the outbox.
   Acknowledgements that are still waiting then, or at a crash, are lost.
 - The outbox is made if it's missing. The control file and the outbox can't be inside the drop folder.
-  That's checked at the start, if the paths can be looked up then.
-- The follower starts even if its outbox can't be made or locked. A second one then isn't kept out.
+  That's checked at the start, if the paths can be looked up within a second.
+- The follower starts even if its outbox can't be made or locked, or that takes over a second. A second
+  follower then isn't kept out.
 - The log's reader counts as stalled once one line has waited 2 seconds for it. Only the newest 10,000
   lines are then kept. A reader that's only slow loses none, however much memory that takes.
 - A stop waits up to a second for the log's last lines, and not at all for a stalled reader. Lines that

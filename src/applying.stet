@@ -26,6 +26,7 @@ pub type Applier {
   pub readonly written: Choice? = none,
   // What the inverter had when it was last read or written.
   pub readonly held: Held = :unknown,
+  pub readonly has_tried: Bool = false,
   is_overwritten: Bool = false,
   has_hung: Bool = false,
   write_alarm: Alarm,
@@ -112,6 +113,7 @@ pub fn Applier.apply(edit self, choice: Choice) {
 
   @in_force = none
   @held = :unknown
+  @has_tried = true
   match Inverter.set_limit(choice.limit()) {
     :done => {}
     :failed(reason) => return @write_alarm.raise(reason)
@@ -146,6 +148,12 @@ pub fn Applier.lower_to(edit self, choice: Choice) -> Bool {
 
   @apply(choices.lower(@written, choice))
   @in_force is not none
+}
+
+// Whether the fixed limit is due while the envelopes aren't known. It could lift a lower limit, so
+// it takes a higher one or none. Once it has been tried, it's seen through to its acknowledgement.
+pub fn Applier.needs_fixed(self, fixed_limit: Watts) -> Bool {
+  @has_tried or @held is :no_limit or (@held is :limit(found) and found > fixed_limit)
 }
 
 fn stamp(choice: Choice) -> Acknowledgement {

@@ -4,6 +4,7 @@ import cores
 import logging
 import tasks
 import ./acknowledging { Backlog, Outbox, Unsent }
+import ./alarms { Alarm }
 import ./applying { Applier, Inverter }
 import ./choices { Choice }
 import ./drop_folder
@@ -12,6 +13,9 @@ import ./log_queue { LineQueue, QueuedLog, Unwritten }
 import ./published { Latest, Published }
 import ./watching { Watcher }
 
+// How long the start, or a stop, waits for the drop folder to be read.
+const reading_patience = 5s
+
 // How long a stop keeps trying to write the last limit, and then how long it waits for the outbox.
 const stop_patience = 20s
 
@@ -19,7 +23,7 @@ const stop_patience = 20s
 const log_patience = 1s
 
 // Follows the envelopes in `drop` until the task is canceled, and then ends the program.
-pub fn follow(drop: Path, fixed_limit: Watts) -> never {
+pub fn follow(drop: Path, fixed_limit: Watts, started: MonotonicTime) -> never {
   // No acknowledgement is sent until the inverter has taken its limit. That follows from the claims
   // of these two functions and of the backlog between them, which nothing else can get around.
   claim never uses Unsent.add except [Applier.apply]
@@ -36,7 +40,7 @@ pub fn follow(drop: Path, fixed_limit: Watts) -> never {
   // the log each have their own. The program quits even if they hang.
   with Published = Latest.new(), Unsent = Backlog.new(), Unwritten = LineQueue.new() {
     cores.each(4, thread => match thread {
-      0 => with Log = QueuedLog {} { quit_when_sent(keep_limit(fixed_limit)) }
+      0 => with Log = QueuedLog {} { quit_when_sent(keep_limit(fixed_limit, started)) }
       1 => with Log = QueuedLog {} { tasks.uncanceled(forever, () => keep_publishing(drop)) }
       2 => with Log = QueuedLog {} { tasks.uncanceled(forever, acknowledging.keep_acknowledging) }
       else => tasks.uncanceled(forever, log_queue.keep_writing)
@@ -72,26 +76,58 @@ fn keep_publishing(drop: Path) {
 }
 
 // Returns false if the last limit was still unwritten at the stop.
-fn keep_limit(fixed_limit: Watts) -> Bool {
+fn keep_limit(fixed_limit: Watts, started: MonotonicTime) -> Bool {
   // It never touches the drop folder or the outbox, which may hang.
   claim never uses files except [Inverter]
   claim never uses Outbox
 
-  // Nothing is chosen until the folder has been read.
-  claim before choose_now { published.wait_for_first returned _ }
+  // No limit is raised until the folder has been read.
+  claim before follow_envelopes { published.wait_for_first returned true }
 
   // Only these write a limit, each with the site's fixed limit, and the stop has the last word.
-  claim never uses Inverter except [follow_envelopes, stop]
+  claim never uses Inverter except [await_first_reading, follow_envelopes, stop]
+  claim before await_first_reading(_, fallback) { fallback == fixed_limit and stop never called }
   claim before follow_envelopes(_, fallback) { fallback == fixed_limit and stop never called }
   claim before stop(_, fallback) { fallback == fixed_limit }
   claim last stop returned is_saved and result == is_saved
 
-  // Even a stop needs the envelopes, since the fixed limit could be more than the utility allows.
-  tasks.uncanceled(forever, published.wait_for_first)
   var applier = Applier.new()
-  follow_envelopes(edit applier, fixed_limit)
+  if await_first_reading(edit applier, fixed_limit, started) {
+    follow_envelopes(edit applier, fixed_limit)
+  }
+
   logging.info("stopping")
   tasks.uncanceled(forever, () => stop(edit applier, fixed_limit))
+}
+
+// Returns false if the task is canceled first. If the reading is late, an old limit is held to the
+// fixed one meanwhile.
+fn await_first_reading(edit applier: Applier, fixed_limit: Watts, started: MonotonicTime) -> Bool {
+  claim result == published.wait_for_first returned true
+  claim before Inverter.set_limit(limit) { only_lowers(limit, fixed_limit) }
+
+  var alarm = Alarm.new("first-reading"), time = reading_patience - clock.since(started)
+  while not published.wait_for_first(time) {
+    applier.check()
+    if tasks.is_canceled() { return false }
+
+    alarm.raise("it hasn't ended after {reading_patience}")
+    if applier.needs_fixed(fixed_limit) {
+      _ = tasks.uncanceled(forever, () => applier.lower_to(:fixed(fixed_limit)))
+    }
+
+    time = time_to_next_second(Clock.now())
+  }
+
+  alarm.clear()
+  true
+}
+
+// Whether this limit is no more than the fixed one, or than any that has just been read back.
+spec fn only_lowers(limit: Watts, fixed_limit: Watts) -> Bool {
+  limit <= fixed_limit
+    and last Inverter.read_limit returned answer
+    and if answer is :exactly(found) | :roughly(found) { limit <= found }
 }
 
 // Keeps the inverter at the limit that applies now, until the task is canceled.
@@ -133,42 +169,64 @@ spec fn is_wanted(limit: Watts) -> Bool {
   is_fresh and last choose_now returned (chosen, _, _) and limit == chosen.limit()
 }
 
-// Leaves the lowest of the chosen limit, the fixed one and the inverter's own. Returns false if
-// that couldn't be written.
+// Leaves the lowest of the chosen limit, the fixed one and the inverter's own. It does so at once,
+// and again when the folder has been read. Returns false if that couldn't be written.
 fn stop(edit applier: Applier, fixed_limit: Watts) -> Bool {
-  // It starts from a fresh choice, with the site's fixed limit.
+  // Each choice is fresh, and is made with the site's fixed limit.
   claim before choose_now(fallback) { fallback == fixed_limit }
   claim before choices.choose_at_stop(from, fallback) {
     fallback == fixed_limit and last choose_now returned (chosen, _, _) and from == chosen
   }
 
+  // It writes only such a choice, the fixed limit or 0, and never raises the limit.
   claim never uses Inverter.set_limit except [Applier.lower_to]
-  claim before Applier.lower_to(_, choice) { choices.choose_at_stop returned choice }
-
-  // It never writes more than the fixed limit, or than it has just read back.
-  claim before Inverter.set_limit(limit) {
-    limit <= fixed_limit
-      and last Inverter.read_limit returned answer
-      and if answer is :exactly(found) | :roughly(found) { limit <= found }
+  claim before Applier.lower_to(_, choice) {
+    choices.choose_at_stop returned choice or choice == :fixed(fixed_limit) or choice == :fixed(0)
   }
 
-  // It reports success only if it has left no more than the fixed limit and the last choice.
+  claim before Inverter.set_limit(limit) { only_lowers(limit, fixed_limit) }
+
+  // It reports success only if it has left no more than the fixed limit and each of its choices.
   claim result or Inverter.set_limit called
   claim if result {
     applier.held is :limit(left)
       and left <= fixed_limit
-      and last choose_now returned (chosen, _, _)
-      and left <= chosen.limit()
+      and every choose_now returned made { left <= made.0.limit() }
   }
 
-  (current, _, _) = choose_now(fixed_limit)
-  last_choice = choices.choose_at_stop(current, fixed_limit)
   began = Clock.monotonic()
+  var wanted: Choice? = none, alarm = Alarm.new("last-reading")
   loop {
+    invariant if wanted is some(choice) {
+      choice.limit() <= fixed_limit
+        and every choose_now returned made { choice.limit() <= made.0.limit() }
+    } else {
+      choose_now never called
+    }
+
+    is_read = Published.envelopes() is not none
+    is_late = not is_read and clock.since(began) >= reading_patience
+    if is_late { alarm.raise("it hasn't ended after {reading_patience}") }
+
     applier.check(applying.check_time)
-    if applier.lower_to(last_choice) { return true }
-    if clock.since(began) >= stop_patience { return false }
-    _ = tasks.sleep(1s)
+    if is_read {
+      (current, _, _) = choose_now(fixed_limit)
+      wanted = choices.lower(wanted, choices.choose_at_stop(current, fixed_limit))
+    } else if applier.needs_fixed(fixed_limit) {
+      wanted = choices.lower(wanted, :fixed(fixed_limit))
+    } else if is_late and applier.held is :unknown {
+      // With nothing to go by, only 0 is sure to raise nothing and to be within the fixed limit.
+      wanted = :fixed(0)
+    }
+
+    is_saved = if wanted is some(choice) { applier.lower_to(choice) } else { true }
+    if not is_read and not is_late {
+      _ = published.wait_for_first(min(reading_patience - clock.since(began), 1s))
+    } else if is_saved or clock.since(began) >= stop_patience {
+      return is_saved
+    } else {
+      _ = tasks.sleep(1s)
+    }
   }
 }
 

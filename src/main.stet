@@ -1,8 +1,10 @@
 // follower --drop FOLDER --control FILE --outbox FOLDER --fixed-limit WATTS
 import cli
+import cores
 import io
 import runtime
 import sockets
+import tasks
 import ./acknowledging { Outbox }
 import ./applying { Inverter }
 import ./envelopes { Watts }
@@ -26,6 +28,9 @@ claim never uses OutboxFolder.send except [follower.follow]
 
 // How long a stop may take to write the last limit and its acknowledgement.
 const stop_grace = 1m
+
+// How long each call on a file may take before the follower starts without its answer.
+const lookup_time = 1s
 
 // Keeps an inverter's export limit at the utility's envelope that covers now.
 data Options {
@@ -55,19 +60,21 @@ fn run(options: Options) -> u8 {
   claim before ControlFile.set_limit(file, _) { file.path == options.control.path() }
   claim before OutboxFolder.send(folder, _) { folder.path == options.outbox.path() }
 
+  started = Clock.monotonic()
   drop = options.drop.path()
   control = options.control.path()
   outbox = options.outbox.path()
 
   // Otherwise the follower would find its own files among the envelopes.
-  if is_inside(control, drop) or is_inside(outbox, drop) {
+  is_mixed = promptly(() => is_inside(control, drop) or is_inside(outbox, drop)) catch _ { false }
+  if is_mixed {
     return io.report(2, "follower: --control and --outbox have to be outside the drop folder")
   }
 
   // A broken outbox mustn't prevent a start. It's logged when the first acknowledgement fails.
-  io.make_folders(outbox) catch _ {}
-  _lock = some(io.lock("{outbox}/", 0s)) catch e {
-    if e.reason is :busy {
+  promptly(() => io.make_folders(outbox)) catch _ {}
+  _lock = some(promptly(() => io.lock("{outbox}/", 0s))) catch e {
+    if e is io.Error { reason: :busy, .. } {
       return io.report(1, "follower: another follower is using {outbox.display()}")
     }
 
@@ -76,12 +83,13 @@ fn run(options: Options) -> u8 {
 
   runtime.use_json_log()
   with Inverter = ControlFile { path: control }, Outbox = OutboxFolder { path: outbox } {
-    _ = sockets.until_signal([:int, :term, :hup], stop_grace, () => {
-      follower.follow(drop, options.fixed_limit)
-    })
-
-    panic("following ends the program")
+    follower.follow(drop, options.fixed_limit, started)
   }
+}
+
+// An old limit may be in force, so a disk that hangs mustn't hold up the start.
+fn promptly<R: Owned, E>(call: concurrent fn() -> R fails E) -> R {
+  tasks.uncanceled(lookup_time, () => cores.without_blocking(call))
 }
 
 // A path that can't be looked up yet, as on a share that isn't mounted, passes for being outside.
@@ -91,5 +99,6 @@ fn is_inside(path: Path, folder: Path) -> Bool {
 
 fn main() -> u8 {
   options = cli.read<Options>("follower") catch e { return cli.report(e) }
-  run(options)
+  (exit_code, _) = sockets.until_signal([:int, :term, :hup], stop_grace, () => run(options))
+  exit_code
 }

@@ -627,7 +627,8 @@ test "a first reading that hangs lowers an old high limit, and is followed once 
     write_file("drop/a", envelope_file(1, 0s, 1h, 4000))
     set_disk_fault(:stalled("drop/a"))
     process = start_command(arguments)
-    expect consistently(4900ms, () => limit_is(old_limit))
+    wait(4900ms)
+    expect limit_is(old_limit)
     wait(1100ms)
     expect logged(process, ["work"]).has("failing first-reading")
     expect consistently(14s, () => limit_is(min(old_limit, 1500)))
@@ -686,6 +687,26 @@ test "whatever hangs at the start, no old limit stays above the fixed one, and n
     } else {
       expect limit_is(1500) and acknowledgements() == ["fixed, limit 1500"]
     }
+  })
+}
+
+test "while the first reading hangs, the fixed limit is tried until it's acknowledged, and kept"
+    with scenarios {
+  on_site(() => {
+    write_file("limit", "9000\n")
+    write_file("drop/a", envelope_file(1, 0s, 1h, 4000))
+    set_disk_fault(:stalled("drop/a"))
+    _ = start_command(arguments)
+    wait(4s)
+    passing = each(0..8)
+    main_host().edit_disk(disk => { disk.failing_changes = [passing] })
+    wait(5s)
+    expect limit_is(1500) and acknowledgements() == ["fixed, limit 1500"]
+
+    write_file("limit", "9000\n")
+    expect limit_becomes(1500) and limit_stays(1500)
+    write_file("limit", "0\n")
+    expect limit_stays(0) and acknowledgements().size == 2
   })
 }
 

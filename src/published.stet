@@ -29,8 +29,9 @@ fn Latest.replace(edit self, take list: List<Envelope>) {
   changed.wake_all()
 }
 
-pub fn wait_for_first() {
-  _ = changed.wait_until(test: () => Published.envelopes() is not none)
+// Returns false if the first reading hasn't ended after `time`.
+pub fn wait_for_first(time: Duration) -> Bool {
+  changed.wait_until(time, () => Published.envelopes() is not none)
 }
 
 // Waits until the envelopes differ from `known`, or `time` has passed.
