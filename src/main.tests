@@ -496,6 +496,21 @@ test "a stop lowers an outside limit that's higher, and leaves one that's lower"
   })
 }
 
+test "a stop counts an envelope that has just arrived, but only to lower the limit" with scenarios {
+  on_site(() => {
+    write_file("drop/a", envelope_file(1, 0s, 1h, 1000))
+    process = start_command(arguments)
+    expect limit_becomes(1000) and limit_stays(1000)
+    limit = each(0, 1200)
+    write_file("drop/b", envelope_file(2, 0s, 1h, limit))
+    wait(20ms)
+    process.signal(:term)
+    expect process.wait_for_exit(1s) == 0 and limit_is(min(limit, 1000))
+    expect acknowledgements().join("; ")
+      == if limit == 0 { "issue 1, limit 1000; issue 2, limit 0" } else { "issue 1, limit 1000" }
+  })
+}
+
 test "a stop while the folder is being read leaves a low limit in force" with scenarios {
   on_site(() => {
     write_file("drop/a", envelope_file(1, 0s, 1h, 0))
