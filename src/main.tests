@@ -511,6 +511,73 @@ test "a stop counts an envelope that has just arrived, but only to lower the lim
   })
 }
 
+test "however and whenever an envelope arrives before a stop, the limit that's left is within it"
+    with scenarios {
+  on_site(() => {
+    earlier = each(1000, 9000)
+    write_file("drop/a", envelope_file(1, 0s, 1h, earlier))
+    process = start_command(arguments)
+    wait(each(20ms, 2s))  // The first reading is still under way, or long over.
+    envelope = envelope_file(2, 0s, 1h, 500)
+    match each("new", "in place", "deep", "unreported", "busy") {
+      "new" => write_file("drop/b", envelope)
+      "in place" => write_file("drop/a", envelope)
+      "deep" => write_file("drop/2027/01/b", envelope)
+      "unreported" => main_host().edit_disk(disk => { disk.files["drop/b"] = envelope.bytes })
+      else => {
+        for _ in 0..8 {
+          write_file("drop/download", "more")
+          wait(20ms)
+        }
+
+        write_file("drop/b", envelope)
+      }
+    }
+
+    wait(each(0ms, 20ms, 55ms, 110ms))
+    process.signal(:term)
+    expect process.wait_for_exit(1s) == 0 and limit_is(500)
+    expect acknowledgements().last() == "issue 2, limit 500"
+  })
+}
+
+test "whichever calls to the disk fail during a stop, it counts an envelope that has just arrived"
+    with scenarios {
+  on_site(() => {
+    write_file("drop/a", envelope_file(1, 0s, 1h, 1000))
+    process = start_command(arguments)
+    expect limit_becomes(1000) and limit_stays(1000)
+    write_file("drop/b", envelope_file(2, 0s, 1h, 0))
+    failing = [each(0..30)] + List.filled(each(0, 3), 0)
+    main_host().edit_disk(disk => { disk.failing_calls = failing })
+    process.signal(:term)
+    expect process.wait_for_exit(10s) == 0
+    main_host().edit_disk(disk => disk.failing_calls.clear())
+    expect limit_is(0) and acknowledgements() == ["issue 1, limit 1000", "issue 2, limit 0"]
+  })
+}
+
+test "a stop lowers the limit at once, and then waits up to 5 seconds for its reading"
+    with scenarios {
+  on_site(() => {
+    write_file("drop/a", envelope_file(1, 0s, 1h, 9000))
+    process = start_command(arguments)
+    expect limit_becomes(9000) and limit_stays(9000)
+    set_disk_fault(:stalled("drop/a"))
+    write_file("drop/b", envelope_file(2, 0s, 1h, 0))
+    wait(each(0ms, 1s))
+    process.signal(:term)
+    wait(100ms)
+    expect limit_is(1500)
+
+    wait(4500ms)
+    is_in_time = each(true, false)
+    if is_in_time { set_disk_fault(:ok) }
+    expect process.wait_for_exit(600ms) == 0 and limit_is(if is_in_time { 0 } else { 1500 })
+    expect logged(process, ["work"]).has("failing last-reading") == not is_in_time
+  })
+}
+
 test "a stop while the folder is being read leaves a low limit in force" with scenarios {
   on_site(() => {
     write_file("drop/a", envelope_file(1, 0s, 1h, 0))
