@@ -48,8 +48,8 @@
   dropped only once two readings in a row have missed it.
 - A new issue with the same limit is a change, and so is the first choice after each start. So the
   utility may get more than one acknowledgement of an issue. An envelope that's never applied gets none.
-- A stop doesn't finish a reading that's under way, except the first. So it may miss an envelope that
-  has only just arrived.
+- A stop finishes any reading that's under way, and then reads the folder again, all within its 5
+  seconds. An issue that it finds is only written and acknowledged if its limit is lower.
 - The control file is restored unless it holds exactly the limit and a newline. But a number with
   other spacing still counts as a limit that mustn't be raised. For the fixed limit, `restored` gives
   `fixed` as the issue.

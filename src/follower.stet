@@ -34,6 +34,7 @@ pub fn follow(drop: Path, fixed_limit: Watts, started: MonotonicTime) -> never {
   claim before keep_limit(fallback) { fallback == fixed_limit }
   claim before drop_folder.read_all(folder) { folder == drop }
   claim never uses Published.replace except [keep_publishing]
+  claim never uses Published.finish except [keep_publishing]
   claim never uses Inverter except [keep_limit]
 
   // A call on a file blocks its thread for as long as it takes, so the drop folder, the outbox and
@@ -41,7 +42,7 @@ pub fn follow(drop: Path, fixed_limit: Watts, started: MonotonicTime) -> never {
   with Published = Latest.new(), Unsent = Backlog.new(), Unwritten = LineQueue.new() {
     cores.each(4, thread => match thread {
       0 => with Log = QueuedLog {} { quit_when_sent(keep_limit(fixed_limit, started)) }
-      1 => with Log = QueuedLog {} { tasks.uncanceled(forever, () => keep_publishing(drop)) }
+      1 => with Log = QueuedLog {} { keep_publishing(drop) }
       2 => with Log = QueuedLog {} { tasks.uncanceled(forever, acknowledging.keep_acknowledging) }
       else => tasks.uncanceled(forever, log_queue.keep_writing)
     })
@@ -68,11 +69,35 @@ fn keep_publishing(drop: Path) {
 
   claim before Watcher.wait { Published.replace.calls.size > Watcher.wait.calls.size }
 
-  var watcher = Watcher.start(drop)
-  loop {
-    Published.replace(watcher.envelopes())
-    watcher.wait(1s)
+  // It's only called final once the stop's own reading is complete, and has been published.
+  claim before Published.finish {
+    is_published = after Watcher.read_at_stop returned _ {
+      last Watcher.envelopes returned read
+        and last Published.replace(list) returned _
+        and list == read
+    }
+
+    is_published and last Watcher.read_at_stop returned true
   }
+
+  var watcher = tasks.uncanceled(forever, () => Watcher.start(drop))
+  Published.replace(watcher.envelopes())
+  while not tasks.is_canceled() {
+    watcher.wait(1s)
+    Published.replace(watcher.envelopes())
+  }
+
+  // An envelope that came just before the stop may not have been reported yet.
+  tasks.uncanceled(forever, () => {
+    loop {
+      is_complete = watcher.read_at_stop()
+      Published.replace(watcher.envelopes())
+      if is_complete { break }
+      _ = tasks.sleep(1s)
+    }
+  })
+
+  Published.finish()
 }
 
 // Returns false if the last limit was still unwritten at the stop.
@@ -170,7 +195,7 @@ spec fn is_wanted(limit: Watts) -> Bool {
 }
 
 // Leaves the lowest of the chosen limit, the fixed one and the inverter's own. It does so at once,
-// and again when the folder has been read. Returns false if that couldn't be written.
+// and again when the folder has been read afresh. Returns false if that couldn't be written.
 fn stop(edit applier: Applier, fixed_limit: Watts) -> Bool {
   // Each choice is fresh, and is made with the site's fixed limit.
   claim before choose_now(fallback) { fallback == fixed_limit }
@@ -204,12 +229,12 @@ fn stop(edit applier: Applier, fixed_limit: Watts) -> Bool {
       choose_now never called
     }
 
-    is_read = Published.envelopes() is not none
+    is_read = Published.is_final()
     is_late = not is_read and clock.since(began) >= reading_patience
     if is_late { alarm.raise("it hasn't ended after {reading_patience}") }
 
     applier.check(applying.check_time)
-    if is_read {
+    if is_read or Published.envelopes() is not none {
       (current, _, _) = choose_now(fixed_limit)
       wanted = choices.lower(wanted, choices.choose_at_stop(current, fixed_limit))
     } else if applier.needs_fixed(fixed_limit) {
@@ -221,7 +246,7 @@ fn stop(edit applier: Applier, fixed_limit: Watts) -> Bool {
 
     is_saved = if wanted is some(choice) { applier.lower_to(choice) } else { true }
     if not is_read and not is_late {
-      _ = published.wait_for_first(min(reading_patience - clock.since(began), 1s))
+      published.wait_for_final(min(reading_patience - clock.since(began), 1s))
     } else if is_saved or clock.since(began) >= stop_patience {
       return is_saved
     } else {

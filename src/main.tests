@@ -570,10 +570,11 @@ test "a stop lowers the limit at once, and then waits up to 5 seconds for its re
     wait(100ms)
     expect limit_is(1500)
 
-    wait(4500ms)
+    // The simulator takes up to a second to resume a stalled call.
+    wait(3500ms)
     is_in_time = each(true, false)
     if is_in_time { set_disk_fault(:ok) }
-    expect process.wait_for_exit(600ms) == 0 and limit_is(if is_in_time { 0 } else { 1500 })
+    expect process.wait_for_exit(1600ms) == 0 and limit_is(if is_in_time { 0 } else { 1500 })
     expect logged(process, ["work"]).has("failing last-reading") == not is_in_time
   })
 }

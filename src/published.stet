@@ -4,10 +4,11 @@ import ./envelopes { Envelope }
 
 const changed = tasks.Notify.new()
 
-pub locked port Published = Latest { envelopes, replace }
+pub locked port Published = Latest { envelopes, replace, is_final, finish }
 
-// The list is none until the first reading has ended.
-pub type Latest { pub readonly list: List<Envelope>? = none }
+// The list is none until the first reading has ended. It's final once a reading that began after
+// the stop has ended.
+pub type Latest { pub readonly list: List<Envelope>? = none, has_finished: Bool = false }
 
 pub fn Latest.new() -> Latest {
   claim result.list is none
@@ -29,6 +30,13 @@ fn Latest.replace(edit self, take list: List<Envelope>) {
   changed.wake_all()
 }
 
+fn Latest.is_final(self) -> Bool { @has_finished }
+
+fn Latest.finish(edit self) {
+  @has_finished = true
+  changed.wake_all()
+}
+
 // Returns false if the first reading hasn't ended after `time`.
 pub fn wait_for_first(time: Duration) -> Bool {
   changed.wait_until(time, () => Published.envelopes() is not none)
@@ -38,3 +46,5 @@ pub fn wait_for_first(time: Duration) -> Bool {
 pub fn wait_for_change(known: [Envelope], time: Duration) {
   _ = changed.wait_until(time, () => Published.envelopes() is some(list) and list != known)
 }
+
+pub fn wait_for_final(time: Duration) { _ = changed.wait_until(time, () => Published.is_final()) }

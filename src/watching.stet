@@ -52,10 +52,28 @@ pub fn Watcher.envelopes(self) -> List<Envelope> {
 pub fn Watcher.wait(edit self, time: Duration) {
   claim @contents.offers == old @contents.offers or @is_freshly_read()
 
-  if clock.since(@restarted_at) >= restart_interval { return @restart() }
+  is_stale = clock.since(@restarted_at) >= restart_interval
+  has_changed = not is_stale and @sees_change(time)
+  if tasks.is_canceled() { return }
 
-  has_changed = @sees_change(time)
-  if @watch is none { @restart() } else if has_changed or @contents.needs_retry { @read_folder() }
+  // A stop doesn't interrupt a reading, which may be about to find a new envelope.
+  tasks.uncanceled(forever, () => {
+    if is_stale or @watch is none {
+      @restart()
+    } else if has_changed or @contents.needs_retry {
+      @read_folder()
+    }
+  })
+}
+
+// Reads the folder whether or not a change was reported. Returns false if part of it couldn't be
+// read, for a reason that may pass.
+pub fn Watcher.read_at_stop(edit self) -> Bool {
+  claim Watcher.read_once called
+  claim @contents.offers == old @contents.offers or @is_freshly_read()
+
+  @read_folder()
+  @contents.unreadable.is_empty() or not @contents.needs_retry
 }
 
 // Whether it offers every envelope that the latest reading found, and none that no reading found.

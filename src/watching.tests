@@ -165,6 +165,20 @@ test "a stop at any point in a reading loses no envelope" {
   expect watcher.issues() == [1] and not Log.lines.any(line => line.contains("failing"))
 }
 
+test "a stop's reading is only incomplete if it may yet find more" {
+  var watcher = watcher_with_issue_1()
+  match each("passing error", "denied file", "missing folder") {
+    "passing error" => {
+      Fs.read.answer_next(:failed(:other))
+      expect not watcher.read_at_stop()
+    }
+    "denied file" => file_details.chmod("drop/a", 0)
+    else => io.remove_tree("drop")
+  }
+
+  expect watcher.read_at_stop()
+}
+
 test "the last change of a burst of any length is picked up by the next wait" {
   var watcher = watcher_with_issue_1()
   burst = 10ms * each(1..60)

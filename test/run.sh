@@ -98,5 +98,15 @@ limit_is 7000
 
 kill -TERM $follower
 wait $follower
-trap - EXIT
 limit_is 1500
+
+# A stop counts an envelope that has only just arrived.
+"$PROGRAM" --drop drop --control limit --outbox outbox --fixed-limit 1500 2> log &
+follower=$!
+wait_for limit_is 7000
+envelope 21 0 > drop/just-in-time
+kill -TERM $follower
+wait $follower
+trap - EXIT
+limit_is 0
+acknowledged 'issue 21'
