@@ -219,6 +219,12 @@ fn stop(edit applier: Applier, fixed_limit: Watts) -> Bool {
       and every choose_now returned made { left <= made.0.limit() }
   }
 
+  // Unless it logs a failure, its last choice is made after its own reading has been published.
+  claim {
+    is_fresh = after Published.is_final returned true { choose_now called }
+    Alarm.raise called or (last Published.is_final returned true and is_fresh)
+  }
+
   began = Clock.monotonic()
   var wanted: Choice? = none, alarm = Alarm.new("last-reading")
   loop {

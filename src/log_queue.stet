@@ -39,6 +39,15 @@ fn LineQueue.add(edit self, take line: LogLine, now: MonotonicTime) {
 
 // Returns what to write next. The writer calls this as soon as it has written the last one.
 fn LineQueue.next(edit self, now: MonotonicTime) -> Entry? {
+  // What leaves the queue is written or counted, and the wait for the reader starts afresh.
+  claim @writing_since == if result is none { none } else { some(now) }
+  claim (old @lines).size + old @dropped
+    == @lines.size + @dropped + match result {
+      some(:line(_)) => 1
+      some(:dropped(count)) => count
+      none => 0
+    }
+
   @writing_since = now
   if @dropped > 0 { return :dropped(replace(edit @dropped, 0)) }
   if @lines.pop_front() is some(line) { return :line(line) }
