@@ -62,7 +62,7 @@ exec 3<&-
 rm drop/first drop/second limit
 add_junk 50000
 start whole
-wait_for 20 limit_is 1500
+wait_for 20 grep -q '"msg":"fallback"' whole
 stop
 [ "$(grep -c '"msg":"rejected"' whole)" = 50000 ] || fail "a file's log is incomplete"
 if grep '"msg":"dropped"' whole; then exit 1; fi

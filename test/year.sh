@@ -42,4 +42,5 @@ if [ "$(cat limit)" != 0 ]; then
   exit 1
 fi
 
-if grep -v '"file":"364/new"' log | grep -e rejected -e failing; then exit 1; fi
+# On a slow machine, a reading may rightly be logged as late.
+if grep -v -e '"file":"364/new"' -e "it hasn't ended after 5s" log | grep -e rejected -e failing; then exit 1; fi
