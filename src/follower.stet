@@ -106,7 +106,7 @@ fn keep_limit(fixed_limit: Watts, started: MonotonicTime) -> Bool {
   claim never uses files except [Inverter]
   claim never uses Outbox
 
-  // No limit is raised until the folder has been read.
+  // The only code that can raise a limit waits until the folder has been read.
   claim before follow_envelopes { published.wait_for_first returned true }
 
   // Only these write a limit, each with the site's fixed limit, and the stop has the last word.
