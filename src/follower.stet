@@ -203,10 +203,12 @@ fn stop(edit applier: Applier, fixed_limit: Watts) -> Bool {
     fallback == fixed_limit and last choose_now returned (chosen, _, _) and from == chosen
   }
 
-  // It writes only such a choice, the fixed limit or 0, and never raises the limit.
+  // It asks only for such a choice, the fixed limit or, after a failure, 0. It raises no limit.
   claim never uses Inverter.set_limit except [Applier.lower_to]
   claim before Applier.lower_to(_, choice) {
-    choices.choose_at_stop returned choice or choice == :fixed(fixed_limit) or choice == :fixed(0)
+    choices.choose_at_stop returned choice
+      or choice == :fixed(fixed_limit)
+      or (choice == :fixed(0) and Alarm.raise called)
   }
 
   claim before Inverter.set_limit(limit) { only_lowers(limit, fixed_limit) }
