@@ -38,3 +38,24 @@ test "a quiet log isn't taken for a stalled one" {
   resume_writer()
   expect Log.lines.size == 12_001
 }
+
+test "with several tasks logging at once, each one's lines are all written, and in order" {
+  simulate(
+    () => tasks.cancel_when(() => {
+      tasks.each_index(
+        3,
+        task => for number in 0..3 {
+          Unwritten.add("task {task} line {number}", Clock.monotonic())
+          _ = tasks.sleep(1ms)
+        },
+      )
+
+      wait_until_written(1h)
+    }, keep_writing)
+  )
+
+  for task in 0..3 {
+    expect Log.lines.filter(line => line.starts_with("task {task}"))
+      == [0, 1, 2].map(number => "task {task} line {number}")
+  }
+}

@@ -818,16 +818,15 @@ test "whatever fails, no acknowledgement is ahead of the limit, and a restart ca
     write_file("drop/a", envelope_file(1, -1000h, 1000h, 5000))
     write_file("drop/unfinished", envelope_file(3, -1000h, 1000h, 9000).trim_suffix("end\n"))
     write_file("limit", "1500\n")
-    log = simulate(() => {
+    simulate(() => {
       process = start_command(arguments)
       wait(500ms)
       process.signal(:kill)
       _ = process.wait_for_exit(1m)
-      process.stderr()
     })
 
-    // The fixed limit is rightly put back after SIGTERM.
-    may_fall_back = log.contains(`"msg":"stopping"`)
+    // The fixed limit is rightly put back after SIGTERM, whose log line a crash may lose.
+    may_fall_back = Signals.received returned :ok(_)
     expect limit_is(1500) or limit_is(5000)
     if acknowledgements().has("issue 1, limit 5000") and not may_fall_back { expect limit_is(5000) }
 
