@@ -1,26 +1,32 @@
 # Notes
 
 ## Open questions
-- **What should a stop leave if it has read neither the drop folder nor the control file?** It writes
-  0 W, acknowledged as `fixed` with `limit 0`, since no other limit is sure to keep rule 5. Before a
-  stop, such a file is left alone.
-- **May a stop lose log lines if the reader is slow, but not stalled?** The log mustn't delay a stop, so
-  it gets one second for its last lines, and the rest are lost with no `dropped` line.
+- **Should an envelope survive a clock that's more than a day ahead?** It leaves the store as soon as
+  the clock reads a day past its window, since a jump can't be told from a clock that's being put right.
+  If the clock then goes back, the envelope only counts again if its file is still there.
+- **Is a missing store that can't be made empty, or unreadable?** It counts as unreadable, since it may
+  be on a disk that isn't mounted yet. So nothing above the fixed limit is applied until it can be made.
 
 ## Rules that always hold
-1. While envelopes cover now, my limit is that of the highest-numbered issue among them.
-2. When no envelope covers now, my limit is the site's fixed limit.
-3. A file without its closing line never sets my limit.
+1. While envelopes that aren't canceled cover now, my limit is that of the highest-numbered issue among
+   them. Until my store has been read, the fixed limit takes the place of a higher one.
+2. When no such envelope covers now, my limit is the site's fixed limit.
+3. A file without its closing line never sets my limit, is never kept, and cancels nothing.
 4. The utility never gets an acknowledgement before its limit has reached the control file.
 5. Stopping the follower never lets me export more, and never leaves me above the fixed limit, as
    long as the control file can be written.
 6. Nothing that happens to the log keeps a limit from the inverter.
+7. Once the utility has a receipt, I never forget that envelope before it ends, or that cancellation,
+   as long as the store can be read.
+8. Nothing that happens while saving to the store keeps a limit from the inverter.
 
 ## Other rules
 - An envelope's limit may be above the fixed limit.
 - A later issue replaces an earlier one only where their windows overlap. The earlier one applies again
-  if the later one ends first, or its file is removed.
-- If two files have the same issue number and both cover now, the lower limit wins.
+  if the later one ends first or is canceled, or, without a store, if its file is removed.
+- If two envelopes have the same issue number and both cover now, the lower limit wins.
+- A cancellation withdraws every envelope of its issue, whichever came first. Without a store, it counts
+  while its file is there, and the rules here for an envelope's file apply to its file too.
 - The drop folder may be of any depth. No new envelope counts while it's being read.
 - The follower never changes the drop folder. To drop a file means to ignore it.
 - Links, pipes and unreadable files below the drop folder are rejected, and the other files still count.
@@ -28,14 +34,16 @@
   comes back.
 - What couldn't be read, for a reason that may pass, is tried again every second.
 - A file that can't be read, or whose folder can't, keeps the envelope that was last read at that path,
-  until its window ends. So a high limit stays if its withdrawal can't be seen. That isn't remembered
-  across a restart.
-- While the drop folder is missing, the fixed limit applies.
+  until its window ends. So a high limit stays if its withdrawal can't be seen. Without a store, that
+  isn't remembered across a restart.
+- While the drop folder is missing, only what's kept counts. Without a store, the fixed limit applies.
 - The choice is made again at each whole second, and when the folder has changed. A change that Linux
   doesn't report, such as a mount, is found after about a minute.
 - While a reading is slow or hangs, the envelopes that were read before it begin and end on time. A new
   one counts once the reading ends. Such a hang is only logged at the start and at a stop.
-- While the first reading is late, the control file is checked every second, and is only ever lowered.
+- While the first reading is late, the control file is checked every second, and is only ever lowered:
+  to the fixed limit, or to the choice among kept envelopes if that's lower. One that can't be read is
+  left alone.
 - Renaming or moving an envelope within the drop folder doesn't change the limit: an envelope is
   dropped only once two readings in a row have missed it.
 - A new issue with the same limit is a change, and so is the first choice after each start. So the
@@ -46,17 +54,39 @@
   other spacing still counts as a limit that mustn't be raised. For the fixed limit, `restored` gives
   `fixed` as the issue.
 - A control file that isn't a regular file, or takes over a second to read, counts as unreadable.
+- If a stop can't read the control file, and hasn't read the drop folder or hasn't read the store, it
+  writes 0 W, acknowledged as `fixed` with `limit 0`. No other limit is sure to keep rule 5.
 - A lower limit that a stop finds in the control file is left as it is, and isn't acknowledged.
 - A write that fails is tried again every second. An outbox that fails or hangs doesn't delay a limit.
-- A stop keeps trying to write its limit for 20 seconds, and then waits as long for the outbox.
-  Acknowledgements that are still waiting then, or at a crash, are lost.
-- The outbox is made if it's missing. The control file and the outbox can't be inside the drop folder.
-  That's checked at the start, if the paths can be looked up within a second.
+- A stop keeps trying to write its limit for 20 seconds, and then waits as long for the outbox and the
+  store together. Acknowledgements that are still waiting then, or at a crash, are lost.
+- The outbox is made if it's missing. The control file and the outbox can't be inside the drop folder,
+  and the store can't be inside that or the outbox. That's checked at the start, if the paths can be
+  looked up within a second.
 - The lock is on the outbox. So a second follower can start if it has another outbox, or once the outbox
   folder has been taken away.
 - The follower starts even if its outbox can't be made or locked, or that takes over a second. A second
   follower then isn't kept out.
 - The log's reader counts as stalled once one line has waited 2 seconds for it. Only the newest 10,000
   lines are then kept. A reader that's only slow loses none, however much memory that takes.
-- A stop doesn't wait for a stalled reader. Log lines that are still waiting at the exit, or at a crash,
-  are lost.
+- A stop doesn't wait for a stalled reader, and gives a slow one a second. Log lines that are still
+  waiting at the exit, or at a crash, are lost, with no `dropped` line.
+
+With a store:
+- Each envelope that's read is kept, unless it's already over or canceled. It counts at once, whatever
+  becomes of its file. One that's found in the same reading as its cancellation isn't kept.
+- An envelope leaves the store a day after its window ends, even if it was canceled, but not before its
+  receipt has been written. A cancellation never leaves.
+- Each envelope or cancellation gets one receipt, once it's stored, even if it has ended or been canceled
+  by then. Envelopes are the same if their issue, window and limit are, however they're spelled.
+- A receipt that's unwritten at a crash or a stop is written after the next start, and `kept` or
+  `canceled` is logged again. One that was written, but not yet recorded in the store, is repeated.
+- A save that fails is tried again every second. One that hangs is logged after 5 seconds, and is
+  waited for, since it could otherwise overwrite a later one.
+- The first choice waits up to 5 seconds for the store. While it's still unread, it's left untouched,
+  there are no receipts, and what's read from the drop folder is remembered, to be stored later.
+- The store is one file in its folder. Other files there are ignored, and aren't damage.
+- The store is read only at the start, and isn't locked. If it's emptied or damaged after that, the next
+  save writes all of it again.
+- A stop's 5 seconds are also for a store that's still unread. It exits with 0 despite such a store if
+  there's nothing to keep.
