@@ -1,5 +1,5 @@
 // Which limit applies at a given moment.
-import ./envelopes { Envelope, Issue, Watts }
+import ./envelopes { Envelope, Issue, Notice, Watts }
 
 pub type Choice = fixed(Watts) | envelope(Envelope)
 
@@ -11,6 +11,31 @@ pub fn Choice.limit(self) -> Watts {
     :fixed(limit) => limit
     :envelope(envelope) => envelope.limit
   }
+}
+
+// Returns the envelopes that count.
+pub fn uncanceled(notices: [Notice]) -> List<Envelope> {
+  // An envelope counts exactly when no cancellation names its issue, before it or after it.
+  claim every envelope in result {
+    notices.has(:envelope(envelope)) and not notices.has(:cancellation(envelope.issue))
+  }
+
+  claim every notice in notices {
+    if notice is :envelope(envelope) {
+      result.has(envelope) or notices.has(:cancellation(envelope.issue))
+    }
+  }
+
+  var canceled = Set<Issue>(), counted = List<Envelope>()
+  for notice in notices {
+    if notice is :cancellation(issue) { canceled.add(issue) }
+  }
+
+  for notice in notices {
+    if notice is :envelope(envelope) and not canceled.has(envelope.issue) { counted.push(envelope) }
+  }
+
+  counted
 }
 
 pub fn covers(envelope: Envelope, now: Moment) -> Bool { envelope.from <= now < envelope.until }

@@ -33,6 +33,14 @@ test "the lower limit wins within one issue" {
   expect limit_at([sent(7, 0, 9, 900), sent(7, 0, 9, 300), sent(7, 0, 9, 600)], at(1)) == 300
 }
 
+test "a cancellation withdraws every envelope of its issue, wherever it comes, and no other" {
+  var notices = [sent(7, 0, 9, 900), sent(8, 0, 9, 0), sent(7, 9, 20, 300)].map(
+    envelope => Notice.envelope(envelope)
+  )
+  notices.insert(each(0..=3), :cancellation(7))
+  expect uncanceled(notices) == [sent(8, 0, 9, 0)]
+}
+
 // With so few values, issues often tie and windows often overlap.
 type Few = Int where 0 <= it <= 3
 

@@ -1,12 +1,12 @@
 // Reads every file below the drop folder. The utility fills it, so no link in it is followed.
 import io
 import system
-import ./envelopes { Envelope, Issue }
+import ./envelopes { Issue, Notice }
 
 // An envelope is five short lines. This keeps a stray download from filling the memory.
 const max_file_bytes = 4096
 
-pub data Offer { file: Text, envelope: Envelope }
+pub data Offer { file: Text, notice: Notice }
 pub data Rejected { file: Text, issue: Issue?, reason: LogLine }
 
 pub data Contents {
@@ -19,9 +19,9 @@ pub data Contents {
 }
 
 pub fn read_all(path: Path) -> Contents {
-  // Every envelope that's offered is one that the parser accepted.
+  // Every notice that's offered is one that the parser accepted.
   claim if succeeds {
-    every offer in result.offers { envelopes.parse returned offer.envelope }
+    every offer in result.offers { envelopes.parse returned offer.notice }
   }
 
   // The whole of this folder is listed, and each file in the list is read.
@@ -32,13 +32,11 @@ pub fn read_all(path: Path) -> Contents {
     }
   }
 
-  // The parser gets each file just as it was read, and no envelope that it accepts is left out.
+  // The parser gets each file just as it was read, and no notice that it accepts is left out.
   claim before envelopes.parse(parsed) { last io.Folder.read returned bytes and parsed == bytes }
   claim after io.Folder.read returned bytes { envelopes.parse(bytes) called }
   claim if succeeds {
-    every envelopes.parse returned envelope {
-      result.offers.any(offer => offer.envelope == envelope)
-    }
+    every envelopes.parse returned notice { result.offers.any(offer => offer.notice == notice) }
   }
 
   // A reading that's stopped partway never passes for the whole folder.
@@ -68,18 +66,18 @@ pub fn read_all(path: Path) -> Contents {
 }
 
 fn Contents.add_file(edit self, file: Str, bytes: [u8]) {
-  // A file without its closing line adds no envelope.
+  // A file without its closing line adds no envelope and no cancellation.
   claim if not bytes.trim_end().ends_with("\nend") { @offers == old @offers }
 
   // No file is passed over: each one is either offered or rejected.
   claim @offers.size + @rejected.size == (old @offers).size + (old @rejected).size + 1
 
-  envelope = envelopes.parse(bytes) catch problem {
+  notice = envelopes.parse(bytes) catch problem {
     @rejected.push(Rejected { file, issue: envelopes.named_issue(bytes), reason: problem.message })
     return
   }
 
-  @offers.push(Offer { file, envelope })
+  @offers.push(Offer { file, notice })
 }
 
 fn Contents.add_unreadable(edit self, file: Str, reason: system.FsError) {

@@ -1,6 +1,7 @@
 import file_details
 import io
 import system { FakeDisk }
+import ./choices
 
 with Fs, Disk, FileInfo, FileControl = FakeDisk.new()
 
@@ -9,7 +10,10 @@ fn envelope_file(issue: Issue) -> Text {
 }
 
 fn put(path: Str, text: Str) { Fs.files[path] = text.bytes }
-fn Contents.issues(self) -> List<Issue> { @offers.map(offer => offer.envelope.issue).sorted() }
+
+fn Contents.issues(self) -> List<Issue> {
+  choices.uncanceled(@offers.map(offer => offer.notice)).map(envelope => envelope.issue).sorted()
+}
 
 expect read_all("drop") fails io.Error { reason: :missing, .. }
 

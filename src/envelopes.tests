@@ -5,12 +5,12 @@ const sample = "issue 42\nfrom 2027-01-07T10:00:00Z\nuntil 2027-01-07T10:30:00Z\
 fn moment(text: Str) -> Moment { time.parse(text) else panic("the test's time is valid") }
 
 test "an envelope is read" {
-  expect parse(sample) == Envelope {
+  expect parse(sample) == :envelope(Envelope {
     issue: 42,
     from: moment("2027-01-07T10:00:00Z"),
     until: moment("2027-01-07T10:30:00Z"),
     limit: 3500,
-  }
+  })
 }
 
 test "line endings, a byte order mark and time zones don't change it" {
@@ -59,13 +59,33 @@ test "any issue, window and limit read back" (issue: Issue, start: u32, length: 
   from = Moment.from_seconds(Int(start))
   until = from + 1s * (Int(length) + 1)
   expect parse("issue {issue}\nfrom {from}\nuntil {until}\nlimit {limit}\nend\n")
-    == Envelope { issue, from, until, limit }
+    == :envelope(Envelope { issue, from, until, limit })
 }
 
 test "a damaged file is read or refused without a panic" (position: u8, byte: u8) {
   var damaged = copy sample.bytes
   damaged[Int(position) % sample.size] = byte
   _ = named_issue(damaged)
-  envelope = parse(damaged) catch _ { return }
-  expect envelope.from < envelope.until
+  notice = parse(damaged) catch _ { return }
+  expect notice is :envelope(envelope) and envelope.from < envelope.until
 }
+
+const cancellation = "cancel 42\nend\n"
+
+test "a cancellation is read as an envelope is" {
+  variant = each(cancellation, "cancel 42\r\nend\r\n", "cancel 42\nend", "\u{feff}{cancellation}\n")
+  expect parse(variant) == :cancellation(42)
+}
+
+test "a cancellation that's cut off anywhere is unfinished, and names no other issue" {
+  written = cancellation[..each(0..cancellation.size - 1)]
+  expect parse(written) fails :unfinished
+  expect named_issue(written) == if written.contains("\n") { some(42) } else { none }
+}
+
+test "a cancellation has one whole number, and no other line" {
+  rest = each("", " ", "42", " -1", " 4 2", " all", " 42\ncancel 43", " 42\n\nlimit 0")
+  expect parse("cancel{rest}\nend\n") fails :bad_cancel
+}
+
+expect parse("issue 42\nend\n") fails :wrong_lines

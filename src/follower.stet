@@ -8,7 +8,7 @@ import ./alarms { Alarm }
 import ./applying { Applier, Inverter }
 import ./choices { Choice }
 import ./drop_folder
-import ./envelopes { Envelope, Watts }
+import ./envelopes { Envelope, Notice, Watts }
 import ./log_queue { LineQueue, QueuedLog, Unwritten }
 import ./published { Latest, Published }
 import ./watching { Watcher }
@@ -63,8 +63,8 @@ fn keep_publishing(drop: Path) {
   // What's published is the one watcher's whole list, and it's never left out of date for a wait.
   claim Watcher.start.calls.size <= 1
   claim before Published.replace(list) {
-    is_fresh = after Watcher.wait returned _ { Watcher.envelopes called }
-    is_fresh and last Watcher.envelopes returned read and list == read
+    is_fresh = after Watcher.wait returned _ { Watcher.notices called }
+    is_fresh and last Watcher.notices returned read and list == read
   }
 
   claim before Watcher.wait { Published.replace.calls.size > Watcher.wait.calls.size }
@@ -72,7 +72,7 @@ fn keep_publishing(drop: Path) {
   // It's only called final once the stop's own reading is complete, and has been published.
   claim before Published.finish {
     is_published = after Watcher.read_at_stop returned _ {
-      last Watcher.envelopes returned read
+      last Watcher.notices returned read
         and last Published.replace(list) returned _
         and list == read
     }
@@ -81,17 +81,17 @@ fn keep_publishing(drop: Path) {
   }
 
   var watcher = tasks.uncanceled(forever, () => Watcher.start(drop))
-  Published.replace(watcher.envelopes())
+  Published.replace(watcher.notices())
   while not tasks.is_canceled() {
     watcher.wait(1s)
-    Published.replace(watcher.envelopes())
+    Published.replace(watcher.notices())
   }
 
   // An envelope that came just before the stop may not have been reported yet.
   tasks.uncanceled(forever, () => {
     loop {
       is_complete = watcher.read_at_stop()
-      Published.replace(watcher.envelopes())
+      Published.replace(watcher.notices())
       if is_complete { break }
       _ = tasks.sleep(1s)
     }
@@ -179,12 +179,12 @@ fn follow_envelopes(edit applier: Applier, fixed_limit: Watts) {
     applier.check()
     if tasks.is_canceled() { return }
 
-    (choice, offered, now) = choose_now(fixed_limit)
+    (choice, notices, now) = choose_now(fixed_limit)
 
     // A stop doesn't interrupt this, so that a limit isn't left without its acknowledgement.
     tasks.uncanceled(forever, () => applier.apply(choice))
-    superseded = log_superseded(offered, now, choice, superseded)
-    published.wait_for_change(offered, time_to_next_second(now))
+    superseded = log_superseded(choices.uncanceled(notices), now, choice, superseded)
+    published.wait_for_change(notices, time_to_next_second(now))
   }
 }
 
@@ -242,7 +242,7 @@ fn stop(edit applier: Applier, fixed_limit: Watts) -> Bool {
     if is_late { alarm.raise("it hasn't ended after {reading_patience}") }
 
     applier.check(applying.check_time)
-    if is_read or Published.envelopes() is not none {
+    if is_read or Published.notices() is not none {
       (current, _, _) = choose_now(fixed_limit)
       wanted = choices.lower(wanted, choices.choose_at_stop(current, fixed_limit))
     } else if applier.needs_fixed(fixed_limit) {
@@ -263,16 +263,16 @@ fn stop(edit applier: Applier, fixed_limit: Watts) -> Bool {
   }
 }
 
-// Returns the choice, and the envelopes and the time that it was made from.
-fn choose_now(fixed_limit: Watts) -> (Choice, List<Envelope>, Moment) {
-  // The choice is made from all of the published envelopes, at the present time.
-  claim last Published.envelopes returned some(offered)
+// Returns the choice, and the notices and the time that it was made from.
+fn choose_now(fixed_limit: Watts) -> (Choice, List<Notice>, Moment) {
+  // The choice is made from all of the published notices, at the present time.
+  claim last Published.notices returned some(notices)
     and last Clock.now returned now
-    and result == (choices.choose(offered, now, fixed_limit), offered, now)
+    and result == (choices.choose(choices.uncanceled(notices), now, fixed_limit), notices, now)
 
-  offered = Published.envelopes() else panic("the first reading has ended")
+  notices = Published.notices() else panic("the first reading has ended")
   now = Clock.now()
-  (choices.choose(offered, now, fixed_limit), offered, now)
+  (choices.choose(choices.uncanceled(notices), now, fixed_limit), notices, now)
 }
 
 // Logs the envelopes that cover now and have lost to the choice, and returns them all.

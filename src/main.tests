@@ -129,6 +129,35 @@ test "a file counts only once it has its closing line, and is logged once before
   })
 }
 
+test "without a store, a cancellation counts while its file is there, closing line and all"
+    with scenarios {
+  on_site(() => {
+    write_file("drop/a", envelope_file(1, 0s, 1h, 4000))
+    write_file("drop/b", envelope_file(2, 0s, 1h, 0))
+    process = start_command(arguments)
+    expect limit_becomes(0)
+    write_file("drop/c", "cancel 2\n")
+    expect limit_stays(0)
+    write_file("drop/c", "cancel 2\nend\n")
+    expect limit_becomes(4000)
+
+    main_host().edit_disk(disk => disk.denied.push("drop/c"))
+    write_file("drop/copy-of-a", read_file("drop/a") else panic("it was written"))
+    expect limit_stays(4000)
+    main_host().edit_disk(disk => disk.denied.clear())
+    remove_file("drop/c")
+    expect limit_becomes(0) and limit_stays(0)
+
+    expect acknowledgements() == ["issue 2, limit 0", "issue 1, limit 4000", "issue 2, limit 0"]
+    expect main_host().edit_disk(disk => disk.files.count((path, _) => path.starts_with("outbox/")))
+      == 3
+    expect logged(process, ["issue"]) == [
+      "applied 2", "superseded 1", "rejected 2", "applied 1", "failing", "recovered", "applied 2",
+      "superseded 1",
+    ]
+  })
+}
+
 test "an earlier issue that arrives late is logged once, and changes nothing" with scenarios {
   on_site(() => {
     current = envelope_file(10, 0s, 1h, 0)

@@ -1,11 +1,11 @@
-// Keeps an up-to-date list of the envelopes in the drop folder.
+// Keeps an up-to-date list of the envelopes and cancellations in the drop folder.
 import clock
 import file_watch { TreeWatch }
 import logging
 import tasks
 import ./alarms { Alarm }
 import ./drop_folder { Contents, Rejected }
-import ./envelopes { Envelope }
+import ./envelopes { Notice }
 
 // A reading of the folder is trusted once this long has passed with no change.
 const settle_time = 50ms
@@ -41,14 +41,14 @@ pub fn Watcher.start(folder: Path) -> Watcher {
   watcher
 }
 
-pub fn Watcher.envelopes(self) -> List<Envelope> {
-  claim every offer in @contents.offers { result.has(offer.envelope) }
-  claim every envelope in result { @contents.offers.any(offer => offer.envelope == envelope) }
+pub fn Watcher.notices(self) -> List<Notice> {
+  claim every offer in @contents.offers { result.has(offer.notice) }
+  claim every notice in result { @contents.offers.any(offer => offer.notice == notice) }
 
-  @contents.offers.map(offer => offer.envelope)
+  @contents.offers.map(offer => offer.notice)
 }
 
-// Waits until the folder changes or `time` has passed, and brings the envelopes up to date.
+// Waits until the folder changes or `time` has passed, and brings the notices up to date.
 pub fn Watcher.wait(edit self, time: Duration) {
   claim @contents.offers == old @contents.offers or @is_freshly_read()
 
@@ -76,7 +76,7 @@ pub fn Watcher.read_at_stop(edit self) -> Bool {
   @contents.unreadable.is_empty() or not @contents.needs_retry
 }
 
-// Whether it offers every envelope that the latest reading found, and none that no reading found.
+// Whether it offers every notice that the latest reading found, and none that no reading found.
 // Unless another reading is due, they're exactly the latest one's.
 spec fn Watcher.is_freshly_read(self) -> Bool {
   last Watcher.read_once returned latest
@@ -124,8 +124,8 @@ fn Watcher.read_folder(edit self) {
   var found_before = copy @contents.offers
   var contents = @read_once(), readings = 1
   loop {
-    found = Set.of(contents.offers.map(offer => offer.envelope))
-    missed = found_before.filter(offer => not found.has(offer.envelope))
+    found = Set.of(contents.offers.map(offer => offer.notice))
+    missed = found_before.filter(offer => not found.has(offer.notice))
     if not @sees_change(settle_time) and missed.is_empty() { break }
     if readings >= max_readings {
       contents.offers.append(missed)

@@ -2,6 +2,7 @@ import file_details
 import io
 import system { Disks, FakeDisk, FakeLog }
 import unix { FakeWatch }
+import ./choices
 import ./envelopes { Issue }
 
 with Fs, Disk, Disks, FileInfo, FileControl = FakeDisk.new(),
@@ -13,7 +14,10 @@ fn envelope_file(issue: Issue) -> Text {
 }
 
 fn deliver(path: Path, issue: Issue) { io.save(path, envelope_file(issue)) }
-fn Watcher.issues(self) -> List<Issue> { @envelopes().map(envelope => envelope.issue).sorted() }
+
+fn Watcher.issues(self) -> List<Issue> {
+  choices.uncanceled(@notices()).map(envelope => envelope.issue).sorted()
+}
 
 fn watcher_with_issue_1() -> Watcher {
   io.make_folders("drop")
