@@ -1,0 +1,139 @@
+// The notices that count whatever becomes of their files, and how far each has got toward its
+// receipt. The threads share this, so nothing here waits for a disk.
+import tasks
+import ./envelopes { Notice }
+
+// How long an envelope stays after its window ends, in case the clock is ahead.
+const retention = 24h
+
+const changed = tasks.Notify.new()
+
+pub locked port Kept = Memory {
+  add,
+  forget_ended,
+  load,
+  is_unread,
+  notices,
+  is_changed,
+  snapshot,
+  mark_saved,
+  due,
+  mark_sent,
+  is_settled,
+}
+
+pub data Entry { notice: Notice, has_receipt: Bool }
+
+// All that the store should hold.
+pub data Snapshot { entries: List<Entry>, revision: Int }
+
+// The time and the position in the store only serve to give the receipt a new name.
+pub data Receipt { notice: Notice, stored_at: Moment, position: Int }
+
+type Stage = unsaved | stored(at: Moment, position: Int) | receipted
+type Source = no_store | unread_store | read_store
+
+pub type Memory {
+  source: Source,
+  stages: Map<Notice, Stage> = Map(),
+  revision: Int = 0,
+  saved_revision: Int = 0,
+}
+
+pub fn Memory.new(has_store: Bool) -> Memory {
+  Memory { source: if has_store { :unread_store } else { :no_store } }
+}
+
+// Keeps what a reading found, except for envelopes that are over or canceled.
+fn Memory.add(edit self, found: [Notice], now: Moment) {
+  if @source is :no_store { return }
+
+  for notice in found {
+    if notice is :cancellation(_) { @keep(notice) }
+  }
+
+  for notice in found {
+    if notice is :envelope(envelope) and now < envelope.until { @keep(notice) }
+  }
+}
+
+fn Memory.keep(edit self, notice: Notice) {
+  if @stages.has(notice) { return }
+  if notice is :envelope(envelope) and @stages.has(:cancellation(envelope.issue)) { return }
+
+  @stages[notice] = :unsaved
+  @note_change()
+}
+
+fn Memory.note_change(edit self) {
+  @revision += 1
+  changed.wake_all()
+}
+
+// An envelope waits for its receipt, which would otherwise be lost.
+fn Memory.forget_ended(edit self, now: Moment) {
+  size = @stages.size
+  @stages.retain((notice, stage) => not (stage is :receipted and is_long_over(notice, now)))
+  if @stages.size != size { @note_change() }
+}
+
+fn is_long_over(notice: Notice, now: Moment) -> Bool {
+  notice is :envelope(envelope) and now - envelope.until >= retention
+}
+
+// Takes in what the store holds, as if that had come before all that's been read meanwhile.
+fn Memory.load(edit self, entries: [Entry]) {
+  remembered = @stages.keys()
+  self = Memory { source: :read_store }
+  for entry in entries {
+    // A crash may have come before the store was synced, so it's saved again ahead of a receipt.
+    @stages[entry.notice] = if entry.has_receipt { :receipted } else { :unsaved }
+    if not entry.has_receipt { @note_change() }
+  }
+
+  for notice in remembered { @keep(notice) }
+  changed.wake_all()
+}
+
+fn Memory.is_unread(self) -> Bool { @source is :unread_store }
+fn Memory.notices(self) -> List<Notice> { @stages.keys() }
+fn Memory.is_changed(self) -> Bool { @revision != @saved_revision }
+
+fn Memory.snapshot(self) -> Snapshot {
+  entries = @stages.map((notice, stage) => Entry { notice, has_receipt: stage is :receipted })
+  Snapshot { entries, revision: @revision }
+}
+
+// Returns the notices whose receipts are now due.
+fn Memory.mark_saved(edit self, saved: Snapshot, now: Moment) -> List<Notice> {
+  var stored = List<Notice>()
+  for position, entry in saved.entries {
+    if @stages.get(entry.notice) is some(:unsaved) {
+      @stages[entry.notice] = :stored(now, position)
+      stored.push(entry.notice)
+    }
+  }
+
+  @saved_revision = saved.revision
+  changed.wake_all()
+  stored
+}
+
+fn Memory.due(self) -> List<Receipt> {
+  @stages.filter_map((notice, stage) => {
+    :stored(stored_at, position) = stage else return none
+    some(Receipt { notice, stored_at, position })
+  })
+}
+
+fn Memory.mark_sent(edit self, sent: Receipt) {
+  if @stages.get(sent.notice) is not some(:stored(_, _)) { return }
+
+  @stages[sent.notice] = :receipted
+  @note_change()
+}
+
+// Whether every receipt has been written, and the store says so.
+fn Memory.is_settled(self) -> Bool {
+  not @is_changed() and @stages.all((_, stage) => stage is :receipted)
+}
