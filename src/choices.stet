@@ -78,9 +78,10 @@ pub fn choose(offered: [Envelope], now: Moment, fixed_limit: Watts) -> Choice {
   if best is some(winner) { :envelope(winner) } else { :fixed(fixed_limit) }
 }
 
-// Returns what to leave in force when the follower stops, since nobody will then end an envelope.
-pub fn choose_at_stop(current: Choice, fixed_limit: Watts) -> Choice {
-  // A stop never lets the site export more, and never leaves it above the fixed limit.
+// Puts the fixed limit in place of a higher one. That's for a stop, since nobody will then end an
+// envelope, and for a choice that an unread envelope or cancellation may overturn.
+pub fn capped(current: Choice, fixed_limit: Watts) -> Choice {
+  // It never lets the site export more, and never leaves it above the fixed limit.
   claim result.limit() == min(current.limit(), fixed_limit)
   claim result == current or result == :fixed(fixed_limit)
 

@@ -8,9 +8,11 @@ import ./alarms { Alarm }
 import ./applying { Applier, Inverter }
 import ./choices { Choice }
 import ./drop_folder
-import ./envelopes { Envelope, Notice, Watts }
+import ./envelopes { Envelope, Watts }
+import ./keeping
+import ./kept { Kept, Memory }
 import ./log_queue { LineQueue, QueuedLog, Unwritten }
-import ./published { Latest, Published }
+import ./published { Known, Latest, Published }
 import ./watching { Watcher }
 
 // How long the start, or a stop, waits for the drop folder to be read.
@@ -23,7 +25,7 @@ const stop_patience = 20s
 const log_patience = 1s
 
 // Follows the envelopes in `drop` until the task is canceled, and then ends the program.
-pub fn follow(drop: Path, fixed_limit: Watts, started: MonotonicTime) -> never {
+pub fn follow(drop: Path, store: Path?, fixed_limit: Watts, started: MonotonicTime) -> never {
   // No acknowledgement is sent until the inverter has taken its limit. That follows from the claims
   // of these two functions and of the backlog between them, which nothing else can get around.
   claim never uses Unsent.add except [Applier.apply]
@@ -37,14 +39,21 @@ pub fn follow(drop: Path, fixed_limit: Watts, started: MonotonicTime) -> never {
   claim never uses Published.finish except [keep_publishing]
   claim never uses Inverter except [keep_limit]
 
-  // A call on a file blocks its thread for as long as it takes, so the drop folder, the outbox and
-  // the log each have their own. The program quits even if they hang.
-  with Published = Latest.new(), Unsent = Backlog.new(), Unwritten = LineQueue.new() {
-    cores.each(4, thread => match thread {
+  // A call on a file blocks its thread for as long as it takes, so the drop folder, the outbox, the
+  // log and the store each have their own. The program quits even if they hang.
+  with Published = Latest.new(),
+      Kept = Memory.new(has_store: store is not none),
+      Unsent = Backlog.new(),
+      Unwritten = LineQueue.new() {
+    cores.each(if store is none { 4 } else { 5 }, thread => match thread {
       0 => with Log = QueuedLog {} { quit_when_sent(keep_limit(fixed_limit, started)) }
       1 => with Log = QueuedLog {} { keep_publishing(drop) }
       2 => with Log = QueuedLog {} { tasks.uncanceled(forever, acknowledging.keep_acknowledging) }
-      else => tasks.uncanceled(forever, log_queue.keep_writing)
+      3 => tasks.uncanceled(forever, log_queue.keep_writing)
+      else => with Log = QueuedLog {} {
+        folder = store else panic("only a store has this thread")
+        tasks.uncanceled(forever, () => keeping.keep_storing(folder, started))
+      }
     })
   }
 
@@ -81,23 +90,29 @@ fn keep_publishing(drop: Path) {
   }
 
   var watcher = tasks.uncanceled(forever, () => Watcher.start(drop))
-  Published.replace(watcher.notices())
+  publish(watcher)
   while not tasks.is_canceled() {
     watcher.wait(1s)
-    Published.replace(watcher.notices())
+    publish(watcher)
   }
 
   // An envelope that came just before the stop may not have been reported yet.
   tasks.uncanceled(forever, () => {
     loop {
       is_complete = watcher.read_at_stop()
-      Published.replace(watcher.notices())
+      publish(watcher)
       if is_complete { break }
       _ = tasks.sleep(1s)
     }
   })
 
   Published.finish()
+}
+
+fn publish(watcher: Watcher) {
+  notices = watcher.notices()
+  Kept.add(notices, Clock.now())
+  Published.replace(notices)
 }
 
 // Returns false if the last limit was still unwritten at the stop.
@@ -125,12 +140,13 @@ fn keep_limit(fixed_limit: Watts, started: MonotonicTime) -> Bool {
   tasks.uncanceled(forever, () => stop(edit applier, fixed_limit))
 }
 
-// Returns false if the task is canceled first. If the reading is late, an old limit is held to the
-// fixed one meanwhile.
+// Waits a while for the store, and then for the drop folder. Returns false if the task is canceled
+// first. If the reading is late, an old limit is held to the fixed one meanwhile.
 fn await_first_reading(edit applier: Applier, fixed_limit: Watts, started: MonotonicTime) -> Bool {
   claim result == published.wait_for_first returned true
   claim before Inverter.set_limit(limit) { only_lowers(limit, fixed_limit) }
 
+  published.wait_for_store(keeping.patience - clock.since(started))
   var alarm = Alarm.new("first-reading"), time = reading_patience - clock.since(started)
   while not published.wait_for_first(time) {
     applier.check()
@@ -179,12 +195,12 @@ fn follow_envelopes(edit applier: Applier, fixed_limit: Watts) {
     applier.check()
     if tasks.is_canceled() { return }
 
-    (choice, notices, now) = choose_now(fixed_limit)
+    (choice, known, now) = choose_now(fixed_limit)
 
     // A stop doesn't interrupt this, so that a limit isn't left without its acknowledgement.
     tasks.uncanceled(forever, () => applier.apply(choice))
-    superseded = log_superseded(choices.uncanceled(notices), now, choice, superseded)
-    published.wait_for_change(notices, time_to_next_second(now))
+    superseded = log_superseded(known.envelopes, now, choice, superseded)
+    published.wait_for_change(known, time_to_next_second(now))
   }
 }
 
@@ -199,14 +215,14 @@ spec fn is_wanted(limit: Watts) -> Bool {
 fn stop(edit applier: Applier, fixed_limit: Watts) -> Bool {
   // Each choice is fresh, and is made with the site's fixed limit.
   claim before choose_now(fallback) { fallback == fixed_limit }
-  claim before choices.choose_at_stop(from, fallback) {
+  claim before choices.capped(from, fallback) {
     fallback == fixed_limit and last choose_now returned (chosen, _, _) and from == chosen
   }
 
   // It asks only for such a choice, the fixed limit or, after a failure, 0. It raises no limit.
   claim never uses Inverter.set_limit except [Applier.lower_to]
   claim before Applier.lower_to(_, choice) {
-    choices.choose_at_stop returned choice
+    choices.capped returned choice
       or choice == :fixed(fixed_limit)
       or (choice == :fixed(0) and Alarm.raise called)
   }
@@ -244,7 +260,7 @@ fn stop(edit applier: Applier, fixed_limit: Watts) -> Bool {
     applier.check(applying.check_time)
     if is_read or Published.notices() is not none {
       (current, _, _) = choose_now(fixed_limit)
-      wanted = choices.lower(wanted, choices.choose_at_stop(current, fixed_limit))
+      wanted = choices.lower(wanted, choices.capped(current, fixed_limit))
     } else if applier.needs_fixed(fixed_limit) {
       wanted = choices.lower(wanted, :fixed(fixed_limit))
     } else if is_late and applier.held is :unknown {
@@ -263,16 +279,19 @@ fn stop(edit applier: Applier, fixed_limit: Watts) -> Bool {
   }
 }
 
-// Returns the choice, and the notices and the time that it was made from.
-fn choose_now(fixed_limit: Watts) -> (Choice, List<Notice>, Moment) {
-  // The choice is made from all of the published notices, at the present time.
-  claim last Published.notices returned some(notices)
-    and last Clock.now returned now
-    and result == (choices.choose(choices.uncanceled(notices), now, fixed_limit), notices, now)
+// Returns the choice, and the envelopes and the time that it was made from.
+fn choose_now(fixed_limit: Watts) -> (Choice, Known, Moment) {
+  // The choice is made from all of the known envelopes, at the present time.
+  claim last published.known returned known and last Clock.now returned now and {
+    choice = choices.choose(known.envelopes, now, fixed_limit)
+    allowed = if known.lacks_store { choices.capped(choice, fixed_limit) } else { choice }
+    result == (allowed, known, now)
+  }
 
-  notices = Published.notices() else panic("the first reading has ended")
+  known = published.known()
   now = Clock.now()
-  (choices.choose(choices.uncanceled(notices), now, fixed_limit), notices, now)
+  choice = choices.choose(known.envelopes, now, fixed_limit)
+  (if known.lacks_store { choices.capped(choice, fixed_limit) } else { choice }, known, now)
 }
 
 // Logs the envelopes that cover now and have lost to the choice, and returns them all.

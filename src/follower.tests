@@ -32,7 +32,10 @@ WriteOnly is Inverter {
   fn read_limit(self) -> Inverter.read_limit { :failed("denied") }
 }
 
-with Inverter = WriteOnly {}, Published = Latest.new(), Unsent = Backlog.new()
+with Inverter = WriteOnly {},
+  Published = Latest.new(),
+  Kept = Memory.new(has_store: false),
+  Unsent = Backlog.new()
 
 test "with neither the folder nor the inverter read, the start writes nothing, and a stop leaves 0" {
   var applier = Applier.new()

@@ -2,6 +2,7 @@
 // receipt. The threads share this, so nothing here waits for a disk.
 import tasks
 import ./envelopes { Notice }
+import ./published
 
 // How long an envelope stays after its window ends, in case the clock is ahead.
 const retention = 24h
@@ -48,6 +49,7 @@ pub fn Memory.new(has_store: Bool) -> Memory {
 fn Memory.add(edit self, found: [Notice], now: Moment) {
   if @source is :no_store { return }
 
+  revision = @revision
   for notice in found {
     if notice is :cancellation(_) { @keep(notice) }
   }
@@ -55,6 +57,8 @@ fn Memory.add(edit self, found: [Notice], now: Moment) {
   for notice in found {
     if notice is :envelope(envelope) and now < envelope.until { @keep(notice) }
   }
+
+  if @revision != revision { published.wake() }
 }
 
 fn Memory.keep(edit self, notice: Notice) {
@@ -92,7 +96,7 @@ fn Memory.load(edit self, entries: [Entry]) {
   }
 
   for notice in remembered { @keep(notice) }
-  changed.wake_all()
+  published.wake()
 }
 
 fn Memory.is_unread(self) -> Bool { @source is :unread_store }
@@ -137,3 +141,6 @@ fn Memory.mark_sent(edit self, sent: Receipt) {
 fn Memory.is_settled(self) -> Bool {
   not @is_changed() and @stages.all((_, stage) => stage is :receipted)
 }
+
+// Returns false if there's still nothing to save after `time`.
+pub fn wait_for_change(time: Duration) -> Bool { changed.wait_until(time, () => Kept.is_changed()) }

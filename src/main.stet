@@ -1,4 +1,4 @@
-// follower --drop FOLDER --control FILE --outbox FOLDER --fixed-limit WATTS
+// follower --drop FOLDER --control FILE --outbox FOLDER --fixed-limit WATTS [--store FOLDER]
 import cli
 import cores
 import io
@@ -10,6 +10,7 @@ import ./applying { Inverter }
 import ./envelopes { Watts }
 import ./follower
 import ./site_files { ControlFile, OutboxFolder }
+import ./store_file
 
 must only panic explicitly
 
@@ -21,6 +22,7 @@ claim never uses files except [
   io.lock,
   ControlFile.set_limit,
   OutboxFolder.send,
+  store_file.save,
 ]
 
 claim never uses ControlFile.set_limit except [follower.follow]
@@ -38,6 +40,7 @@ data Options {
   control: cli.File,   // the inverter's control file
   outbox: cli.File,    // where to write acknowledgements
   fixed_limit: Watts,  // the limit while no envelope covers now
+  store: cli.File?,    // where to keep each envelope until it ends or is canceled
 }
 
 Options is cli.Cli {
@@ -45,6 +48,7 @@ Options is cli.Cli {
   control as "--control FILE"
   outbox as "--outbox FOLDER"
   fixed_limit as "--fixed-limit WATTS"
+  store as "--store FOLDER"
 }
 
 fn run(options: Options) -> u8 {
@@ -53,8 +57,10 @@ fn run(options: Options) -> u8 {
   claim io.is_within returned true or io.lock failed io.Error { reason: :busy, .. }
 
   // Each option is used for its own job.
-  claim before follower.follow(followed, fixed_limit) {
-    followed == options.drop.path() and fixed_limit == options.fixed_limit
+  claim before follower.follow(followed, kept_in, fixed_limit) {
+    followed == options.drop.path()
+      and kept_in == options.store?.path()
+      and fixed_limit == options.fixed_limit
   }
 
   claim before ControlFile.set_limit(file, _) { file.path == options.control.path() }
@@ -64,11 +70,16 @@ fn run(options: Options) -> u8 {
   drop = options.drop.path()
   control = options.control.path()
   outbox = options.outbox.path()
+  store = options.store?.path()
 
   // Otherwise the follower would find its own files among the envelopes.
   is_mixed = promptly(() => is_inside(control, drop) or is_inside(outbox, drop)) catch _ { false }
   if is_mixed {
     return io.report(2, "follower: --control and --outbox have to be outside the drop folder")
+  }
+
+  if store is some(folder) and is_misplaced(folder, drop, outbox) {
+    return io.report(2, "follower: --store has to be outside the drop folder and the outbox")
   }
 
   // A broken outbox mustn't prevent a start. It's logged when the first acknowledgement fails.
@@ -83,13 +94,18 @@ fn run(options: Options) -> u8 {
 
   runtime.use_json_log()
   with Inverter = ControlFile { path: control }, Outbox = OutboxFolder { path: outbox } {
-    follower.follow(drop, options.fixed_limit, started)
+    follower.follow(drop, store, options.fixed_limit, started)
   }
 }
 
 // An old limit may be in force, so a disk that hangs mustn't hold up the start.
 fn promptly<R: Owned, E>(call: concurrent fn() -> R fails E) -> R {
   tasks.uncanceled(lookup_time, () => cores.without_blocking(call))
+}
+
+// This has its own time, so that a store that hangs doesn't hide another mistake.
+fn is_misplaced(store: Path, drop: Path, outbox: Path) -> Bool {
+  promptly(() => is_inside(store, outbox) or is_inside(store, drop)) catch _ { false }
 }
 
 // A path that can't be looked up yet, as on a share that isn't mounted, passes for being outside.

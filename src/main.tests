@@ -2,8 +2,8 @@
 import io
 import json
 import server/scenarios {
-  CommandResult, HostProcess, becomes_true, consistently, main_host, move_clock, read_file,
-  remove_file, run_command, set_disk_fault, start_command, wait, write_file,
+  CommandResult, HostProcess, becomes_true, consistently, main_host, move_clock, power_loss,
+  read_file, remove_file, run_command, set_disk_fault, start_command, wait, write_file,
 }
 import system
 import time
@@ -482,6 +482,10 @@ test "a wrong command line changes nothing" with scenarios {
     arguments.replace(" --fixed-limit 1500", ""),
     arguments.replace("--control limit", "--control drop/limit"),
     arguments.replace("--outbox outbox", "--outbox drop/outbox"),
+    "{arguments} --store drop",
+    "{arguments} --store drop/a/store",
+    "{arguments} --store outbox",
+    "{arguments} --store ./outbox/store",
   )
   on_site(() => {
     expect start_command(wrong).wait_for_exit(1s) == 2
@@ -912,5 +916,82 @@ test "the control file matches a simple model, up to and after a stop" (steps: S
     process.signal(:term)
     expect process.wait_for_exit(1s) == 0
     expect limit_is(min(model_limit(files, steps.size - 1), 1500))
+  })
+}
+
+// The rest of these tests have a store.
+const with_store = "{arguments} --store store"
+
+fn send(name: Str, issue: Issue, limit: Watts) {
+  write_file("drop/{name}", envelope_file(issue, 0s, 1h, limit))
+}
+
+fn cancel(name: Str, issue: Issue) { write_file("drop/{name}", "cancel {issue}\nend\n") }
+
+fn files_in(folder: Str) -> List<Text> {
+  paths = main_host().edit_disk(disk => disk.files.keys())
+  paths.filter(path => path.starts_with("{folder}/")).sorted()
+}
+
+fn empty(folder: Str) {
+  for path in files_in(folder) { remove_file(path) }
+}
+
+fn crash(process: HostProcess) {
+  process.signal(:kill)
+  _ = process.wait_for_exit(1s)
+}
+
+test "an envelope or a cancellation counts without its file, after a kill or a power cut"
+    with scenarios {
+  on_site(() => {
+    for issue, limit in [1000, 4000, 0] { send("{issue}", issue, limit) }
+    process = start_command(with_store)
+    expect limit_becomes(0)
+    cancel("c", 2)
+    expect limit_becomes(4000)
+    empty("drop")
+    expect limit_stays(4000)
+    expect logged(process, ["issue"])
+        .filter(line => line.starts_with("kept") or line.starts_with("canceled"))
+      == ["kept 0", "kept 1", "kept 2", "canceled 2"]
+
+    if each(true, false) { crash(process) } else { power_loss() }
+    empty("drop")
+    _ = start_command(with_store)
+    expect limit_stays(4000)
+    expect acknowledgements() == ["issue 2, limit 0", "issue 1, limit 4000", "issue 1, limit 4000"]
+  })
+}
+
+test "the first choice waits for the store, and after 5 seconds goes on within the fixed limit"
+    with scenarios {
+  on_site(() => {
+    send("a", 2, 4000)
+    first = start_command(with_store)
+    expect limit_becomes(4000) and limit_stays(4000)
+    crash(first)
+
+    send("a", 1, 9000)
+    is_hanging = each(true, false)
+    if is_hanging {
+      set_disk_fault(:stalled(each("store", "store/kept.bin")))
+    } else {
+      main_host().edit_disk(disk => disk.denied.push("store/kept.bin"))
+    }
+
+    process = start_command(with_store)
+    is_late = each(true, false)
+    wait(if is_late { 4900ms } else { 3500ms })
+    expect limit_is(4000) and logged(process, ["work"]).is_empty()
+    if is_late { expect limit_becomes(1500) and limit_stays(1500) }
+
+    set_disk_fault(:ok)
+    main_host().edit_disk(disk => disk.denied.clear())
+    expect limit_becomes(4000) and limit_stays(4000)
+    expect logged(process, ["work"]).count(line => line.ends_with(" read-store"))
+      == if is_late { 2 } else { 0 }
+    expect acknowledgements()[1..].join("; ")
+      == if is_late { "fixed, limit 1500; issue 2, limit 4000" } else { "issue 2, limit 4000" }
   })
 }

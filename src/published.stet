@@ -1,6 +1,9 @@
-// Hands the notices from the thread that reads the drop folder to the one that sets the limit.
+// Hands the notices from the thread that reads the drop folder to the one that sets the limit,
+// along with those that are kept.
 import tasks
-import ./envelopes { Notice }
+import ./choices
+import ./envelopes { Envelope, Notice }
+import ./kept { Kept }
 
 const changed = tasks.Notify.new()
 
@@ -37,14 +40,32 @@ fn Latest.finish(edit self) {
   changed.wake_all()
 }
 
+// The envelopes that count, and whether the drop folder or the store may have others.
+pub data Known { envelopes: List<Envelope>, lacks_folder: Bool, lacks_store: Bool }
+
+pub fn known() -> Known {
+  // Asked in this order, the store's notices can't be missing from an answer that says it has them.
+  lacks_store = Kept.is_unread()
+  found = Published.notices()
+  lacks_folder = found is none
+  envelopes = choices.uncanceled((found else []) + Kept.notices())
+  Known { envelopes, lacks_folder, lacks_store }
+}
+
+// Has the waits below look again, after a change to what's kept.
+pub fn wake() { changed.wake_all() }
+
+// Waits until the store has been read, or `time` has passed.
+pub fn wait_for_store(time: Duration) { _ = changed.wait_until(time, () => not Kept.is_unread()) }
+
 // Returns false if the first reading hasn't ended after `time`.
 pub fn wait_for_first(time: Duration) -> Bool {
   changed.wait_until(time, () => Published.notices() is not none)
 }
 
-// Waits until the notices differ from `known`, or `time` has passed.
-pub fn wait_for_change(known: [Notice], time: Duration) {
-  _ = changed.wait_until(time, () => Published.notices() is some(list) and list != known)
+// Waits until what's known differs from `earlier`, or `time` has passed.
+pub fn wait_for_change(earlier: Known, time: Duration) {
+  _ = changed.wait_until(time, () => known() != earlier)
 }
 
 pub fn wait_for_final(time: Duration) { _ = changed.wait_until(time, () => Published.is_final()) }
