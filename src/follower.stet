@@ -111,7 +111,7 @@ fn keep_publishing(drop: Path) {
 
 fn publish(watcher: Watcher) {
   notices = watcher.notices()
-  Kept.add(notices, Clock.now())
+  Kept.add(watcher.passed + notices, Clock.now())
   Published.replace(notices)
 }
 

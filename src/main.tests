@@ -995,3 +995,15 @@ test "the first choice waits for the store, and after 5 seconds goes on within t
       == if is_late { "fixed, limit 1500; issue 2, limit 4000" } else { "issue 2, limit 4000" }
   })
 }
+
+test "an envelope that's read is kept, even if it's replaced before the folder settles"
+    with scenarios {
+  on_site(() => {
+    send("a", 2, 0)
+    _ = start_command(with_store)
+    wait(20ms)
+    expect read_file("limit") is none
+    send("a", 1, 9000)
+    expect limit_becomes(0) and limit_stays(0)
+  })
+}

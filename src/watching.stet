@@ -23,6 +23,8 @@ pub type Watcher {
   watch: TreeWatch? = none,
   restarted_at: MonotonicTime,
   contents: Contents = Contents {},
+  // What was found once and then missed, during the latest look at the folder. A store keeps it.
+  pub readonly passed: List<Notice> = [],
   read_alarm: Alarm,
   watch_alarm: Alarm,
 }
@@ -123,6 +125,7 @@ fn Watcher.sees_change(edit self, time: Duration) -> Bool {
 fn Watcher.read_folder(edit self) {
   var found_before = copy @contents.offers
   var contents = @read_once(), readings = 1
+  @passed = []
   loop {
     found = Set.of(contents.offers.map(offer => offer.notice))
     missed = found_before.filter(offer => not found.has(offer.notice))
@@ -133,6 +136,7 @@ fn Watcher.read_folder(edit self) {
       break
     }
 
+    @passed.append(missed.map(offer => offer.notice))
     _ = tasks.sleep(settle_time)  // Without a pause, a long download would take a whole core.
     found_before = take contents.offers
     contents = @read_once()
