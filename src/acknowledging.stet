@@ -2,13 +2,15 @@
 import tasks
 import ./alarms { Alarm }
 import ./choices { Choice }
+import ./kept { Receipt }
 
 pub data Acknowledgement { choice: Choice, applied_at: Moment }
 
-// Sending the same acknowledgement again is harmless. It has no time limit, since a call on a file
+// Sending the same thing again is harmless. There's no time limit, since a call on a file
 // can't be cut short, and no limit waits for it.
 pub port Outbox {
   send(acknowledgement: Acknowledgement) keeps within forever -> done | failed(LogLine)
+  send_receipt(receipt: Receipt) keeps within forever -> done | failed(LogLine)
 }
 
 const changed = tasks.Notify.new()

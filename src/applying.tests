@@ -2,6 +2,7 @@ import system { FakeLog }
 import tasks
 import ./acknowledging { Backlog, Outbox }
 import ./envelopes { Envelope, Issue }
+import ./kept { Receipt }
 
 shared type FakeInverter { limit: Watts? = none, is_unreadable: Bool = false }
 
@@ -25,6 +26,8 @@ FakeOutbox is Outbox {
     @received.push_unique(acknowledgement)
     :done
   }
+
+  fn send_receipt(self, _receipt: Receipt) -> Outbox.send_receipt { panic("there's no store") }
 }
 
 with Inverter = FakeInverter {}, Outbox = FakeOutbox {}, Unsent = Backlog.new(), Log = FakeLog.new()

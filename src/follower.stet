@@ -13,12 +13,14 @@ import ./keeping
 import ./kept { Kept, Memory }
 import ./log_queue { LineQueue, QueuedLog, Unwritten }
 import ./published { Known, Latest, Published }
+import ./receipts
 import ./watching { Watcher }
 
 // How long the start, or a stop, waits for the drop folder to be read.
 const reading_patience = 5s
 
-// How long a stop keeps trying to write the last limit, and then how long it waits for the outbox.
+// How long a stop keeps trying to write the last limit, and then how long it waits for the outbox
+// and the store.
 const stop_patience = 20s
 
 // How long a stop waits for the log's last lines, once all else is done.
@@ -29,7 +31,7 @@ pub fn follow(drop: Path, store: Path?, fixed_limit: Watts, started: MonotonicTi
   // No acknowledgement is sent until the inverter has taken its limit. That follows from the claims
   // of these two functions and of the backlog between them, which nothing else can get around.
   claim never uses Unsent.add except [Applier.apply]
-  claim never uses Outbox except [acknowledging.send_waiting]
+  claim never uses Outbox.send except [acknowledging.send_waiting]
   claim never uses Unsent.remove except [acknowledging.send_waiting]
 
   // The limit comes from the site's fixed limit, and from its drop folder.
@@ -39,17 +41,19 @@ pub fn follow(drop: Path, store: Path?, fixed_limit: Watts, started: MonotonicTi
   claim never uses Published.finish except [keep_publishing]
   claim never uses Inverter except [keep_limit]
 
-  // A call on a file blocks its thread for as long as it takes, so the drop folder, the outbox, the
-  // log and the store each have their own. The program quits even if they hang.
+  // A call on a file blocks its thread for as long as it takes, so the drop folder, the log, the
+  // acknowledgements, the receipts and the store each have their own. The program quits even
+  // if they hang.
   with Published = Latest.new(),
       Kept = Memory.new(has_store: store is not none),
       Unsent = Backlog.new(),
       Unwritten = LineQueue.new() {
-    cores.each(if store is none { 4 } else { 5 }, thread => match thread {
+    cores.each(if store is none { 4 } else { 6 }, thread => match thread {
       0 => with Log = QueuedLog {} { quit_when_sent(keep_limit(fixed_limit, started)) }
       1 => with Log = QueuedLog {} { keep_publishing(drop) }
       2 => with Log = QueuedLog {} { tasks.uncanceled(forever, acknowledging.keep_acknowledging) }
       3 => tasks.uncanceled(forever, log_queue.keep_writing)
+      4 => with Log = QueuedLog {} { tasks.uncanceled(forever, receipts.keep_sending) }
       else => with Log = QueuedLog {} {
         folder = store else panic("only a store has this thread")
         tasks.uncanceled(forever, () => keeping.keep_storing(folder, started))
@@ -62,9 +66,11 @@ pub fn follow(drop: Path, store: Path?, fixed_limit: Watts, started: MonotonicTi
 
 fn quit_when_sent(is_saved: Bool) {
   tasks.uncanceled(forever, () => {
+    began = Clock.monotonic()
     is_sent = acknowledging.wait_until_sent(stop_patience)
+    is_kept = kept.wait_until_settled(stop_patience - clock.since(began))
     log_queue.wait_until_written(log_patience)
-    tasks.quit(if is_saved and is_sent { 0 } else { 1 })
+    tasks.quit(if is_saved and is_sent and is_kept { 0 } else { 1 })
   })
 }
 

@@ -144,3 +144,11 @@ fn Memory.is_settled(self) -> Bool {
 
 // Returns false if there's still nothing to save after `time`.
 pub fn wait_for_change(time: Duration) -> Bool { changed.wait_until(time, () => Kept.is_changed()) }
+
+// Returns false if the task is canceled first.
+pub fn wait_for_due() -> Bool { changed.wait_until(test: () => not Kept.due().is_empty()) }
+
+// Returns false if the store or a receipt is still unwritten after `time`.
+pub fn wait_until_settled(time: Duration) -> Bool {
+  changed.wait_until(time, () => Kept.is_settled())
+}

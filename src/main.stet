@@ -22,6 +22,7 @@ claim never uses files except [
   io.lock,
   ControlFile.set_limit,
   OutboxFolder.send,
+  OutboxFolder.send_receipt,
   store_file.save,
 ]
 

@@ -3,7 +3,8 @@ import io
 import json
 import server/scenarios {
   CommandResult, HostProcess, becomes_true, consistently, main_host, move_clock, power_loss,
-  read_file, remove_file, run_command, set_disk_fault, start_command, wait, write_file,
+  read_file, read_file_bytes, remove_file, run_command, set_disk_fault, start_command, wait,
+  write_file,
 }
 import system
 import time
@@ -937,6 +938,14 @@ fn empty(folder: Str) {
   for path in files_in(folder) { remove_file(path) }
 }
 
+// Returns the first line of each receipt, sorted.
+fn receipts() -> List<Text> {
+  paths = files_in("outbox").filter(path => path.ends_with(".receipt"))
+  paths.map(path => "{(read_file(path) else panic("it was listed")).cut('\n').0}").sorted()
+}
+
+fn receipts_become(expected: [Text]) -> Bool { becomes_true(2s, () => receipts() == expected) }
+
 fn crash(process: HostProcess) {
   process.signal(:kill)
   _ = process.wait_for_exit(1s)
@@ -1005,5 +1014,147 @@ test "an envelope that's read is kept, even if it's replaced before the folder s
     expect read_file("limit") is none
     send("a", 1, 9000)
     expect limit_becomes(0) and limit_stays(0)
+  })
+}
+
+test "an envelope stays while its file is resent, overwritten and lost" with scenarios {
+  on_site(() => {
+    send("a", 1, 10000)
+    send("b", 2, 0)
+    resent = read_file("drop/b") else panic("it was written")
+    _ = start_command(with_store)
+    expect limit_becomes(0)
+    write_file("drop/b", "")
+    wait(2s)
+    write_file("drop/b", resent)
+    expect limit_stays(0)
+    write_file("drop/b", envelope_file(3, 24h, 25h, 5000))
+    expect limit_stays(0)
+    empty("drop")
+    remove_file("drop")
+    expect limit_stays(0) and acknowledgements() == ["issue 2, limit 0"]
+    expect receipts() == ["kept 1", "kept 2", "kept 3"]
+  })
+}
+
+test "a kept window begins and ends after a kill, with no new receipt" with scenarios {
+  on_site(() => {
+    send("a", 1, 4000)
+    process = start_command(with_store)
+    expect limit_becomes(4000)
+    write_file("drop/b", envelope_file(2, 10s, 15s, 0))
+    start = Clock.now().round_down(1s)
+    expect receipts_become(["kept 1", "kept 2"])
+    wait(1s)
+    crash(process)
+    empty("drop")
+    empty("outbox")
+
+    _ = start_command(with_store)
+    for (edge, earlier, later) in [(10s, 4000, 0), (15s, 0, 4000)] {
+      wait(start + edge - 10ms - Clock.now())
+      expect limit_is(earlier)
+      wait(100ms)
+      expect limit_is(later)
+    }
+
+    expect acknowledgements() == ["issue 1, limit 4000", "issue 2, limit 0", "issue 1, limit 4000"]
+    expect receipts().is_empty()
+  })
+}
+
+test "a cancellation is kept once it has its closing line, and outlasts its file" with scenarios {
+  on_site(() => {
+    send("a", 1, 4000)
+    send("b", 2, 0)
+    process = start_command(with_store)
+    expect limit_becomes(0)
+    write_file("drop/c", "cancel 2\n")
+    expect limit_stays(0) and logged(process, ["issue"]).has("rejected 2")
+    expect receipts() == ["kept 1", "kept 2"]
+
+    cancel("c", 2)
+    expect limit_becomes(4000) and receipts_become(["canceled 2", "kept 1", "kept 2"])
+    expect acknowledgements() == ["issue 2, limit 0", "issue 1, limit 4000"]
+    remove_file("drop/c")
+    process.signal(:term)
+    expect process.wait_for_exit(1s) == 0
+
+    empty("outbox")
+    _ = start_command(with_store)
+    expect limit_becomes(4000) and limit_stays(4000)
+    expect acknowledgements() == ["issue 1, limit 4000"] and receipts().is_empty()
+  })
+}
+
+test "what's canceled or over gets no receipt, and each envelope of an issue gets one"
+    with scenarios {
+  on_site(() => {
+    _ = start_command(with_store)
+    cancel("a", 7)
+    expect receipts_become(["canceled 7"])
+    send("b", 7, 9000)
+    write_file("drop/c", envelope_file(8, -25h, -24h, 0))
+    expect limit_stays(1500) and receipts() == ["canceled 7"]
+
+    send("d", 9, 2000)
+    expect receipts_become(["canceled 7", "kept 9"])
+    send("d", 9, 3000)
+    expect limit_stays(2000)
+    write_file("drop/e", read_file("drop/d") else panic("it was written"))
+    expect limit_stays(2000) and receipts() == ["canceled 7", "kept 9", "kept 9"]
+    cancel("f", 9)
+    expect limit_becomes(1500)
+  })
+}
+
+test "a store that fails or hangs delays only the receipt" with scenarios {
+  on_site(() => {
+    send("a", 1, 9000)
+    process = start_command(with_store)
+    expect limit_becomes(9000) and limit_stays(9000)
+    if each("fails", "hangs") == "fails" {
+      main_host().edit_disk(disk => disk.denied.push("store/kept.bin"))
+    } else {
+      set_disk_fault(:stalled("store"))
+    }
+
+    send("b", 2, 0)
+    expect limit_becomes(0) and becomes_true(500ms, () => acknowledgements().size == 2)
+    remove_file("drop/b")
+    expect consistently(6s, () => limit_is(0)) and receipts() == ["kept 1"]
+    expect logged(process, ["work"]).count(line => line == "failing save-store") == 1
+    expect not logged(process, ["issue"]).has("kept 2")
+
+    main_host().edit_disk(disk => disk.denied.clear())
+    set_disk_fault(:ok)
+    expect receipts_become(["kept 1", "kept 2"])
+  })
+}
+
+test "a damaged store is left untouched, and emptying it starts afresh" with scenarios {
+  on_site(() => {
+    send("a", 1, 9000)
+    first = start_command(with_store)
+    expect limit_becomes(9000) and limit_stays(9000)
+    crash(first)
+    for path in files_in("store") {
+      whole = read_file_bytes(path) else panic("it was listed")
+      write_file(path, whole[..whole.size / 2])
+    }
+
+    damaged = files_in("store").map(path => (path, read_file_bytes(path)))
+    process = start_command(with_store)
+    wait(5500ms)
+    expect logged(process, ["work", "reason"]).has("failing read-store it's cut short or garbled")
+    expect limit_is(1500) and acknowledgements().last() == "fixed, limit 1500"
+    send("b", 2, 500)
+    expect limit_becomes(500) and limit_stays(500) and receipts() == ["kept 1"]
+    expect files_in("store").map(path => (path, read_file_bytes(path))) == damaged
+
+    empty("store")
+    expect receipts_become(["kept 1", "kept 1", "kept 2"])
+    cancel("c", 2)
+    expect limit_becomes(9000)
   })
 }

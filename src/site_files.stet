@@ -1,10 +1,11 @@
-// The two things that the follower writes: the inverter's control file, and the utility's outbox.
+// What the follower writes for others: the inverter's control file, and the utility's outbox.
 import cores
 import io
 import time
 import ./acknowledging { Acknowledgement, Outbox }
 import ./applying { Inverter }
-import ./envelopes { Watts }
+import ./envelopes { Envelope, Watts }
+import ./kept { Receipt }
 
 // A limit is one short line, so a longer file holds none.
 const max_control_bytes = 4096
@@ -73,20 +74,42 @@ pub OutboxFolder is Outbox {
     save_acknowledgement(@path, acknowledgement) catch e { return :failed(e.text()) }
     :done
   }
+
+  fn send_receipt(self, receipt: Receipt) -> Outbox.send_receipt {
+    save_receipt(@path, receipt) catch e { return :failed(e.text()) }
+    :done
+  }
 }
 
 fn save_acknowledgement(outbox: Path, acknowledgement: Acknowledgement) {
   Acknowledgement { choice, applied_at } = acknowledgement
-  stamp = time.Timestamp.of(applied_at).format_fixed(6)
+  stamp = format_time(applied_at)
   source = match choice {
     :fixed(_) => "fixed"
     :envelope(envelope) => "issue {envelope.issue}"
   }
 
-  // Names sort by time, and have no colons, which some disks refuse.
-  name = "{stamp.replace("-", "").replace(":", "")}-{source.replace(" ", "-")}.ack"
+  name = "{name_for(applied_at)}-{source.replace(" ", "-")}.ack"
 
   // Whoever collects the acknowledgements may have taken the whole folder.
   io.make_folders(outbox)
   io.save("{outbox}/{name}", "{source}\nlimit {choice.limit()}\napplied {stamp}\nend\n")
 }
+
+fn save_receipt(outbox: Path, receipt: Receipt) {
+  (subject, text) = match receipt.notice {
+    :cancellation(issue) => ("canceled-{issue}", "canceled {issue}\nend\n")
+    :envelope(Envelope { issue, from, until, limit }) => (
+      "kept-{issue}",
+      "kept {issue}\nfrom {format_time(from)}\nuntil {format_time(until)}\nlimit {limit}\nend\n",
+    )
+  }
+
+  io.make_folders(outbox)
+  io.save("{outbox}/{name_for(receipt.stored_at)}-{subject}-{receipt.position}.receipt", text)
+}
+
+fn format_time(moment: Moment) -> Text { time.Timestamp.of(moment).format_fixed(6) }
+
+// Names sort by time, and have no colons, which some disks refuse.
+fn name_for(moment: Moment) -> Text { format_time(moment).replace("-", "").replace(":", "") }

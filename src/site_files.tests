@@ -5,7 +5,7 @@ import ./acknowledging { Backlog, Unsent }
 import ./alarms { Alarm }
 import ./applying { Applier }
 import ./choices { Choice }
-import ./envelopes { Envelope }
+import ./envelopes { Envelope, Notice }
 
 with Fs, Disk, FileInfo, FileControl = FakeDisk.new(),
   Clock = FakeClock { ms: 1_799_316_000_000, frozen: true },
@@ -48,6 +48,28 @@ test "an acknowledgement that's sent late, and twice, is one file with the time 
   expect io.list_names("outbox") == ["20270107T090000.000000Z-fixed.ack"]
   expect io.read_text("outbox/20270107T090000.000000Z-fixed.ack")
     == "fixed\nlimit 1500\napplied 2027-01-07T09:00:00.000000Z\nend\n"
+}
+
+test "each receipt is one file with a name of its own, even if it's sent twice" {
+  now = Clock.now()
+  envelope = Envelope { issue: 42, from: now, until: now + 30m, limit: 3500 }
+  notices: List<Notice> = [
+    :envelope(envelope),
+    :envelope(Envelope { ..envelope, limit: 0 }),
+    :cancellation(42),
+  ]
+  with Outbox = OutboxFolder { path: "outbox" } {
+    for position, notice in notices + notices {
+      expect Outbox.send_receipt(Receipt { notice, stored_at: now, position: position % 3 })
+        is :done
+    }
+  }
+
+  expect io.list_names("outbox").size == 3
+  expect io.read_text("outbox/20270107T100000.000000Z-kept-42-0.receipt")
+    == "kept 42\nfrom 2027-01-07T10:00:00.000000Z\nuntil 2027-01-07T10:30:00.000000Z\nlimit 3500\nend\n"
+  expect io.read_text("outbox/20270107T100000.000000Z-canceled-42-2.receipt")
+    == "canceled 42\nend\n"
 }
 
 test "nothing is acknowledged if the control file can't be written" {
