@@ -26,7 +26,8 @@ pub type Applier {
   pub readonly written: Choice? = none,
   // What the inverter had when it was last read or written.
   pub readonly held: Held = :unknown,
-  pub readonly has_tried: Bool = false,
+  // The limit of the latest write, whether or not it succeeded.
+  pub readonly tried: Watts? = none,
   is_overwritten: Bool = false,
   has_hung: Bool = false,
   write_alarm: Alarm,
@@ -113,7 +114,7 @@ pub fn Applier.apply(edit self, choice: Choice) {
 
   @in_force = none
   @held = :unknown
-  @has_tried = true
+  @tried = choice.limit()
   match Inverter.set_limit(choice.limit()) {
     :done => {}
     :failed(reason) => return @write_alarm.raise(reason)
@@ -150,10 +151,14 @@ pub fn Applier.lower_to(edit self, choice: Choice) -> Bool {
   @in_force is not none
 }
 
-// Whether the fixed limit is due while the envelopes aren't known. It could lift a lower limit, so
-// it takes a higher one or none. Once it has been tried, it's seen through to its acknowledgement.
-pub fn Applier.needs_fixed(self, fixed_limit: Watts) -> Bool {
-  @has_tried or @held is :no_limit or (@held is :limit(found) and found > fixed_limit)
+// Whether `limit` is due while some envelopes aren't known. It could lift a lower limit, so it
+// takes a higher one or none. Once one has been tried, it's seen through to its acknowledgement.
+pub fn Applier.needs_lowering(self, limit: Watts) -> Bool {
+  match @held {
+    :no_limit => true
+    :limit(found) => found > limit or @tried is not none
+    :unknown => @tried is some(earlier) and limit <= earlier
+  }
 }
 
 fn stamp(choice: Choice) -> Acknowledgement {

@@ -137,6 +137,14 @@ test "lowering never raises the last limit that was written, even if it can't be
   expect site.applier.lower_to(issued(2, 1200)) and Inverter.limit == 1000
 }
 
+test "after a failed write to an inverter that can't be read, only that limit or a lower one is due" {
+  var applier = Applier.new()
+  expect not applier.needs_lowering(0)
+  Inverter.set_limit.answer_next(:failed("full"))
+  applier.apply(issued(1, 500))
+  expect applier.needs_lowering(500) and not applier.needs_lowering(501)
+}
+
 test "a broken outbox holds up no limit, is logged once, and later gets every acknowledgement" {
   var site = Site.new()
   Outbox.is_broken = true

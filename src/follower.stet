@@ -147,7 +147,8 @@ fn keep_limit(fixed_limit: Watts, started: MonotonicTime) -> Bool {
 }
 
 // Waits a while for the store, and then for the drop folder. Returns false if the task is canceled
-// first. If the reading is late, an old limit is held to the fixed one meanwhile.
+// first. If the reading is late, an old limit is held to the fixed one meanwhile, and to
+// what's kept.
 fn await_first_reading(edit applier: Applier, fixed_limit: Watts, started: MonotonicTime) -> Bool {
   claim result == published.wait_for_first returned true
   claim before Inverter.set_limit(limit) { only_lowers(limit, fixed_limit) }
@@ -159,8 +160,10 @@ fn await_first_reading(edit applier: Applier, fixed_limit: Watts, started: Monot
     if tasks.is_canceled() { return false }
 
     alarm.raise("it hasn't ended after {reading_patience}")
-    if applier.needs_fixed(fixed_limit) {
-      _ = tasks.uncanceled(forever, () => applier.lower_to(:fixed(fixed_limit)))
+    (current, _, _) = choose_now(fixed_limit)
+    choice = choices.capped(current, fixed_limit)
+    if applier.needs_lowering(choice.limit()) {
+      _ = tasks.uncanceled(forever, () => applier.lower_to(choice))
     }
 
     time = time_to_next_second(Clock.now())
@@ -267,7 +270,7 @@ fn stop(edit applier: Applier, fixed_limit: Watts) -> Bool {
     if is_read or Published.notices() is not none {
       (current, _, _) = choose_now(fixed_limit)
       wanted = choices.lower(wanted, choices.capped(current, fixed_limit))
-    } else if applier.needs_fixed(fixed_limit) {
+    } else if applier.needs_lowering(fixed_limit) {
       wanted = choices.lower(wanted, :fixed(fixed_limit))
     } else if is_late and applier.held is :unknown {
       // With nothing to go by, only 0 is sure to raise nothing and to be within the fixed limit.

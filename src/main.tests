@@ -1158,3 +1158,52 @@ test "a damaged store is left untouched, and emptying it starts afresh" with sce
     expect limit_becomes(9000)
   })
 }
+
+// Leaves the envelope in the store, with its file gone and the outbox collected.
+fn keep_in_store(envelope: Str) {
+  write_file("drop/a", envelope)
+  process = start_command(with_store)
+  expect receipts_become(["kept 1"])
+  wait(1s)
+  crash(process)
+  empty("drop")
+  empty("outbox")
+}
+
+test "while the first reading hangs, what's kept is applied if it lowers the limit" with scenarios {
+  on_site(() => {
+    (old_limit, kept_limit) = (each(9000, 1000, 0), each(0, 1200, 4000))
+    keep_in_store(envelope_file(1, 10s, 1h, kept_limit))
+    wait(10s)
+    write_file("limit", "{old_limit}\n")
+    write_file("drop/slow", "junk")
+    set_disk_fault(:stalled("drop/slow"))
+    _ = start_command(with_store)
+    wait(4900ms)
+    expect limit_is(old_limit)
+    wait(200ms)
+    lowered = min(old_limit, min(kept_limit, 1500))
+    expect limit_stays(lowered)
+    source = if kept_limit > 1500 { "fixed" } else { "issue 1" }
+    expect acknowledgements().join("; ")
+      == if lowered == old_limit { "" } else { "{source}, limit {lowered}" }
+
+    set_disk_fault(:ok)
+    expect limit_becomes(kept_limit)
+  })
+}
+
+test "while the first reading hangs, a kept window lowers the limit, and its end doesn't raise it"
+    with scenarios {
+  on_site(() => {
+    start = Clock.now().round_down(1s)
+    keep_in_store(envelope_file(1, 10s, 12s, 0))
+    write_file("drop/slow", "junk")
+    set_disk_fault(:stalled("drop/slow"))
+    _ = start_command(with_store)
+    wait(start + 9900ms - Clock.now())
+    expect limit_is(1500)
+    wait(200ms)
+    expect consistently(5s, () => limit_is(0)) and acknowledgements() == ["issue 1, limit 0"]
+  })
+}
