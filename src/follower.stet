@@ -143,7 +143,7 @@ fn keep_limit(fixed_limit: Watts, started: MonotonicTime) -> Bool {
   }
 
   logging.info("stopping")
-  tasks.uncanceled(forever, () => stop(edit applier, fixed_limit))
+  tasks.uncanceled(forever, () => stop(edit applier, fixed_limit, started))
 }
 
 // Waits a while for the store, and then for the drop folder. Returns false if the task is canceled
@@ -220,8 +220,9 @@ spec fn is_wanted(limit: Watts) -> Bool {
 }
 
 // Leaves the lowest of the chosen limit, the fixed one and the inverter's own. It does so at once,
-// and again when the folder has been read afresh. Returns false if that couldn't be written.
-fn stop(edit applier: Applier, fixed_limit: Watts) -> Bool {
+// and again when the folder has been read afresh and the store has been read. Returns false if that
+// couldn't be written.
+fn stop(edit applier: Applier, fixed_limit: Watts, started: MonotonicTime) -> Bool {
   // Each choice is fresh, and is made with the site's fixed limit.
   claim before choose_now(fallback) { fallback == fixed_limit }
   claim before choices.capped(from, fallback) {
@@ -262,22 +263,29 @@ fn stop(edit applier: Applier, fixed_limit: Watts) -> Bool {
       choose_now never called
     }
 
-    is_read = Published.is_final()
+    is_final = Published.is_final()
+    is_read = is_final and not Kept.is_unread()
     is_late = not is_read and clock.since(began) >= reading_patience
-    if is_late { alarm.raise("it hasn't ended after {reading_patience}") }
+    if is_late {
+      alarm.raise(
+        if is_final { "the store is unread" } else { "it hasn't ended after {reading_patience}" }
+      )
+    }
 
     applier.check(applying.check_time)
-    if is_read or Published.notices() is not none {
-      (current, _, _) = choose_now(fixed_limit)
-      wanted = choices.lower(wanted, choices.capped(current, fixed_limit))
-    } else if applier.needs_lowering(fixed_limit) {
-      wanted = choices.lower(wanted, :fixed(fixed_limit))
+    (current, known, _) = choose_now(fixed_limit)
+
+    // Until the store has had its time, a file may be one that it knows to be canceled.
+    is_early = known.lacks_store and not is_late and clock.since(started) < keeping.patience
+    choice = if is_early { :fixed(fixed_limit) } else { choices.capped(current, fixed_limit) }
+    if known.is_complete() or applier.needs_lowering(choice.limit()) {
+      wanted = choices.lower(wanted, choice)
     } else if is_late and applier.held is :unknown {
       // With nothing to go by, only 0 is sure to raise nothing and to be within the fixed limit.
       wanted = :fixed(0)
     }
 
-    is_saved = if wanted is some(choice) { applier.lower_to(choice) } else { true }
+    is_saved = if wanted is some(lowest) { applier.lower_to(lowest) } else { true }
     if not is_read and not is_late {
       published.wait_for_final(min(reading_patience - clock.since(began), 1s))
     } else if is_saved or clock.since(began) >= stop_patience {

@@ -42,5 +42,14 @@ test "with neither the folder nor the inverter read, the start writes nothing, a
   started = Clock.monotonic()
   expect not tasks.limit_waits(20s, () => await_first_reading(edit applier, 1500, started))
   expect Inverter.set_limit never called
-  expect stop(edit applier, 1500) and Inverter.limit == 0
+  expect stop(edit applier, 1500, started) and Inverter.limit == 0
+}
+
+test "with neither the store nor the inverter read, a stop leaves 0"
+    with Kept = Memory.new(has_store: true) {
+  var applier = Applier.new()
+  Published.replace([])
+  Published.finish()
+  expect stop(edit applier, 1500, Clock.monotonic())
+  expect Inverter.set_limit.calls.map(call => call.args.limit) == [0]
 }

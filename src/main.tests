@@ -1207,3 +1207,115 @@ test "while the first reading hangs, a kept window lowers the limit, and its end
     expect consistently(5s, () => limit_is(0)) and acknowledgements() == ["issue 1, limit 0"]
   })
 }
+
+test "a day's envelopes get their receipts, and a stop keeps one that has just arrived"
+    with scenarios {
+  on_site(() => {
+    send("a", 1, 1000)
+    process = start_command(with_store)
+    expect limit_becomes(1000)
+    for slot in 0..288 {
+      from = 24h + 5m * slot
+      write_file("drop/{slot}", envelope_file(2 + slot, from, from + 5m, 5000))
+    }
+
+    wait(9s)
+    expect receipts().size == 289
+    send("b", 300, 0)
+    wait(20ms)
+    process.signal(:term)
+
+    // The simulator takes 2 ms to read each file.
+    expect process.wait_for_exit(2s) == 0 and limit_is(0) and receipts().has("kept 300")
+    expect acknowledgements() == ["issue 1, limit 1000", "issue 300, limit 0"]
+
+    empty("drop")
+    empty("outbox")
+    remove_file("limit")
+    _ = start_command(with_store)
+    expect limit_becomes(0) and limit_stays(0)
+    expect acknowledgements() == ["issue 300, limit 0"] and receipts().is_empty()
+  })
+}
+
+test "a stop just after the start counts what's kept, whatever is slow, and raises nothing"
+    with scenarios {
+  on_site(() => {
+    keep_in_store(envelope_file(1, 0s, 1h, 500))
+    old_limit = each(9000, 1000, 0)
+    write_file("limit", "{old_limit}\n")
+    write_file("drop/slow", "junk")
+    stalled = each("store", "drop/slow")
+    set_disk_fault(:stalled(stalled))
+    process = start_command(with_store)
+    wait(each(10ms, 2s))
+    process.signal(:term)
+    wait(2s)
+    expect limit_is(min(old_limit, if stalled == "store" { 1500 } else { 500 }))
+
+    set_disk_fault(:ok)
+    expect process.wait_for_exit(2s) == 0 and limit_is(min(old_limit, 500))
+  })
+}
+
+test "a stop doesn't apply an envelope that a slow store knows to be canceled" with scenarios {
+  on_site(() => {
+    cancel("c", 2)
+    first = start_command(with_store)
+    expect receipts_become(["canceled 2"]) and limit_stays(1500)
+    crash(first)
+
+    send("c", 2, 0)
+    set_disk_fault(:stalled("store/kept.bin"))
+    process = start_command(with_store)
+    wait(1500ms)
+    process.signal(:term)
+    wait(1s)
+    set_disk_fault(:ok)
+    expect process.wait_for_exit(2s) == 0 and limit_is(1500) and receipts() == ["canceled 2"]
+  })
+}
+
+test "a stop goes on without a damaged store, and exits with 1 if it had anything to keep"
+    with scenarios {
+  on_site(() => {
+    write_file("store/kept.bin", "junk")
+    write_file("limit", "9000\n")
+    process = start_command(with_store)
+    wait(each(1s, 7s))
+    has_envelope = each(true, false)
+    if has_envelope { send("a", 1, 0) }
+    process.signal(:term)
+    expect limit_becomes(1500) or has_envelope
+    expect process.wait_for_exit(26s) == if has_envelope { 1 } else { 0 }
+    expect limit_is(if has_envelope { 0 } else { 1500 })
+    expect read_file("store/kept.bin") == "junk" and receipts().is_empty()
+  })
+}
+
+test "a stop waits 20 seconds in all for the store and the outbox, and no receipt is lost"
+    with scenarios {
+  on_site(() => {
+    send("a", 1, 9000)
+    process = start_command(with_store)
+    expect limit_becomes(9000) and limit_stays(9000)
+    match each("store fails", "store hangs", "outbox fails", "outbox hangs") {
+      "store fails" => main_host().edit_disk(disk => disk.denied.push("store/kept.bin"))
+      "store hangs" => set_disk_fault(:stalled("store"))
+      "outbox fails" => main_host().edit_disk(disk => disk.denied.push("outbox"))
+      else => set_disk_fault(:stalled("outbox"))
+    }
+
+    send("b", 2, 0)
+    process.signal(:term)
+    expect limit_becomes(0)
+    is_in_time = each(true, false)
+    expect process.wait_for_exit(if is_in_time { 15s } else { 21s })
+      == if is_in_time { none } else { some(1) }
+
+    main_host().edit_disk(disk => disk.denied.clear())
+    set_disk_fault(:ok)
+    if is_in_time { expect process.wait_for_exit(2s) == 0 } else { _ = start_command(with_store) }
+    expect receipts_become(["kept 1", "kept 2"])
+  })
+}

@@ -43,6 +43,8 @@ fn Latest.finish(edit self) {
 // The envelopes that count, and whether the drop folder or the store may have others.
 pub data Known { envelopes: List<Envelope>, lacks_folder: Bool, lacks_store: Bool }
 
+pub fn Known.is_complete(self) -> Bool { not @lacks_folder and not @lacks_store }
+
 pub fn known() -> Known {
   // Asked in this order, the store's notices can't be missing from an answer that says it has them.
   lacks_store = Kept.is_unread()
@@ -68,4 +70,7 @@ pub fn wait_for_change(earlier: Known, time: Duration) {
   _ = changed.wait_until(time, () => known() != earlier)
 }
 
-pub fn wait_for_final(time: Duration) { _ = changed.wait_until(time, () => Published.is_final()) }
+// Waits until the stop's own reading has ended and the store has been read, or `time` has passed.
+pub fn wait_for_final(time: Duration) {
+  _ = changed.wait_until(time, () => Published.is_final() and not Kept.is_unread())
+}
