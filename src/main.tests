@@ -873,51 +873,89 @@ test "whatever fails, no acknowledgement is ahead of the limit, and a restart ca
 // With so few values, steps often name the same file, issues tie and windows overlap.
 type Few = Int where 0 <= it <= 3
 data Sent { issue: Few, delay: Few, length: Few, kilowatts: Few, is_finished: Bool }
-type Step = send(file: Few, Sent) | withdraw(file: Few) | idle
+
+type Step =
+  | send(file: Few, Sent)
+  | cancel(file: Few, issue: Few, is_finished: Bool)
+  | withdraw(file: Few)
+  | restart
+  | idle
+
 type Steps = List<Step> where it.size <= 10
 
-// The spec's rule, for files that were each sent in the given round.
-fn model_limit(files: Map<Int, (Int, Sent)>, round: Int) -> Watts {
-  covering = files.values().filter_map(((sent_in, sent)) => {
-    first_round = sent_in + sent.delay
-    is_covering = sent.is_finished and first_round <= round <= first_round + sent.length
-    if is_covering { some(sent) } else { none }
+// What a file with its closing line says, with its window in rounds.
+type Said = window(issue: Few, first: Int, last: Int, limit: Watts) | cancel(Few)
+
+// The spec's rule, for what's in the drop folder or, with a store, for what has been kept.
+fn model_limit(counted: [Said], round: Int) -> Watts {
+  covering = counted.filter_map(said => {
+    :window(issue, first, last, limit) = said else return none
+    if first <= round <= last and not counted.has(:cancel(issue)) {
+      some((issue, limit))
+    } else {
+      none
+    }
   })
 
-  highest = covering.map(sent => sent.issue).max() else return 1500
-  limits = covering.filter(sent => sent.issue == highest).map(sent => sent.kilowatts * 1000)
+  highest = covering.map(((issue, _)) => issue).max() else return 1500
+  limits = covering.filter(((issue, _)) => issue == highest).map(((_, limit)) => limit)
   limits.min() else panic("one of them has the highest issue")
+}
+
+fn model_receipt(said: Said) -> Text {
+  match said {
+    :window(issue, _, _, _) => "kept {issue}"
+    :cancel(issue) => "canceled {issue}"
+  }
+}
+
+fn check_against_model(steps: Steps, has_store: Bool) {
+  command = if has_store { with_store } else { arguments }
+  var files = Map<Int, Said?>(), counted = List<Said>(), process = start_command(command)
+  for round, step in steps {
+    wait(Clock.now().round_down(1s) + 1100ms - Clock.now())  // Each round is one second.
+    match step {
+      :send(file, sent) => {
+        (from, limit) = (1s * sent.delay, sent.kilowatts * 1000)
+        text = envelope_file(sent.issue, from, from + 1s * (sent.length + 1), limit)
+        write_file("drop/{file}", if sent.is_finished { text } else { text.trim_suffix("end\n") })
+        said = Said.window(sent.issue, round + sent.delay, round + sent.delay + sent.length, limit)
+        files[file] = if sent.is_finished { some(said) } else { none }
+      }
+      :cancel(file, issue, is_finished) => {
+        write_file("drop/{file}", "cancel {issue}\n{if is_finished { "end\n" } else { "" }}")
+        files[file] = if is_finished { some(:cancel(issue)) } else { none }
+      }
+      :withdraw(file) => if files.swap_remove(file) is not none { remove_file("drop/{file}") }
+      :restart => {
+        crash(process)
+        process = start_command(command)
+      }
+      :idle => {}
+    }
+
+    if not has_store { counted.clear() }
+    for said in files.values().filter_map(said => said) {
+      if not (said is :window(issue, _, _, _) and counted.has(:cancel(issue))) {
+        counted.push_unique(said)
+      }
+    }
+
+    // The watch reports an emptied folder 200 ms late, and then it takes two readings.
+    wait(if step is :withdraw(_) and files.is_empty() { 400ms } else { 300ms })
+    expect limit_is(model_limit(counted, round))
+  }
+
+  wait(100ms)
+  process.signal(:term)
+  expect process.wait_for_exit(1s) == 0
+  expect limit_is(min(model_limit(counted, steps.size - 1), 1500))
+  expect receipts() == if has_store { counted.map(model_receipt).sorted() } else { [] }
 }
 
 test "the control file matches a simple model, up to and after a stop" (steps: Steps)
     with scenarios {
-  on_site(() => {
-    var files = Map<Int, (Int, Sent)>()
-    process = start_command(arguments)
-    for round, step in steps {
-      wait(Clock.now().round_down(1s) + 1100ms - Clock.now())  // Each round is one second.
-      match step {
-        :send(file, sent) => {
-          from = 1s * sent.delay
-          text =
-            envelope_file(sent.issue, from, from + 1s * (sent.length + 1), sent.kilowatts * 1000)
-          write_file("drop/{file}", if sent.is_finished { text } else { text.trim_suffix("end\n") })
-          files[file] = (round, sent)
-        }
-        :withdraw(file) => if files.swap_remove(file) is not none { remove_file("drop/{file}") }
-        :idle => {}
-      }
-
-      // The watch reports an emptied folder 200 ms late, and then it takes two readings.
-      wait(if step is :withdraw(_) and files.is_empty() { 400ms } else { 300ms })
-      expect limit_is(model_limit(files, round))
-    }
-
-    wait(100ms)
-    process.signal(:term)
-    expect process.wait_for_exit(1s) == 0
-    expect limit_is(min(model_limit(files, steps.size - 1), 1500))
-  })
+  on_site(() => check_against_model(steps, has_store: false))
 }
 
 // The rest of these tests have a store.
@@ -1317,5 +1355,97 @@ test "a stop waits 20 seconds in all for the store and the outbox, and no receip
     set_disk_fault(:ok)
     if is_in_time { expect process.wait_for_exit(2s) == 0 } else { _ = start_command(with_store) }
     expect receipts_become(["kept 1", "kept 2"])
+  })
+}
+
+test "with a store, the control file and the receipts match a simple model" (steps: Steps)
+    with scenarios {
+  on_site(() => check_against_model(steps, has_store: true))
+}
+
+test "whatever fails, what has a receipt is remembered, and what's remembered gets a receipt"
+    with scenarios {
+  on_site(() => {
+    write_file("drop/a", envelope_file(1, -1000h, 1000h, 5000))
+    write_file("drop/unfinished", "cancel 1\n")
+    simulate(() => {
+      process = start_command(with_store)
+      wait(200ms)
+      cancel("b", 2)
+      wait(500ms)
+      process.signal(:kill)
+      _ = process.wait_for_exit(1m)
+    })
+
+    if each(true, false) { power_loss() }
+    empty("drop")
+    _ = start_command(with_store)
+    wait(2s)
+    expect limit_is(if receipts().has("kept 1") { 5000 } else { 1500 })
+
+    is_canceled = receipts().has("canceled 2")
+    send("c", 2, 0)
+    wait(1s)
+    expect limit_is(0) == not is_canceled and not receipts().has("canceled 1")
+  })
+}
+
+test "whichever change to the disk fails, each notice gets exactly one receipt" with scenarios {
+  on_site(() => {
+    process = start_command(with_store)
+    expect limit_becomes(1500) and limit_stays(1500)
+    failing = [each(0..30)] + List.filled(each(0, 2), 0)
+    main_host().edit_disk(disk => { disk.failing_changes = failing })
+    write_file("drop/a", envelope_file(1, 1h, 2h, 0))
+    cancel("b", 2)
+    wait(5s)
+    main_host().edit_disk(disk => disk.failing_changes.clear())
+    expect receipts() == ["canceled 2", "kept 1"]
+    expect logged(process, ["issue"]).count(line => line == "kept 1") == 1
+  })
+}
+
+test "an outbox that hangs doesn't hold up the store" with scenarios {
+  on_site(() => {
+    process = start_command(with_store)
+    expect limit_becomes(1500) and limit_stays(1500)
+    set_disk_fault(:stalled("outbox"))
+    for (issue, limit) in [(1, 9000), (2, 0)] {
+      send("a", issue, limit)
+      expect limit_becomes(limit) and limit_stays(limit)
+    }
+
+    crash(process)
+    set_disk_fault(:ok)
+    empty("drop")
+    _ = start_command(with_store)
+    expect limit_stays(0) and receipts() == ["kept 1", "kept 2"]
+  })
+}
+
+test "a clock that's ahead loses an envelope only once it's a day past the window" with scenarios {
+  on_site(() => {
+    keep_in_store(envelope_file(1, 0s, 1h, 0))
+    process = start_command(with_store)
+    ahead = each(24h + 59m, 25h)
+    move_clock(ahead)
+    expect limit_becomes(1500) and limit_stays(1500)
+    crash(process)
+    move_clock(-ahead)
+    _ = start_command(with_store)
+    wait(1s)
+    expect limit_is(if ahead < 25h { 0 } else { 1500 }) and receipts().is_empty()
+  })
+}
+
+test "an envelope that seemed to be over when it was read is kept once the clock is put right"
+    with scenarios {
+  on_site(() => {
+    send("a", 1, 0)
+    move_clock(2h)
+    _ = start_command(with_store)
+    expect limit_becomes(1500) and limit_stays(1500) and receipts().is_empty()
+    move_clock(-2h)
+    expect limit_becomes(0) and receipts_become(["kept 1"])
   })
 }
