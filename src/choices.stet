@@ -26,16 +26,22 @@ pub fn uncanceled(notices: [Notice]) -> List<Envelope> {
     }
   }
 
-  var canceled = Set<Issue>(), counted = List<Envelope>()
-  for notice in notices {
+  var canceled = Set<Issue>()
+  for at, notice in notices {
+    invariant every issue: Issue {
+      canceled.has(issue) == notices[..at].has(:cancellation(issue))
+    }
+
     if notice is :cancellation(issue) { canceled.add(issue) }
   }
 
-  for notice in notices {
-    if notice is :envelope(envelope) and not canceled.has(envelope.issue) { counted.push(envelope) }
-  }
-
-  counted
+  notices.filter_map(notice => {
+    if notice is :envelope(envelope) and not canceled.has(envelope.issue) {
+      some(envelope)
+    } else {
+      none
+    }
+  })
 }
 
 pub fn covers(envelope: Envelope, now: Moment) -> Bool { envelope.from <= now < envelope.until }

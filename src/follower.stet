@@ -14,6 +14,7 @@ import ./kept { Kept, Memory }
 import ./log_queue { LineQueue, QueuedLog, Unwritten }
 import ./published { Known, Latest, Published }
 import ./receipts
+import ./store_file
 import ./watching { Watcher }
 
 // How long the start, or a stop, waits for the drop folder to be read.
@@ -34,7 +35,16 @@ pub fn follow(drop: Path, store: Path?, fixed_limit: Watts, started: MonotonicTi
   claim never uses Outbox.send except [acknowledging.send_waiting]
   claim never uses Unsent.remove except [acknowledging.send_waiting]
 
-  // The limit comes from the site's fixed limit, and from its drop folder.
+  // In the same way, no receipt is sent until the store has taken its notice.
+  claim never uses store_file.save except [keeping.keep_storing]
+  claim never uses Kept.load except [keeping.keep_storing]
+  claim never uses Kept.mark_saved except [keeping.keep_storing]
+  claim never uses Outbox.send_receipt except [receipts.send_due]
+  claim never uses Kept.mark_sent except [receipts.send_due]
+
+  // The limit comes from the site's fixed limit, its drop folder and its store.
+  claim before keeping.keep_storing(folder) { some(folder) == store }
+  claim never uses Kept.add except [keep_publishing]
   claim before keep_limit(fallback) { fallback == fixed_limit }
   claim before drop_folder.read_all(folder) { folder == drop }
   claim never uses Published.replace except [keep_publishing]
@@ -82,6 +92,10 @@ fn keep_publishing(drop: Path) {
     is_fresh and last Watcher.notices returned read and list == read
   }
 
+  claim before Published.replace(list) {
+    last Kept.add(added) returned _ and every notice in list { added.has(notice) }
+  }
+
   claim before Watcher.wait { Published.replace.calls.size > Watcher.wait.calls.size }
 
   // It's only called final once the stop's own reading is complete, and has been published.
@@ -123,7 +137,7 @@ fn publish(watcher: Watcher) {
 
 // Returns false if the last limit was still unwritten at the stop.
 fn keep_limit(fixed_limit: Watts, started: MonotonicTime) -> Bool {
-  // It never touches the drop folder or the outbox, which may hang.
+  // It never touches the drop folder, the outbox or the store, which may hang.
   claim never uses files except [Inverter]
   claim never uses Outbox
 
@@ -151,6 +165,7 @@ fn keep_limit(fixed_limit: Watts, started: MonotonicTime) -> Bool {
 // what's kept.
 fn await_first_reading(edit applier: Applier, fixed_limit: Watts, started: MonotonicTime) -> Bool {
   claim result == published.wait_for_first returned true
+  claim before choose_now(fallback) { fallback == fixed_limit }
   claim before Inverter.set_limit(limit) { only_lowers(limit, fixed_limit) }
 
   published.wait_for_store(keeping.patience - clock.since(started))
@@ -223,31 +238,34 @@ spec fn is_wanted(limit: Watts) -> Bool {
 // and again when the folder has been read afresh and the store has been read. Returns false if that
 // couldn't be written.
 fn stop(edit applier: Applier, fixed_limit: Watts, started: MonotonicTime) -> Bool {
-  // Each choice is fresh, and is made with the site's fixed limit.
+  // Each choice is made with the site's fixed limit.
   claim before choose_now(fallback) { fallback == fixed_limit }
-  claim before choices.capped(from, fallback) {
-    fallback == fixed_limit and last choose_now returned (chosen, _, _) and from == chosen
-  }
 
   // It asks only for such a choice, the fixed limit or, after a failure, 0. It raises no limit.
   claim never uses Inverter.set_limit except [Applier.lower_to]
   claim before Applier.lower_to(_, choice) {
-    choices.capped returned choice
+    (any choose_now returned made { made.0 == choice })
       or choice == :fixed(fixed_limit)
       or (choice == :fixed(0) and Alarm.raise called)
   }
 
   claim before Inverter.set_limit(limit) { only_lowers(limit, fixed_limit) }
 
-  // It reports success only if it has left no more than the fixed limit and each of its choices.
+  // It reports success only if it has left no more than the fixed limit, its last choice, and each
+  // one that it made with both the folder and the store read.
   claim result or Inverter.set_limit called
   claim if result {
     applier.held is :limit(left)
       and left <= fixed_limit
-      and every choose_now returned made { left <= made.0.limit() }
+      and (last choose_now returned (latest, _, _) and left <= latest.limit())
+      and every choose_now returned made {
+        if made.1.is_complete() { left <= made.0.limit() }
+      }
   }
 
-  // Unless it logs a failure, its last choice is made after its own reading has been published.
+  // Unless it logs a failure, its last choice is made with the store read, and after its own
+  // reading has been published.
+  claim Alarm.raise called or (last choose_now returned (_, known, _) and not known.lacks_store)
   claim {
     is_fresh = after Published.is_final returned true { choose_now called }
     Alarm.raise called or (last Published.is_final returned true and is_fresh)
@@ -257,23 +275,24 @@ fn stop(edit applier: Applier, fixed_limit: Watts, started: MonotonicTime) -> Bo
   var wanted: Choice? = none, alarm = Alarm.new("last-reading")
   loop {
     invariant if wanted is some(choice) {
-      choice.limit() <= fixed_limit
-        and every choose_now returned made { choice.limit() <= made.0.limit() }
+      choice.limit() <= fixed_limit and every choose_now returned made {
+        if made.1.is_complete() { choice.limit() <= made.0.limit() }
+      }
     } else {
-      choose_now never called
+      every choose_now returned made { not made.1.is_complete() }
     }
 
     is_final = Published.is_final()
-    is_read = is_final and not Kept.is_unread()
-    is_late = not is_read and clock.since(began) >= reading_patience
+    is_time_up = clock.since(began) >= reading_patience
+    applier.check(applying.check_time)
+    (current, known, _) = choose_now(fixed_limit)
+    is_read = is_final and known.is_complete()
+    is_late = is_time_up and not is_read
     if is_late {
       alarm.raise(
         if is_final { "the store is unread" } else { "it hasn't ended after {reading_patience}" }
       )
     }
-
-    applier.check(applying.check_time)
-    (current, known, _) = choose_now(fixed_limit)
 
     // Until the store has had its time, a file may be one that it knows to be canceled.
     is_early = known.lacks_store and not is_late and clock.since(started) < keeping.patience

@@ -18,6 +18,15 @@ pub fn keep_storing(folder: Path, started: MonotonicTime) {
   // A store that hasn't been read is left untouched.
   claim before store_file.save { Kept.load called }
 
+  // The memory gets just what the store holds, and is only told of a save that has succeeded.
+  claim before Kept.load(loaded) { last store_file.load returned entries and loaded == entries }
+  claim before Kept.mark_saved(saved) {
+    last Kept.snapshot returned snapshot
+      and saved == snapshot
+      and last store_file.save(entries: written) returned _
+      and written == snapshot.entries
+  }
+
   var read_alarm = Alarm.new("read-store"), save_alarm = Alarm.new("save-store")
   while not try_to_load(folder, started, edit read_alarm) {
     _ = tasks.sleep(if clock.since(started) < patience { pause } else { 1s })

@@ -47,6 +47,19 @@ pub fn Memory.new(has_store: Bool) -> Memory {
 
 // Keeps what a reading found, except for envelopes that are over or canceled.
 fn Memory.add(edit self, found: [Notice], now: Moment) {
+  // Nothing is lost or sent back a stage, and only what was found is added.
+  claim every notice, stage in old @stages { @stages.get(notice) == some(stage) }
+  claim every notice, stage in @stages {
+    (old @stages).has(notice) or (found.has(notice) and stage is :unsaved)
+  }
+
+  // With a store, all that was found is kept, unless it's an envelope that's over or canceled.
+  claim every notice in found {
+    @source is :no_store
+      or @stages.has(notice)
+      or (notice is :envelope(envelope) and (envelope.until <= now or @is_canceled(notice)))
+  }
+
   if @source is :no_store { return }
 
   revision = @revision
@@ -62,11 +75,14 @@ fn Memory.add(edit self, found: [Notice], now: Moment) {
 }
 
 fn Memory.keep(edit self, notice: Notice) {
-  if @stages.has(notice) { return }
-  if notice is :envelope(envelope) and @stages.has(:cancellation(envelope.issue)) { return }
+  if @stages.has(notice) or @is_canceled(notice) { return }
 
   @stages[notice] = :unsaved
   @note_change()
+}
+
+fn Memory.is_canceled(self, notice: Notice) -> Bool {
+  notice is :envelope(envelope) and @stages.has(:cancellation(envelope.issue))
 }
 
 fn Memory.note_change(edit self) {
@@ -76,6 +92,12 @@ fn Memory.note_change(edit self) {
 
 // An envelope waits for its receipt, which would otherwise be lost.
 fn Memory.forget_ended(edit self, now: Moment) {
+  // It forgets no cancellation, and no envelope before its receipt or within a day of its end.
+  claim every notice, stage in old @stages {
+    @stages.get(notice) == some(stage)
+      or (stage is :receipted and notice is :envelope(envelope) and now - envelope.until >= 24h)
+  }
+
   size = @stages.size
   @stages.retain((notice, stage) => not (stage is :receipted and is_long_over(notice, now)))
   if @stages.size != size { @note_change() }
@@ -87,6 +109,13 @@ fn is_long_over(notice: Notice, now: Moment) -> Bool {
 
 // Takes in what the store holds, as if that had come before all that's been read meanwhile.
 fn Memory.load(edit self, entries: [Entry]) {
+  // All that the store holds counts, and no receipt is due before the next save.
+  claim every entry in entries { @stages.has(entry.notice) }
+  claim every _, stage in @stages { stage is not :stored(_, _) }
+
+  // What was read meanwhile is only dropped if it's canceled.
+  claim every notice, _ in old @stages { @stages.has(notice) or @is_canceled(notice) }
+
   remembered = @stages.keys()
   self = Memory { source: :read_store }
   for entry in entries {
@@ -100,16 +129,37 @@ fn Memory.load(edit self, entries: [Entry]) {
 }
 
 fn Memory.is_unread(self) -> Bool { @source is :unread_store }
-fn Memory.notices(self) -> List<Notice> { @stages.keys() }
 fn Memory.is_changed(self) -> Bool { @revision != @saved_revision }
 
+fn Memory.notices(self) -> List<Notice> {
+  claim every notice, _ in @stages { result.has(notice) }
+  claim every notice in result { @stages.has(notice) }
+
+  @stages.keys()
+}
+
 fn Memory.snapshot(self) -> Snapshot {
+  // A save leaves out nothing that's kept, and records only the receipts that were written.
+  claim every notice, stage in @stages {
+    result.entries.has(Entry { notice, has_receipt: stage is :receipted })
+  }
+
   entries = @stages.map((notice, stage) => Entry { notice, has_receipt: stage is :receipted })
   Snapshot { entries, revision: @revision }
 }
 
 // Returns the notices whose receipts are now due.
 fn Memory.mark_saved(edit self, saved: Snapshot, now: Moment) -> List<Notice> {
+  // Nothing is lost, and a receipt only falls due for what that save held, and never a second time.
+  claim every notice, stage in old @stages {
+    @stages.get(notice) == some(stage)
+      or (stage is :unsaved
+        and @stages.get(notice) is some(:stored(_, _))
+        and saved.entries.any(entry => entry.notice == notice))
+  }
+
+  claim every notice, _ in @stages { (old @stages).has(notice) }
+
   var stored = List<Notice>()
   for position, entry in saved.entries {
     if @stages.get(entry.notice) is some(:unsaved) {
@@ -124,6 +174,8 @@ fn Memory.mark_saved(edit self, saved: Snapshot, now: Moment) -> List<Notice> {
 }
 
 fn Memory.due(self) -> List<Receipt> {
+  claim every receipt in result { @stages.get(receipt.notice) is some(:stored(_, _)) }
+
   @stages.filter_map((notice, stage) => {
     :stored(stored_at, position) = stage else return none
     some(Receipt { notice, stored_at, position })
@@ -131,6 +183,11 @@ fn Memory.due(self) -> List<Receipt> {
 }
 
 fn Memory.mark_sent(edit self, sent: Receipt) {
+  claim every notice, stage in old @stages {
+    @stages.get(notice) == some(stage)
+      or (notice == sent.notice and @stages.get(notice) is some(:receipted))
+  }
+
   if @stages.get(sent.notice) is not some(:stored(_, _)) { return }
 
   @stages[sent.notice] = :receipted

@@ -14,7 +14,7 @@ import ./store_file
 
 must only panic explicitly
 
-// Nothing else writes a file, and only `follow` sends a limit or an acknowledgement, so new code
+// Nothing else writes a file, and only `follow` writes these, so new code
 // can't get around the claims of these functions.
 claim never uses files except [
   files.read,
@@ -28,6 +28,8 @@ claim never uses files except [
 
 claim never uses ControlFile.set_limit except [follower.follow]
 claim never uses OutboxFolder.send except [follower.follow]
+claim never uses OutboxFolder.send_receipt except [follower.follow]
+claim never uses store_file.save except [follower.follow]
 
 // How long a stop may take to write the last limit and its acknowledgement.
 const stop_grace = 1m
@@ -66,6 +68,7 @@ fn run(options: Options) -> u8 {
 
   claim before ControlFile.set_limit(file, _) { file.path == options.control.path() }
   claim before OutboxFolder.send(folder, _) { folder.path == options.outbox.path() }
+  claim before OutboxFolder.send_receipt(folder, _) { folder.path == options.outbox.path() }
 
   started = Clock.monotonic()
   drop = options.drop.path()

@@ -46,6 +46,16 @@ pub data Known { envelopes: List<Envelope>, lacks_folder: Bool, lacks_store: Boo
 pub fn Known.is_complete(self) -> Bool { not @lacks_folder and not @lacks_store }
 
 pub fn known() -> Known {
+  // It's made from all that's published and all that's kept.
+  claim last Published.notices returned found
+    and last Kept.notices returned kept
+    and last Kept.is_unread returned is_unread
+    and result == Known {
+      envelopes: choices.uncanceled((found else []) + kept),
+      lacks_folder: found is none,
+      lacks_store: is_unread,
+    }
+
   // Asked in this order, the store's notices can't be missing from an answer that says it has them.
   lacks_store = Kept.is_unread()
   found = Published.notices()

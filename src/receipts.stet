@@ -14,7 +14,13 @@ pub fn keep_sending() {
 }
 
 // Returns false if one of them failed.
-fn send_due(edit alarm: Alarm) -> Bool {
+pub fn send_due(edit alarm: Alarm) -> Bool {
+  // Only a receipt that's due is sent, and it stays due until the outbox has taken it.
+  claim before Outbox.send_receipt(sent) { last Kept.due returned due and due.has(sent) }
+  claim before Kept.mark_sent(marked) {
+    last Outbox.send_receipt(sent) returned :done and sent == marked
+  }
+
   for receipt in Kept.due() {
     answer = Outbox.send_receipt(receipt)
     if answer is not :done {

@@ -76,6 +76,11 @@ pub OutboxFolder is Outbox {
   }
 
   fn send_receipt(self, receipt: Receipt) -> Outbox.send_receipt {
+    // It counts as sent only once it's durably saved.
+    claim (result is :done) == (io.save returned _)
+    claim before io.save(_, _, durable) { durable }
+    claim never uses files except [io.make_folders, io.save]
+
     save_receipt(@path, receipt) catch e { return :failed(e.text()) }
     :done
   }

@@ -18,6 +18,8 @@ fn file_in(folder: Path) -> Path { "{folder}/kept.bin" }
 
 // Changes nothing, except to make the folder if it's missing.
 pub fn load(folder: Path) -> List<Entry> {
+  claim never uses files except [files.read, io.make_folders]
+
   file = file_in(folder)
   stat = io.stat(file) else {
     if io.stat(folder)?.kind != some(:folder) { io.make_folders(folder) }
@@ -31,6 +33,12 @@ pub fn load(folder: Path) -> List<Entry> {
 }
 
 pub fn save(folder: Path, entries: [Entry]) {
+  // It only succeeds once these entries are durably in the file that `load` reads.
+  claim if succeeds { io.save returned _ }
+  claim before io.save(path, written, durable) {
+    path == file_in(folder) and written == encode(entries) and durable
+  }
+
   io.make_folders(folder)
   io.save(file_in(folder), encode(entries))
 }
@@ -48,3 +56,5 @@ fn decode(contents: [u8]) -> List<Entry>? {
 
   (try bytes.try_decode<Saved>(contents[..size])).entries
 }
+
+claim every entries: List<Entry> { decode(encode(entries)) == some(entries) }
