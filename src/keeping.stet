@@ -16,7 +16,8 @@ const pause = 100ms
 
 pub fn keep_storing(folder: Path, started: MonotonicTime) {
   // A store that hasn't been read is left untouched.
-  claim before store_file.save { Kept.load called }
+  claim before store_file.load(loaded) { loaded == folder }
+  claim before store_file.save(saved) { saved == folder and Kept.load called }
 
   // The memory gets just what the store holds, and is only told of a save that has succeeded.
   claim before Kept.load(loaded) { last store_file.load returned entries and loaded == entries }

@@ -98,6 +98,8 @@ fn Memory.forget_ended(edit self, now: Moment) {
       or (stage is :receipted and notice is :envelope(envelope) and now - envelope.until >= 24h)
   }
 
+  claim every notice, stage in @stages { (old @stages).get(notice) == some(stage) }
+
   size = @stages.size
   @stages.retain((notice, stage) => not (stage is :receipted and is_long_over(notice, now)))
   if @stages.size != size { @note_change() }
@@ -187,6 +189,8 @@ fn Memory.mark_sent(edit self, sent: Receipt) {
     @stages.get(notice) == some(stage)
       or (notice == sent.notice and @stages.get(notice) is some(:receipted))
   }
+
+  claim every notice, _ in @stages { (old @stages).has(notice) }
 
   if @stages.get(sent.notice) is not some(:stored(_, _)) { return }
 

@@ -20,6 +20,12 @@ fn file_in(folder: Path) -> Path { "{folder}/kept.bin" }
 pub fn load(folder: Path) -> List<Entry> {
   claim never uses files except [files.read, io.make_folders]
 
+  // If it reads the file, it returns just what that holds, or fails.
+  claim before io.read(path) { path == file_in(folder) }
+  claim if succeeds {
+    every io.read returned contents { decode(contents) == some(result) }
+  }
+
   file = file_in(folder)
   stat = io.stat(file) else {
     if io.stat(folder)?.kind != some(:folder) { io.make_folders(folder) }
