@@ -89,4 +89,5 @@ With a store:
 - The store is read only at the start, and isn't locked. If it's emptied or damaged after that, the next
   save writes all of it again.
 - A stop's 5 seconds are also for a store that's still unread. It exits with 0 despite such a store if
-  there's nothing to keep.
+  there's nothing to keep. Until the first choice would have stopped waiting for that store, a stop only
+  holds the limit to the fixed one, since a file may be one that the store knows to be canceled.
