@@ -1365,6 +1365,7 @@ test "with a store, the control file and the receipts match a simple model" (ste
 
 test "whatever fails, what has a receipt is remembered, and what's remembered gets a receipt"
     with scenarios {
+  set_time_limit(120s)
   on_site(() => {
     write_file("drop/a", envelope_file(1, -1000h, 1000h, 5000))
     write_file("drop/unfinished", "cancel 1\n")
