@@ -1,11 +1,9 @@
 # Notes
 
 ## Open questions
-- **Should an envelope survive a clock that's more than a day ahead?** It leaves the store as soon as
-  the clock reads a day past its window, since a jump can't be told from a clock that's being put right.
-  If the clock then goes back, the envelope only counts again if its file is still there.
-- **Is a missing store that can't be made empty, or unreadable?** It counts as unreadable, since it may
-  be on a disk that isn't mounted yet. So nothing above the fixed limit is applied until it can be made.
+- **Should anything be repeated while the control file can't be written?** Nothing is, from a write's
+  start until one succeeds. Rule 4 forbids acknowledging the new limit, and the old one no longer
+  applies. So the utility sees such a site go quiet, as if its follower had died.
 
 ## Rules that always hold
 1. While envelopes that aren't canceled cover now, my limit is that of the highest-numbered issue among
@@ -17,8 +15,10 @@
    long as the control file can be written.
 6. Nothing that happens to the log keeps a limit from the inverter.
 7. Once the utility has a receipt, I never forget that envelope before it ends, or that cancellation,
-   as long as the store can be read.
+   as long as the store can be read. An envelope's end is judged by my clock.
 8. Nothing that happens while saving to the store keeps a limit from the inverter.
+9. A repeat never changes my limit, or delays a new one.
+10. However long the outbox is down, repeats don't pile up.
 
 ## Other rules
 - An envelope's limit may be above the fixed limit.
@@ -77,6 +77,10 @@ With a store:
   becomes of its file. One that's found in the same reading as its cancellation isn't kept.
 - An envelope leaves the store a day after its window ends, even if it was canceled, but not before its
   receipt has been written. A cancellation never leaves.
+- That day is by the clock, since a jump can't be told from a clock that's being put right. If the clock
+  then goes back, the envelope only counts again if its file is still there.
+- A missing store that can't be made counts as unreadable, since it may be on a disk that isn't mounted
+  yet. So nothing above the fixed limit is applied until it can be made.
 - Each envelope or cancellation gets one receipt, once it's stored, even if it has ended or been canceled
   by then. Envelopes are the same if their issue, window and limit are, however they're spelled.
 - A receipt that's unwritten at a crash or a stop is written after the next start, and `kept` or
@@ -91,3 +95,14 @@ With a store:
 - A stop's 5 seconds are also for a store that's still unread. It exits with 0 despite such a store if
   there's nothing to keep. Until the first choice would have stopped waiting for that store, a stop only
   holds the limit to the fixed one, since a file may be one that the store knows to be canceled.
+
+With `--repeat`:
+- What applies now is acknowledged again once that long has really passed since the latest
+  acknowledgement was made, and at most a second later. A receipt or a clock that's set doesn't count.
+- A repeat doesn't write the control file, and isn't logged. An outbox that refuses it still is.
+- Repeats begin once the first reading has ended, even if it found the drop folder missing or unreadable,
+  and end when a stop begins. One that's still waiting then is like any other acknowledgement.
+- No repeat is made while an acknowledgement is waiting. Missed ones aren't made up, but one that's
+  overdue is made as soon as none is waiting.
+- Only a limit that's both chosen now and in the control file, as far as is known, is repeated. So repeats
+  go on while that file can't be read, or a read of it hangs, but not once something else is found there.
