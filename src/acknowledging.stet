@@ -4,7 +4,11 @@ import ./alarms { Alarm }
 import ./choices { Choice }
 import ./kept { Receipt }
 
-pub data Acknowledgement { choice: Choice, applied_at: Moment }
+// Repeats are numbered, so that each has a new name even if the clock is set back.
+pub data Acknowledgement { choice: Choice, applied_at: Moment, repeat: Int? = none }
+
+// A choice that's in force at the inverter, and when its latest acknowledgement was made.
+pub data Standing { choice: Choice, made_at: MonotonicTime }
 
 // Sending the same thing again is harmless. There's no time limit, since a call on a file
 // can't be cut short, and no limit waits for it.
@@ -15,10 +19,14 @@ pub port Outbox {
 
 const changed = tasks.Notify.new()
 
-pub locked port Unsent = Backlog { add, oldest, remove }
+pub locked port Unsent = Backlog { add, withdraw, repeatable, repeat, oldest, remove }
 
 // The acknowledgements that the outbox hasn't taken yet, oldest first.
-pub type Backlog { waiting: List<Acknowledgement> = [] }
+pub type Backlog {
+  waiting: List<Acknowledgement> = [],
+  standing: Standing? = none,
+  repeats: Int = 0,
+}
 
 pub fn Backlog.new() -> Backlog {
   claim result.waiting.is_empty()
@@ -26,11 +34,27 @@ pub fn Backlog.new() -> Backlog {
   Backlog {}
 }
 
-fn Backlog.add(edit self, acknowledgement: Acknowledgement) {
+fn Backlog.add(edit self, acknowledgement: Acknowledgement, made_at: MonotonicTime) {
   claim @waiting == old @waiting + [acknowledgement]
 
   @waiting.push(acknowledgement)
+  @standing = Standing { choice: acknowledgement.choice, made_at }
   changed.wake_all()
+}
+
+// The inverter may no longer have the limit that was last acknowledged, so it mustn't be repeated.
+fn Backlog.withdraw(edit self) { @standing = none }
+
+fn Backlog.repeatable(self) -> Standing? {
+  if @waiting.is_empty() { @standing } else { none }
+}
+
+// Acknowledges `earlier` again, unless it has been withdrawn or overtaken since it was looked up.
+fn Backlog.repeat(edit self, earlier: Standing, applied_at: Moment, made_at: MonotonicTime) {
+  if @repeatable() != some(earlier) { return }
+
+  @repeats += 1
+  @add(Acknowledgement { choice: earlier.choice, applied_at, repeat: @repeats }, made_at)
 }
 
 fn Backlog.oldest(self) -> Acknowledgement? {

@@ -74,6 +74,7 @@ pub fn Applier.check(edit self, patience: Duration = 1m) {
 
   @check_alarm.clear()
   if @in_force is some(choice) and not (answer is :exactly(found) and found == choice.limit()) {
+    Unsent.withdraw()
     @in_force = none
     @is_overwritten = true
   }
@@ -112,6 +113,7 @@ pub fn Applier.apply(edit self, choice: Choice) {
 
   if @in_force == some(choice) { return }
 
+  Unsent.withdraw()
   @in_force = none
   @held = :unknown
   @tried = choice.limit()
@@ -127,7 +129,7 @@ pub fn Applier.apply(edit self, choice: Choice) {
   @written = choice
   @held = :limit(choice.limit())
   @is_overwritten = false
-  Unsent.add(stamp(choice))
+  Unsent.add(stamp(choice), Clock.monotonic())
   if is_restored { log_restored(choice) } else { log_change(choice) }
 }
 

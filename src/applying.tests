@@ -219,3 +219,41 @@ test "with both at work at once, each limit is acknowledged after it's written, 
 
   expect acknowledged() == choices
 }
+
+test "a limit is repeated only once none is waiting, and without a write or a log line" {
+  var site = Site.new()
+  expect Unsent.repeatable() is none
+  site.applier.apply(issued(1, 5000))
+  expect Unsent.repeatable() is none
+
+  for _ in 0..2 {
+    site.apply(issued(1, 5000))
+    standing = Unsent.repeatable() else panic("it's in force, and has been sent")
+    for _ in 0..2 { Unsent.repeat(standing, Clock.now(), Clock.monotonic()) }
+  }
+
+  site.apply(issued(1, 5000))
+  expect Outbox.received.map(sent => sent.repeat) == [none, some(1), some(2)]
+  expect acknowledged() == List.filled(3, issued(1, 5000))
+  expect Inverter.set_limit.calls.size == 1 and Log.lines.size == 1
+}
+
+test "a repeat is dropped if its limit is replaced, or is in doubt, by the time it's made" {
+  var site = Site.new()
+  site.apply(issued(1, 5000))
+  standing = Unsent.repeatable() else panic("it's in force, and has been sent")
+  match each("replaced", "failed write", "overwritten") {
+    "replaced" => site.apply(issued(2, 0))
+    "failed write" => {
+      Inverter.set_limit.answer_next(each(:failed("full"), :timed_out))
+      site.apply(issued(2, 0))
+    }
+    else => {
+      Inverter.limit = each(some(0), none)
+      site.applier.check()
+    }
+  }
+
+  Unsent.repeat(standing, Clock.now(), Clock.monotonic())
+  expect Unsent.oldest() is none
+}

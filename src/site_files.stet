@@ -87,14 +87,15 @@ pub OutboxFolder is Outbox {
 }
 
 fn save_acknowledgement(outbox: Path, acknowledgement: Acknowledgement) {
-  Acknowledgement { choice, applied_at } = acknowledgement
+  Acknowledgement { choice, applied_at, repeat } = acknowledgement
   stamp = format_time(applied_at)
   source = match choice {
     :fixed(_) => "fixed"
     :envelope(envelope) => "issue {envelope.issue}"
   }
 
-  name = "{name_for(applied_at)}-{source.replace(" ", "-")}.ack"
+  label = if repeat is some(number) { "-repeat-{number}" } else { "" }
+  name = "{name_for(applied_at)}{label}-{source.replace(" ", "-")}.ack"
 
   // Whoever collects the acknowledgements may have taken the whole folder.
   io.make_folders(outbox)

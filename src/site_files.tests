@@ -50,6 +50,25 @@ test "an acknowledgement that's sent late, and twice, is one file with the time 
     == "fixed\nlimit 1500\napplied 2027-01-07T09:00:00.000000Z\nend\n"
 }
 
+test "a repeat has the same four lines, and a name of its own even at the same time" {
+  with Outbox = OutboxFolder { path: "outbox" } {
+    for repeat in [none, some(1), some(2)] {
+      sent = Acknowledgement { choice: issue_42(), applied_at: Clock.now(), repeat }
+      expect Outbox.send(sent) is :done
+    }
+  }
+
+  expect io.list_names("outbox") == [
+    "20270107T100000.000000Z-issue-42.ack",
+    "20270107T100000.000000Z-repeat-1-issue-42.ack",
+    "20270107T100000.000000Z-repeat-2-issue-42.ack",
+  ]
+  for name in io.list_names("outbox") {
+    expect io.read_text("outbox/{name}")
+      == "issue 42\nlimit 3500\napplied 2027-01-07T10:00:00.000000Z\nend\n"
+  }
+}
+
 test "each receipt is one file with a name of its own, even if it's sent twice" {
   now = Clock.now()
   envelope = Envelope { issue: 42, from: now, until: now + 30m, limit: 3500 }
