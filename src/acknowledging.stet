@@ -54,7 +54,9 @@ fn Backlog.repeat(edit self, earlier: Standing, applied_at: Moment, made_at: Mon
   if @repeatable() != some(earlier) { return }
 
   @repeats += 1
-  @add(Acknowledgement { choice: earlier.choice, applied_at, repeat: @repeats }, made_at)
+  @waiting.push(Acknowledgement { choice: earlier.choice, applied_at, repeat: @repeats })
+  @standing = Standing { ..earlier, made_at }
+  changed.wake_all()
 }
 
 fn Backlog.oldest(self) -> Acknowledgement? {
@@ -98,6 +100,11 @@ pub fn send_waiting(edit alarm: Alarm) -> Bool {
   }
 
   true
+}
+
+// Waits until a limit is in force and nothing is waiting. Returns none if the task is canceled.
+pub fn wait_for_repeatable() -> Standing? {
+  if changed.wait_for_item(() => Unsent.repeatable()) is :ok(standing) { standing } else { none }
 }
 
 // Returns false if some are still unsent after `time`.

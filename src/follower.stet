@@ -27,8 +27,17 @@ const stop_patience = 20s
 // How long a stop waits for the log's last lines, once all else is done.
 const log_patience = 1s
 
+// How soon a repeat is tried again, if the choice that applies now isn't the one in force.
+const repeat_pause = 250ms
+
 // Follows the envelopes in `drop` until the task is canceled, and then ends the program.
-pub fn follow(drop: Path, store: Path?, fixed_limit: Watts, started: MonotonicTime) -> never {
+pub fn follow(
+  drop: Path,
+  store: Path?,
+  fixed_limit: Watts,
+  repeat: Duration?,
+  started: MonotonicTime,
+) -> never {
   // No acknowledgement is sent until the inverter has taken its limit. That follows from the claims
   // of these two functions and of the backlog between them, which nothing else can get around.
   claim never uses Unsent.add except [Applier.apply]
@@ -53,17 +62,18 @@ pub fn follow(drop: Path, store: Path?, fixed_limit: Watts, started: MonotonicTi
 
   // A call on a file blocks its thread for as long as it takes, so the drop folder, the log, the
   // acknowledgements, the receipts and the store each have their own. The program quits even
-  // if they hang.
+  // if they hang. Repeats have one too, so that they and the control file don't delay each other.
   with Published = Latest.new(),
       Kept = Memory.new(has_store: store is not none),
       Unsent = Backlog.new(),
       Unwritten = LineQueue.new() {
-    cores.each(if store is none { 4 } else { 6 }, thread => match thread {
+    cores.each(if store is none { 5 } else { 7 }, thread => match thread {
       0 => with Log = QueuedLog {} { quit_when_sent(keep_limit(fixed_limit, started)) }
       1 => with Log = QueuedLog {} { keep_publishing(drop) }
       2 => with Log = QueuedLog {} { tasks.uncanceled(forever, acknowledging.keep_acknowledging) }
       3 => tasks.uncanceled(forever, log_queue.keep_writing)
-      4 => with Log = QueuedLog {} { tasks.uncanceled(forever, receipts.keep_sending) }
+      4 => if repeat is some(interval) { keep_repeating(fixed_limit, interval) }
+      5 => with Log = QueuedLog {} { tasks.uncanceled(forever, receipts.keep_sending) }
       else => with Log = QueuedLog {} {
         folder = store else panic("only a store has this thread")
         tasks.uncanceled(forever, () => keeping.keep_storing(folder, started))
@@ -133,6 +143,29 @@ fn publish(watcher: Watcher) {
   notices = watcher.notices()
   Kept.add(watcher.passed + notices, Clock.now())
   Published.replace(notices)
+}
+
+// Acknowledges what applies now whenever `interval` has passed since the latest acknowledgement,
+// from the first reading until the task is canceled.
+fn keep_repeating(fixed_limit: Watts, interval: Duration) {
+  if not published.wait_for_first(forever) { return }
+
+  while acknowledging.wait_for_repeatable() is some(standing) {
+    time_left = interval - clock.since(standing.made_at)
+    if time_left > 0s {
+      _ = tasks.sleep(time_left)
+      continue
+    }
+
+    (choice, _, now) = choose_now(fixed_limit)
+    if tasks.is_canceled() { return }
+
+    if choice == standing.choice {
+      Unsent.repeat(standing, now, Clock.monotonic())
+    } else {
+      _ = tasks.sleep(repeat_pause)
+    }
+  }
 }
 
 // Returns false if the last limit was still unwritten at the stop.

@@ -1,4 +1,5 @@
 // follower --drop FOLDER --control FILE --outbox FOLDER --fixed-limit WATTS [--store FOLDER]
+//   [--repeat SECONDS]
 import cli
 import cores
 import io
@@ -37,13 +38,16 @@ const stop_grace = 1m
 // How long each call on a file may take before the follower starts without its answer.
 const lookup_time = 1s
 
+type RepeatSeconds = Int where 1 <= it <= 86_400
+
 // Keeps an inverter's export limit at the utility's envelope that covers now.
 data Options {
-  drop: cli.File,      // where the utility's envelopes arrive
-  control: cli.File,   // the inverter's control file
-  outbox: cli.File,    // where to write acknowledgements
-  fixed_limit: Watts,  // the limit while no envelope covers now
-  store: cli.File?,    // where to keep each envelope until it ends or is canceled
+  drop: cli.File,          // where the utility's envelopes arrive
+  control: cli.File,       // the inverter's control file
+  outbox: cli.File,        // where to write acknowledgements
+  fixed_limit: Watts,      // the limit while no envelope covers now
+  store: cli.File?,        // where to keep each envelope until it ends or is canceled
+  repeat: RepeatSeconds?,  // acknowledge again whenever this long has passed
 }
 
 Options is cli.Cli {
@@ -52,6 +56,7 @@ Options is cli.Cli {
   outbox as "--outbox FOLDER"
   fixed_limit as "--fixed-limit WATTS"
   store as "--store FOLDER"
+  repeat as "--repeat SECONDS"
 }
 
 fn run(options: Options) -> u8 {
@@ -75,6 +80,7 @@ fn run(options: Options) -> u8 {
   control = options.control.path()
   outbox = options.outbox.path()
   store = options.store?.path()
+  repeat = options.repeat.map(seconds => Duration.from_seconds(seconds))
 
   // Otherwise the follower would find its own files among the envelopes.
   is_mixed = promptly(() => is_inside(control, drop) or is_inside(outbox, drop)) catch _ { false }
@@ -98,7 +104,7 @@ fn run(options: Options) -> u8 {
 
   runtime.use_json_log()
   with Inverter = ControlFile { path: control }, Outbox = OutboxFolder { path: outbox } {
-    follower.follow(drop, store, options.fixed_limit, started)
+    follower.follow(drop, store, options.fixed_limit, repeat, started)
   }
 }
 

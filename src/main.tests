@@ -487,6 +487,12 @@ test "a wrong command line changes nothing" with scenarios {
     "{arguments} --store drop/a/store",
     "{arguments} --store outbox",
     "{arguments} --store ./outbox/store",
+    "{arguments} --repeat 0",
+    "{arguments} --repeat 86401",
+    "{arguments} --repeat 1.5",
+    "{arguments} --repeat 5m",
+    "{arguments} --repeat -5",
+    "{arguments} --repeat",
   )
   on_site(() => {
     expect start_command(wrong).wait_for_exit(1s) == 2
@@ -1448,5 +1454,138 @@ test "an envelope that seemed to be over when it was read is kept once the clock
     expect limit_becomes(1500) and limit_stays(1500) and receipts().is_empty()
     move_clock(-2h)
     expect limit_becomes(0) and receipts_become(["kept 1"])
+  })
+}
+
+// The rest of these tests are of repeats.
+const repeating = "{arguments} --repeat 5"
+
+fn send_for_days(name: Str, issue: Issue, limit: Watts) {
+  write_file("drop/{name}", envelope_file(issue, -48h, 48h, limit))
+}
+
+// Returns the time in each acknowledgement, in the order of their names.
+fn applied_times() -> List<Moment> {
+  files_in("outbox").filter(path => path.ends_with(".ack")).map(path => {
+    text = read_file(path) else panic("it was listed")
+    [_, _, applied, "end"] = text.lines() else panic("it has four lines")
+    time.parse(applied.trim_prefix("applied ")) else panic("it has a time")
+  })
+}
+
+fn count_becomes(count: Int, time: Duration) -> Bool {
+  becomes_true(time, () => acknowledgements().size == count)
+}
+
+// Returns once the first acknowledgement is in the outbox.
+fn start_acknowledged(command: Str) -> HostProcess {
+  process = start_command(command)
+  expect count_becomes(1, 1s)
+  process
+}
+
+fn is_on_time(earlier: Moment, later: Moment) -> Bool { 5s <= later - earlier <= 6s }
+
+test "an envelope or the fixed limit is acknowledged again, with no write and no log line"
+    with scenarios {
+  on_site(() => {
+    (text, line) = each(("issue 1, limit 4000", "applied"), ("fixed, limit 1500", "fallback"))
+    if line == "applied" { send_for_days("a", 1, 4000) }
+    process = start_acknowledged(repeating)
+    written = io.stat("limit")
+    wait(13s)
+    expect acknowledgements() == [text, text, text]
+    times = applied_times()
+    expect is_on_time(times[0], times[1]) and is_on_time(times[1], times[2])
+    expect logged(process, ["work"]) == [line]
+    expect written is not none and io.stat("limit") == written
+
+    // A write would have shown.
+    write_file("limit", "0\n")
+    expect count_becomes(4, 1200ms) and io.stat("limit") != written
+  })
+}
+
+test "without --repeat, nothing is repeated" with scenarios {
+  on_site(() => {
+    _ = start_acknowledged(arguments)
+    wait(13s)
+    expect acknowledgements() == ["fixed, limit 1500"]
+  })
+}
+
+test "a change starts the count again, and a receipt doesn't" with scenarios {
+  on_site(() => {
+    send_for_days("a", 1, 4000)
+    _ = start_acknowledged("{repeating} --store store")
+    wait(2s)
+    send_for_days("b", 2, 0)
+    expect count_becomes(2, 1s)
+    wait(3s)
+    write_file("drop/c", envelope_file(3, 24h, 25h, 9000))
+    expect receipts_become(["kept 1", "kept 2", "kept 3"]) and count_becomes(3, 3s)
+    expect acknowledgements() == ["issue 1, limit 4000", "issue 2, limit 0", "issue 2, limit 0"]
+    expect is_on_time(applied_times()[1], applied_times()[2])
+  })
+}
+
+test "setting the clock neither brings a repeat nor delays one" with scenarios {
+  on_site(() => {
+    send_for_days("a", 1, 4000)
+    _ = start_acknowledged(repeating)
+    first = applied_times()[0]
+    empty("outbox")
+    wait(1s)
+    jump = each(1h, -1h)
+    move_clock(jump)
+    expect count_becomes(1, 5s) and acknowledgements() == ["issue 1, limit 4000"]
+    expect is_on_time(first + jump, Clock.now()) and is_on_time(first + jump, applied_times()[0])
+  })
+}
+
+test "repeats don't pile up while the outbox fails or hangs, and one is due when it's back"
+    with scenarios {
+  on_site(() => {
+    send_for_days("a", 1, 4000)
+    _ = start_acknowledged(repeating)
+    wait(1s)
+    if each("fails", "hangs") == "fails" {
+      main_host().edit_disk(disk => disk.denied.push("outbox"))
+    } else {
+      set_disk_fault(:stalled("outbox"))
+    }
+
+    wait(30s)
+    back = Clock.now()
+    main_host().edit_disk(disk => disk.denied.clear())
+    set_disk_fault(:ok)
+    wait(3s)
+    expect acknowledgements() == List.filled(3, "issue 1, limit 4000")
+    times = applied_times()
+    expect is_on_time(times[0], times[1]) and times[2] > back
+  })
+}
+
+test "repeats end when a stop begins" with scenarios {
+  on_site(() => {
+    send_for_days("a", 1, 1000)
+    process = start_acknowledged(repeating)
+    wait(3s)
+    set_disk_fault(:stalled("drop/a"))
+    process.signal(:term)
+    expect process.wait_for_exit(4s) is none
+    set_disk_fault(:ok)
+    expect process.wait_for_exit(2s) == 0 and limit_is(1000)
+    expect acknowledgements() == ["issue 1, limit 1000"]
+  })
+}
+
+test "the shortest and the longest --repeat are accepted" with scenarios {
+  on_site(() => {
+    (seconds, count) = each((1, 4), (86_400, 1))
+    process = start_acknowledged("{arguments} --repeat {seconds}")
+    wait(3500ms)
+    process.signal(:term)
+    expect process.wait_for_exit(1s) == 0 and acknowledgements().size == count
   })
 }
