@@ -1589,3 +1589,129 @@ test "the shortest and the longest --repeat are accepted" with scenarios {
     expect process.wait_for_exit(1s) == 0 and acknowledgements().size == count
   })
 }
+
+test "a restored limit starts the count again" with scenarios {
+  on_site(() => {
+    _ = start_acknowledged(repeating)
+    wait(3s)
+    remove_file("limit")
+    expect count_becomes(2, 1200ms) and count_becomes(3, 6s)
+    expect is_on_time(applied_times()[1], applied_times()[2])
+  })
+}
+
+test "a repeat doesn't replace an acknowledgement that had the same time" with scenarios {
+  on_site(() => {
+    _ = start_acknowledged(repeating)
+    for count in 2..=4 {
+      move_clock(-5s)
+      expect count_becomes(count, 6s)
+    }
+  })
+}
+
+test "repeats are on time while the control file can't be read, or the folder or the store hangs"
+    with scenarios {
+  on_site(() => {
+    send_for_days("a", 1, 4000)
+    _ = start_acknowledged("{repeating} --store store")
+    match each("denied", "limit", "drop", "store") {
+      "denied" => main_host().edit_disk(disk => disk.denied.push("limit"))
+      stalled => set_disk_fault(:stalled(stalled))
+    }
+
+    write_file("drop/b", envelope_file(2, 24h, 25h, 0))
+    wait(13s)
+    expect acknowledgements() == List.filled(3, "issue 1, limit 4000")
+    times = applied_times()
+    expect is_on_time(times[0], times[1]) and is_on_time(times[1], times[2])
+  })
+}
+
+test "neither limit is repeated while a new one can't reach the control file" with scenarios {
+  on_site(() => {
+    send_for_days("a", 1, 4000)
+    _ = start_acknowledged(repeating)
+    if each("fails", "hangs") == "fails" {
+      main_host().edit_disk(disk => disk.denied.push("limit"))
+    } else {
+      set_disk_fault(:stalled("limit"))
+    }
+
+    wait(3s)
+    send_for_days("b", 2, 0)
+    wait(10s)
+    expect acknowledgements() == ["issue 1, limit 4000"]
+
+    main_host().edit_disk(disk => disk.denied.clear())
+    set_disk_fault(:ok)
+    wait(8s)
+    expect acknowledgements() == ["issue 1, limit 4000", "issue 2, limit 0", "issue 2, limit 0"]
+  })
+}
+
+test "a window that ends as a repeat falls due isn't repeated after its end" with scenarios {
+  on_site(() => {
+    write_file("drop/a", envelope_file(1, 2s, 7s, 4000))
+    _ = start_acknowledged(repeating)
+    wait(8s)
+    expect acknowledgements() == ["fixed, limit 1500", "issue 1, limit 4000", "fixed, limit 1500"]
+  })
+}
+
+test "repeats only begin once the drop folder has been read" with scenarios {
+  on_site(() => {
+    write_file("drop/slow", "junk")
+    set_disk_fault(:stalled("drop/slow"))
+    _ = start_command(repeating)
+    wait(20s)
+    expect acknowledgements() == ["fixed, limit 1500"]
+    set_disk_fault(:ok)
+    wait(2s)
+    expect acknowledgements() == ["fixed, limit 1500", "fixed, limit 1500"]
+  })
+}
+
+test "while a repeat waits for the outbox, a new limit is written, and is acknowledged after it"
+    with scenarios {
+  on_site(() => {
+    _ = start_acknowledged(repeating)
+    set_disk_fault(:stalled("outbox"))
+    wait(7s)
+    send_for_days("a", 1, 0)
+    expect becomes_true(200ms, () => limit_is(0))
+    wait(12s)
+    set_disk_fault(:ok)
+    wait(3s)
+    expect acknowledgements()
+      == ["fixed, limit 1500", "fixed, limit 1500", "issue 1, limit 0", "issue 1, limit 0"]
+  })
+}
+
+test "whatever fails, only the latest acknowledgement is repeated, and its limit was written"
+    with scenarios {
+  set_time_limit(120s)
+  on_site(() => {
+    send_for_days("a", 1, 4000)
+    simulate(() => {
+      process = start_command("{arguments} --repeat 1")
+      wait(1050ms)
+      send_for_days("b", 2, 0)
+      wait(1500ms)
+      process.signal(:kill)
+      _ = process.wait_for_exit(1m)
+    })
+
+    _ = start_command("{arguments} --repeat 1")
+    wait(2s)
+    expect before Outbox.send(sent) {
+      Inverter.set_limit(limit: sent.choice.limit()) returned :done
+    }
+
+    sent = Outbox.send.calls.map(call => call.args.acknowledgement)
+    expect sent.last() is some(latest) and latest.repeat is not none
+    for at, next in sent {
+      if next.repeat is not none { expect sent[at - 1].choice == next.choice }
+    }
+  })
+}
