@@ -915,8 +915,23 @@ fn model_receipt(said: Said) -> Text {
   }
 }
 
-fn check_against_model(steps: Steps, has_store: Bool) {
-  command = if has_store { with_store } else { arguments }
+// The latest acknowledgement is of `limit`, and isn't overdue. Each repeat says what the one before
+// it said, and is neither early nor late.
+fn check_repeats(limit: Watts, interval: Duration) {
+  paths = files_in("outbox").filter(path => path.ends_with(".ack"))
+  (texts, times) = (acknowledgements(), applied_times())
+  expect texts[texts.size - 1].ends_with("limit {limit}")
+  expect Clock.now() - times[times.size - 1] <= interval + 1s
+  for at, path in paths {
+    if path.contains("-repeat-") {
+      expect texts[at] == texts[at - 1] and interval <= times[at] - times[at - 1] <= interval + 1s
+    }
+  }
+}
+
+fn check_against_model(steps: Steps, has_store: Bool, repeat: Int? = none) {
+  var command: Text = if has_store { with_store } else { arguments }
+  if repeat is some(seconds) { command.add(" --repeat {seconds}") }
   var files = Map<Int, Said?>(), counted = List<Said>(), process = start_command(command)
   for round, step in steps {
     wait(Clock.now().round_down(1s) + 1100ms - Clock.now())  // Each round is one second.
@@ -950,6 +965,7 @@ fn check_against_model(steps: Steps, has_store: Bool) {
     // The watch reports an emptied folder 200 ms late, and then it takes two readings.
     wait(if step is :withdraw(_) and files.is_empty() { 400ms } else { 300ms })
     expect limit_is(model_limit(counted, round))
+    if repeat is some(seconds) { check_repeats(model_limit(counted, round), 1s * seconds) }
   }
 
   wait(100ms)
@@ -1714,4 +1730,12 @@ test "whatever fails, only the latest acknowledgement is repeated, and its limit
       if next.repeat is not none { expect sent[at - 1].choice == next.choice }
     }
   })
+}
+
+test "with repeats, the control file and the outbox match a simple model" (
+  steps: Steps,
+  has_store: Bool,
+  extra_seconds: Few,
+) with scenarios {
+  on_site(() => check_against_model(steps, has_store, repeat: 1 + extra_seconds))
 }
