@@ -30,12 +30,14 @@ pub type Backlog {
 
 pub fn Backlog.new() -> Backlog {
   claim result.waiting.is_empty()
+  claim result.standing is none
 
   Backlog {}
 }
 
 fn Backlog.add(edit self, acknowledgement: Acknowledgement, made_at: MonotonicTime) {
   claim @waiting == old @waiting + [acknowledgement]
+  claim @standing == some(Standing { choice: acknowledgement.choice, made_at })
 
   @waiting.push(acknowledgement)
   @standing = Standing { choice: acknowledgement.choice, made_at }
@@ -43,14 +45,32 @@ fn Backlog.add(edit self, acknowledgement: Acknowledgement, made_at: MonotonicTi
 }
 
 // The inverter may no longer have the limit that was last acknowledged, so it mustn't be repeated.
-fn Backlog.withdraw(edit self) { @standing = none }
+fn Backlog.withdraw(edit self) {
+  claim @standing is none and @waiting == old @waiting
+
+  @standing = none
+}
 
 fn Backlog.repeatable(self) -> Standing? {
+  claim result == if @waiting.is_empty() { @standing } else { none }
+
   if @waiting.is_empty() { @standing } else { none }
 }
 
 // Acknowledges `earlier` again, unless it has been withdrawn or overtaken since it was looked up.
 fn Backlog.repeat(edit self, earlier: Standing, applied_at: Moment, made_at: MonotonicTime) {
+  // Only the standing choice is repeated, and that starts the count again.
+  claim if (old @waiting).is_empty() and (old @standing) == some(earlier) {
+    @waiting == [Acknowledgement { choice: earlier.choice, applied_at, repeat: @repeats }]
+      and @standing == some(Standing { choice: earlier.choice, made_at })
+      and @repeats > old @repeats
+  } else {
+    identical(self, old self)
+  }
+
+  // Repeats can't pile up.
+  claim @waiting.size <= max((old @waiting).size, 1)
+
   if @repeatable() != some(earlier) { return }
 
   @repeats += 1
@@ -68,6 +88,7 @@ fn Backlog.oldest(self) -> Acknowledgement? {
 
 fn Backlog.remove(edit self, sent: Acknowledgement) {
   claim @waiting == (old @waiting).filter(other => other != sent)
+  claim @standing == old @standing
 
   @waiting.retain(other => other != sent)
   changed.wake_all()

@@ -58,6 +58,9 @@ pub fn Applier.check(edit self, patience: Duration = 1m) {
     }
   }
 
+  // A limit that's no longer in force can't be repeated.
+  claim (Unsent.withdraw called) == (@in_force != old @in_force)
+
   time = if @has_hung { patience } else { check_time }
   answer = tasks.limit_waits(time, () => Inverter.read_limit())
   @has_hung = false
@@ -98,6 +101,12 @@ pub fn Applier.apply(edit self, choice: Choice) {
   claim before Unsent.add(made) {
     is_later = after Inverter.set_limit returned _ { stamp called }
     is_later and last stamp returned stamped and made == stamped
+  }
+
+  // The earlier limit can't be repeated once a write has begun, whatever comes of it.
+  claim before Inverter.set_limit { Unsent.withdraw returned _ }
+  claim before Unsent.withdraw {
+    Inverter.set_limit never called and (old @in_force) != some(choice)
   }
 
   // Each such write gets one.

@@ -44,6 +44,13 @@ pub fn follow(
   claim never uses Outbox.send except [acknowledging.send_waiting]
   claim never uses Unsent.remove except [acknowledging.send_waiting]
 
+  // The backlog only repeats what was last added, until the applier withdraws it.
+  claim never uses Unsent.repeat except [keep_repeating]
+  claim never uses Unsent.withdraw except [Applier.apply, Applier.check]
+  claim before keep_repeating(fallback, interval) {
+    fallback == fixed_limit and some(interval) == repeat
+  }
+
   // In the same way, no receipt is sent until the store has taken its notice.
   claim never uses store_file.save except [keeping.keep_storing]
   claim never uses Kept.load except [keeping.keep_storing]
@@ -148,6 +155,35 @@ fn publish(watcher: Watcher) {
 // Acknowledges what applies now whenever `interval` has passed since the latest acknowledgement,
 // from the first reading until the task is canceled.
 fn keep_repeating(fixed_limit: Watts, interval: Duration) {
+  // A repeat can't change the limit, isn't logged, and waits for no disk.
+  claim never uses Inverter
+  claim never uses Log
+  claim never uses files
+
+  // There's none before the first reading.
+  claim before Unsent.repeat { published.wait_for_first returned true }
+
+  // It's never early.
+  claim before Unsent.repeat(earlier) {
+    last clock.since(start) returned passed and start == earlier.made_at and passed >= interval
+  }
+
+  // It's of a choice that was made after that, and has that choice's time.
+  claim before choose_now(fallback) { fallback == fixed_limit }
+  claim before Unsent.repeat(earlier, applied_at) {
+    is_fresh = after clock.since returned _ { choose_now called }
+    is_fresh
+      and last choose_now returned (chosen, _, chosen_at)
+      and earlier.choice == chosen
+      and applied_at == chosen_at
+  }
+
+  // The count to the next one starts no earlier than that time.
+  claim before Unsent.repeat(_, _, made_at) {
+    is_later = after choose_now returned _ { Clock.monotonic called }
+    is_later and last Clock.monotonic returned latest and made_at == latest
+  }
+
   if not published.wait_for_first(forever) { return }
 
   while acknowledging.wait_for_repeatable() is some(standing) {

@@ -71,6 +71,10 @@ fn run(options: Options) -> u8 {
       and fixed_limit == options.fixed_limit
   }
 
+  claim before follower.follow(repeat: interval) {
+    interval == options.repeat.map(seconds => 1s * seconds)
+  }
+
   claim before ControlFile.set_limit(file, _) { file.path == options.control.path() }
   claim before OutboxFolder.send(folder, _) { folder.path == options.outbox.path() }
   claim before OutboxFolder.send_receipt(folder, _) { folder.path == options.outbox.path() }
