@@ -105,4 +105,5 @@ With `--repeat`:
 - No repeat is made while an acknowledgement is waiting. Missed ones aren't made up, but one that's
   overdue is made as soon as none is waiting.
 - Only a limit that's both chosen now and in the control file, as far as is known, is repeated. So repeats
-  go on while that file can't be read, or a read of it hangs, but not once something else is found there.
+  go on while that file can't be read, or a read of it hangs. Once something else is found there, they
+  wait until the limit is restored.

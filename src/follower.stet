@@ -44,19 +44,19 @@ pub fn follow(
   claim never uses Outbox.send except [acknowledging.send_waiting]
   claim never uses Unsent.remove except [acknowledging.send_waiting]
 
-  // The backlog only repeats what was last added, until the applier withdraws it.
-  claim never uses Unsent.repeat except [keep_repeating]
-  claim never uses Unsent.withdraw except [Applier.apply, Applier.check]
-  claim before keep_repeating(fallback, interval) {
-    fallback == fixed_limit and some(interval) == repeat
-  }
-
   // In the same way, no receipt is sent until the store has taken its notice.
   claim never uses store_file.save except [keeping.keep_storing]
   claim never uses Kept.load except [keeping.keep_storing]
   claim never uses Kept.mark_saved except [keeping.keep_storing]
   claim never uses Outbox.send_receipt except [receipts.send_due]
   claim never uses Kept.mark_sent except [receipts.send_due]
+
+  // The backlog only repeats what was last added, until the applier withdraws it.
+  claim never uses Unsent.repeat except [keep_repeating]
+  claim never uses Unsent.withdraw except [Applier.apply, Applier.check]
+  claim before keep_repeating(fallback, interval) {
+    fallback == fixed_limit and some(interval) == repeat
+  }
 
   // The limit comes from the site's fixed limit, its drop folder and its store.
   claim before keeping.keep_storing(folder) { some(folder) == store }
