@@ -1739,3 +1739,39 @@ test "with repeats, the control file and the outbox match a simple model" (
 ) with scenarios {
   on_site(() => check_against_model(steps, has_store, repeat: 1 + extra_seconds))
 }
+
+// The rest of these tests are of a disk that's damaged, slow or late.
+fn add_damaged_file(path: Str) {
+  main_host().edit_disk(disk => disk.denied.push(path))
+  write_file(path, "junk")
+}
+
+fn count_logged(process: HostProcess, message: Str) -> Int {
+  logged(process, []).count(line => line == message)
+}
+
+test "a file that can't be looked up is rejected by name, and an envelope beside it counts"
+    with scenarios {
+  on_site(() => {
+    send_for_days("a", 1, 4000)
+    process = start_acknowledged(each(arguments, with_store))
+    add_damaged_file("drop/bad")
+    wait(3s)
+    send_for_days("b", 2, 0)
+    expect limit_becomes(0) and limit_stays(0)
+    expect count_logged(process, "rejected") == 1 and logged(process, ["file"]).has("rejected bad")
+  })
+}
+
+test "at a start, a file that can't be looked up doesn't bring back a superseded issue"
+    with scenarios {
+  on_site(() => {
+    write_file("limit", "0\n")
+    send_for_days("a", 1, 9000)
+    send_for_days("today/b", 2, 0)
+    add_damaged_file("drop/today/bad")
+    _ = start_command(arguments)
+    expect limit_stays(0) and acknowledgements() == ["issue 2, limit 0"]
+    expect Inverter.set_limit(limit: 9000) never called
+  })
+}
