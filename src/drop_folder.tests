@@ -50,6 +50,36 @@ test "a link, or a file or a folder that can't be read, doesn't hide the rest" {
   expect contents.rejected.map(rejected => rejected.file) == ["closed", "denied", "link"]
 }
 
+// Some of these names are in the way of others, so a folder may be damaged too.
+type Name = Int where 0 <= it <= 3
+type Place = List<Name> where 1 <= it.size <= 3
+
+fn spell(place: Place) -> Text { place.map(name => "{name}").join("/") }
+
+test "whatever can't be looked up is rejected by name, and hides only what's at or below it" (
+  places: List<Place>,
+  damaged_places: List<Place>,
+) {
+  files = places.map(place => "{spell(place)}.txt")
+  damaged = damaged_places.flat_map(place => [spell(place), "{spell(place)}.txt"])
+  io.make_folders("drop")
+  for file in files { put("drop/{file}", envelope_file(1)) }
+  Fs.denied = damaged.map(path => "drop/{path}")
+
+  contents = read_all("drop")
+  for file in files {
+    blocking = damaged.filter(path => "{file}/".starts_with("{path}/")).min_by(path => path.size)
+    expect contents.offers.count(offer => offer.file == file)
+      == if blocking is none { 1 } else { 0 }
+    expect contents.hides(file) == (blocking is not none)
+    if blocking is some(path) {
+      expect contents.rejected.count(other => other.file == path) == 1
+    }
+  }
+
+  expect contents.rejected.all(rejected => damaged.has(rejected.file))
+}
+
 test "a disk error asks for another try, and a removed file doesn't" {
   var contents = Contents {}
   contents.add_unreadable("gone", :missing)
