@@ -19,6 +19,7 @@
 8. Nothing that happens while saving to the store keeps a limit from the inverter.
 9. A repeat never changes my limit, or delays a new one.
 10. However long the outbox is down, repeats don't pile up.
+11. A file that can't be looked up never hides another envelope.
 
 ## Other rules
 - An envelope's limit may be above the fixed limit.
@@ -29,7 +30,8 @@
   while its file is there, and the rules here for an envelope's file apply to its file too.
 - The drop folder may be of any depth. No new envelope counts while it's being read.
 - The follower never changes the drop folder. To drop a file means to ignore it.
-- Links, pipes and unreadable files below the drop folder are rejected, and the other files still count.
+- Links, pipes, and files or folders below the drop folder that can't be looked up or read, are rejected
+  by name, and the other files still count.
 - A rejected file is logged once, and again if its issue or its reason changes, or if it goes away and
   comes back.
 - What couldn't be read, for a reason that may pass, is tried again every second.

@@ -24,12 +24,24 @@ pub fn read_all(path: Path) -> Contents {
     every offer in result.offers { envelopes.parse returned offer.notice }
   }
 
-  // The whole of this folder is listed, and each file in the list is read.
+  // This folder and each one that's found in it is listed, and every name in those lists is tried.
   claim before io.Folder.open_to_read(opened) { opened == path }
+  claim if succeeds { io.Folder.list_names(path: "") returned _ }
+  claim after io.Folder.read(path: name) failed e {
+    e.reason is not :is_folder or io.Folder.list_names(path: name) called
+  }
+
   claim if succeeds {
-    last io.Folder.walk(path: below) returned entries and below == "" and every entry in entries {
-      entry.stat.kind is :folder or io.Folder.read(path: entry.name) called
+    after io.Folder.list_names(path: parent) returned listed {
+      every name in listed {
+        if name_below(parent, name) returns whole { io.Folder.read(path: whole) called }
+      }
     }
+  }
+
+  // Once the drop folder has been listed, nothing that's wrong below it ends the reading.
+  claim if io.Folder.list_names(path: "") returned _ {
+    succeeds or fails io.Error { reason: :canceled, .. }
   }
 
   // The parser gets each file just as it was read, and no notice that it accepts is left out.
@@ -45,24 +57,48 @@ pub fn read_all(path: Path) -> Contents {
   }
 
   folder = io.Folder.open_to_read(path)
-  var contents = Contents {}
-  entries = folder.walk(
-    enter: _ => true,
-    on_failure: (subfolder, e) => contents.add_unreadable(subfolder, e.reason),
-  )
 
-  for entry in entries {
-    if entry.stat.kind is :folder { continue }
-    bytes = folder.read(entry.name, max_file_bytes) catch e {
+  // A walk would give up a whole folder for one name that can't be looked up.
+  var contents = Contents {}, names = list_below(folder, ""), tried = 0
+  while tried < names.size {
+    invariant after io.Folder.list_names(path: parent) returned listed {
+      every entry in listed {
+        if name_below(parent, entry) returns whole {
+          io.Folder.read(path: whole) called or names[tried..].has(whole)
+        }
+      }
+    }
+
+    name = names[tried]
+    tried += 1
+    below = contents.add_entry(folder, name) catch e {
       if e.reason is :canceled { fail e }
-      contents.add_unreadable(entry.name, e.reason)
+      contents.add_unreadable(name, e.reason)
       continue
     }
 
-    contents.add_file(entry.name, bytes)
+    names.append(below)
   }
 
   contents
+}
+
+// Adds a file, or returns the names in a folder.
+fn Contents.add_entry(edit self, folder: io.Folder, name: Str) -> List<Text> {
+  bytes = folder.read(name, max_file_bytes) catch io.Error { reason: :is_folder, .. } {
+    return list_below(folder, name)
+  }
+
+  @add_file(name, bytes)
+  []
+}
+
+fn list_below(folder: io.Folder, parent: Str) -> List<Text> {
+  folder.list_names(parent).map(name => name_below(parent, name))
+}
+
+fn name_below(parent: Str, name: Str) -> Text {
+  if parent.is_empty() { name } else { "{parent}/{name}" }
 }
 
 fn Contents.add_file(edit self, file: Str, bytes: [u8]) {

@@ -153,7 +153,7 @@ test "without a store, a cancellation counts while its file is there, closing li
     expect main_host().edit_disk(disk => disk.files.count((path, _) => path.starts_with("outbox/")))
       == 3
     expect logged(process, ["issue"]) == [
-      "applied 2", "superseded 1", "rejected 2", "applied 1", "failing", "recovered", "applied 2",
+      "applied 2", "superseded 1", "rejected 2", "applied 1", "rejected unknown", "applied 2",
       "superseded 1",
     ]
   })

@@ -139,8 +139,8 @@ test "however a reading comes about, one miss never drops an envelope, and two i
   }
 
   misses = each(1, 2)
-  Fs.list_with_stat.answer_next(:ok([]))
-  if misses == 2 { Fs.list_with_stat.answer_next(:ok([])) }
+  Fs.list.answer_next(:ok([]))
+  if misses == 2 { Fs.list.answer_next(:ok([])) }
   watcher.wait(1s)
   expect watcher.issues() == if misses == 1 { [1] } else { [] }
 }
@@ -350,6 +350,6 @@ test "a folder that's busy or can't be watched isn't read without a pause" {
   var watcher = watcher_with_issue_1()
   began = Clock.monotonic()
   tasks.cancel_when(() => for _ in 0..10 { watcher.wait(1s) }, keep_downloading)
-  readings = Fs.list_with_stat.calls.size
+  readings = Fs.list.calls.size
   expect clock.since(began) >= if Fs.max_watches == 0 { 10s } else { 30ms * readings }
 }
