@@ -1775,3 +1775,11 @@ test "at a start, a file that can't be looked up doesn't bring back a superseded
     expect Inverter.set_limit(limit: 9000) never called
   })
 }
+
+test "a file that's too large is logged with its issue" with scenarios {
+  on_site(() => {
+    write_file("drop/a", envelope_file(7, -48h, 48h, 0).pad_end(5000))
+    process = start_acknowledged(arguments)
+    expect limit_stays(1500) and logged(process, ["issue"]) == ["rejected 7", "fallback"]
+  })
+}
