@@ -40,6 +40,15 @@ test "a file may have 4,096 bytes, and no more" {
   expect contents.issues() == [1] and contents.rejected.map(rejected => rejected.file) == ["b"]
 }
 
+test "whatever its size, a file that's rejected has the issue that its first line names" (
+  issue: Issue,
+  is_cancellation: Bool,
+) {
+  first_line = "{if is_cancellation { "cancel" } else { "issue" }} {issue}\n"
+  put("drop/a", first_line.pad_end(each(0, 4095, 4096, 4097, 100_000), each(' ', 'x')))
+  expect read_all("drop").rejected.map(rejected => rejected.issue) == [some(issue)]
+}
+
 test "a link, or a file or a folder that can't be read, doesn't hide the rest" {
   put("elsewhere", envelope_file(9))
   for issue, name in ["a", "closed/b", "denied"] { put("drop/{name}", envelope_file(issue)) }
