@@ -85,12 +85,27 @@ pub fn read_all(path: Path) -> Contents {
 
 // Adds a file, or returns the names in a folder.
 fn Contents.add_entry(edit self, folder: io.Folder, name: Str) -> List<Text> {
-  bytes = folder.read(name, max_file_bytes) catch io.Error { reason: :is_folder, .. } {
-    return list_below(folder, name)
+  bytes = folder.read(name, max_file_bytes) catch e {
+    if e.reason is :is_folder { return list_below(folder, name) }
+    if e.reason is not :too_large { fail e }
+
+    @rejected.push(Rejected {
+      file: name,
+      issue: leading_issue(folder, name),
+      reason: "{e.reason}",
+    })
+
+    return []
   }
 
   @add_file(name, bytes)
   []
+}
+
+// For a file that's too large. This is only for the log, so it's rejected whatever comes of it.
+fn leading_issue(folder: io.Folder, name: Str) -> Issue? {
+  start = folder.open(name).read_exact(0, max_file_bytes) catch _ { none }
+  envelopes.named_issue(try start)
 }
 
 fn list_below(folder: io.Folder, parent: Str) -> List<Text> {
@@ -132,7 +147,7 @@ pub fn Contents.after_failure(reason: system.FsError) -> Contents {
 
 // Any other failure says nothing about what's there.
 fn shows_no_envelope(reason: system.FsError) -> Bool {
-  reason is :missing | :not_folder | :is_folder | :not_file | :link | :too_large
+  reason is :missing | :not_folder | :is_folder | :not_file | :link
 }
 
 // Whether this reading couldn't see what the file holds.
