@@ -1783,3 +1783,18 @@ test "a file that's too large is logged with its issue" with scenarios {
     expect limit_stays(1500) and logged(process, ["issue"]) == ["rejected 7", "fallback"]
   })
 }
+
+test "a store can't be at or below the control file's path, but may be its folder" with scenarios {
+  on_site(() => {
+    store = each("limit", "limit/store", ".")
+    process = start_command("{arguments} --store {store}")
+    if store == "." {
+      send_for_days("a", 1, 0)
+      expect limit_becomes(0) and receipts_become(["kept 1"])
+    } else {
+      expect process.wait_for_exit(1s) == 2
+      expect main_host().edit_disk(disk => disk.files.is_empty() and not disk.is_folder("limit"))
+      expect not main_host().edit_disk(disk => disk.is_folder("outbox"))
+    }
+  })
+}
