@@ -1798,3 +1798,19 @@ test "a store can't be at or below the control file's path, but may be its folde
     }
   })
 }
+
+test "wherever the outbox and the store are, the start is refused or the limit is written"
+    with scenarios {
+  on_site(() => {
+    places = ["site", "site/limit", "site/limit/", "./site/limit/a/b", "site/limits", "other"]
+    (outbox, store) = (places[each(0..places.size)], places[each(0..places.size)])
+    main_host().edit_disk(disk => { disk.folders["site"] = true })
+    if each(true, false) { write_file("site/limit", "9000\n") }
+    process = start_command(
+      "--drop drop --control site/limit --fixed-limit 1500 --outbox {outbox} --store {store}"
+    )
+    exit_code = process.wait_for_exit(1s)
+    expect not main_host().edit_disk(disk => disk.is_folder("site/limit"))
+    expect exit_code == 2 or (exit_code is none and read_file("site/limit") == "1500\n")
+  })
+}
