@@ -63,8 +63,9 @@
 - A stop keeps trying to write its limit for 20 seconds, and then waits as long for the outbox and the
   store together. Acknowledgements that are still waiting then, or at a crash, are lost.
 - The outbox is made if it's missing. The control file and the outbox can't be inside the drop folder,
-  and the store can't be inside that or the outbox. That's checked at the start, if the paths can be
-  looked up within a second.
+  and the store can't be inside that or the outbox. Neither the outbox nor the store can be at or below
+  the control file's path. That's checked at the start, if the paths can be looked up within a second.
+  A link that leads nowhere is taken for its own path.
 - The lock is on the outbox. So a second follower can start if it has another outbox, or once the outbox
   folder has been taken away.
 - The follower starts even if its outbox can't be made or locked, or that takes over a second. A second

@@ -62,7 +62,7 @@ Options is cli.Cli {
 fn run(options: Options) -> u8 {
   // This only returns if it doesn't start. An old limit may be in force, so that takes a wrong
   // command line or another follower.
-  claim io.is_within returned true or io.lock failed io.Error { reason: :busy, .. }
+  claim is_inside returned true or io.lock failed io.Error { reason: :busy, .. }
 
   // Each option is used for its own job.
   claim before follower.follow(followed, kept_in, fixed_limit) {
@@ -86,14 +86,16 @@ fn run(options: Options) -> u8 {
   store = options.store?.path()
   repeat = options.repeat.map(seconds => Duration.from_seconds(seconds))
 
-  // Otherwise the follower would find its own files among the envelopes.
-  is_mixed = promptly(() => is_inside(control, drop) or is_inside(outbox, drop)) catch _ { false }
-  if is_mixed {
-    return io.report(2, "follower: --control and --outbox have to be outside the drop folder")
+  if (promptly(() => find_overlap(drop, control, outbox)) catch _ { none }) is some(mistake) {
+    return io.report(2, "follower: {mistake}")
   }
 
   if store is some(folder) and is_misplaced(folder, drop, outbox) {
     return io.report(2, "follower: --store has to be outside the drop folder and the outbox")
+  }
+
+  if store is some(folder) and is_in_the_way(folder, control) {
+    return io.report(2, "follower: --store can't be at or below the control file")
   }
 
   // A broken outbox mustn't prevent a start. It's logged when the first acknowledgement fails.
@@ -117,14 +119,40 @@ fn promptly<R: Owned, E>(call: concurrent fn() -> R fails E) -> R {
   tasks.uncanceled(lookup_time, () => cores.without_blocking(call))
 }
 
+// The follower would find its own files among the envelopes, or a folder where the limit has to go.
+fn find_overlap(drop: Path, control: Path, outbox: Path) -> LogLine? {
+  if is_inside(control, drop) or is_inside(outbox, drop) {
+    return "--control and --outbox have to be outside the drop folder"
+  }
+
+  if is_inside(outbox, control) { "--outbox can't be at or below the control file" } else { none }
+}
+
 // This has its own time, so that a store that hangs doesn't hide another mistake.
 fn is_misplaced(store: Path, drop: Path, outbox: Path) -> Bool {
   promptly(() => is_inside(store, outbox) or is_inside(store, drop)) catch _ { false }
 }
 
+// So has this, so that a drop folder or an outbox that hangs doesn't hide it.
+fn is_in_the_way(store: Path, control: Path) -> Bool {
+  promptly(() => is_inside(store, control)) catch _ { false }
+}
+
 // A path that can't be looked up yet, as on a share that isn't mounted, passes for being outside.
+// One that leads through a file can never be, so it's judged by how it's spelled.
 fn is_inside(path: Path, folder: Path) -> Bool {
-  io.is_within(path, folder) catch _ { false }
+  io.is_within(path, folder) catch e {
+    e.reason is :not_folder and spelling(path).starts_with(spelling(folder))
+  }
+}
+
+fn spelling(path: Path) -> Text {
+  var text = if path.display().starts_with("/") { "/" } else { "./" }
+  for name in path.display().split('/') {
+    if name != "" and name != "." { text.add("{name}/") }
+  }
+
+  text
 }
 
 fn main() -> u8 {
