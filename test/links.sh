@@ -1,6 +1,7 @@
 #!/bin/sh
-# Runs the built program with a link in the control file's path, while another place hangs from the
-# start. The simulated machine has none of the runtime's own lookups, so only this can show them.
+# Runs the built program with and without a link in the control file's path, while another place
+# hangs from the start. The simulated machine has none of the runtime's own lookups, so only this can
+# show them.
 set -eu
 
 if ! strace -o /dev/null true 2> /dev/null; then
@@ -33,10 +34,12 @@ try() {
 }
 
 tries=
-for control in run/limit link; do
-  for ending in none stop; do
-    try $control drop $ending &
-    tries="$tries $!"
+for control in inv/limit run/limit link; do
+  for hanging in drop outbox store; do
+    for ending in none stop; do
+      try $control $hanging $ending &
+      tries="$tries $!"
+    done
   done
 done
 
