@@ -19,6 +19,15 @@ pub data Contents {
 }
 
 pub fn read_all(path: Path) -> Contents {
+  // It changes nothing, and reads nothing but what's below the folder that it opens.
+  claim never uses files except [
+    io.Folder.open_to_read,
+    io.Folder.list_names,
+    io.Folder.read,
+    io.Folder.open,
+    io.File.read_exact,
+  ]
+
   // Every notice that's offered is one that the parser accepted.
   claim if succeeds {
     every offer in result.offers { envelopes.parse returned offer.notice }

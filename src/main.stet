@@ -2,12 +2,14 @@
 //   [--repeat SECONDS]
 import cli
 import cores
+import file_watch
 import io
 import runtime
 import sockets
 import tasks
 import ./acknowledging { Outbox }
 import ./applying { Inverter }
+import ./drop_folder
 import ./envelopes { Watts }
 import ./follower
 import ./site_files { ControlFile, OutboxFolder }
@@ -15,10 +17,15 @@ import ./store_file
 
 must only panic explicitly
 
-// Nothing else writes a file, and only `follow` writes these, so new code
+// Nothing else reads or writes a file, and only `follow` writes these, so new code
 // can't get around the claims of these functions.
 claim never uses files except [
-  files.read,
+  io.is_within,
+  file_watch.watch_tree,
+  file_watch.TreeWatch.next,
+  drop_folder.read_all,
+  ControlFile.read_limit,
+  store_file.load,
   io.make_folders,
   io.lock,
   ControlFile.set_limit,

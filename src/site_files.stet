@@ -30,6 +30,7 @@ pub ControlFile is Inverter {
 
   fn read_limit(self) -> Inverter.read_limit {
     claim before io.read(path) { path == @path }
+    claim never uses files except [io.stat, io.read]
 
     cores.without_blocking(() => read_control_file(@path)) catch e {
       match e {

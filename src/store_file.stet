@@ -18,7 +18,7 @@ fn file_in(folder: Path) -> Path { "{folder}/kept.bin" }
 
 // Changes nothing, except to make the folder if it's missing.
 pub fn load(folder: Path) -> List<Entry> {
-  claim never uses files except [files.read, io.make_folders]
+  claim never uses files except [io.stat, io.read, io.make_folders]
 
   // If it reads the file, it returns just what that holds, or fails.
   claim before io.read(path) { path == file_in(folder) }
