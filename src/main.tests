@@ -1814,3 +1814,36 @@ test "wherever the outbox and the store are, the start is refused or the limit i
     expect exit_code == 2 or (exit_code is none and read_file("site/limit") == "1500\n")
   })
 }
+
+test "a slow write counts, and is made, logged and acknowledged once" with scenarios {
+  on_site(() => {
+    write_file("limit", "4000\n")
+    send_for_days("a", 1, 0)
+    set_disk_fault(:slow(each(11s, 6s)))
+    process = start_command(arguments)
+    wait(2m)
+    expect limit_is(0) and Inverter.set_limit.calls.size == 1
+    expect acknowledgements() == ["issue 1, limit 0"]
+    expect logged(process, ["work"]) == ["failing set-limit", "recovered set-limit", "applied"]
+  })
+}
+
+test "on a slow disk, a stop leaves the fixed limit, and the latest issue has the last word"
+    with scenarios {
+  on_site(() => {
+    send_for_days("a", 1, 4000)
+    process = start_acknowledged(arguments)
+    wait(1s)
+    set_disk_fault(:slow(11s))
+    if each("stop", "issues") == "stop" {
+      process.signal(:term)
+      expect process.wait_for_exit(1m) == 0 and limit_is(1500)
+      expect acknowledgements() == ["issue 1, limit 4000", "fixed, limit 1500"]
+    } else {
+      send_for_days("b", 2, 9000)
+      wait(3s)
+      send_for_days("c", 3, 0)
+      expect becomes_true(40s, () => limit_is(0)) and consistently(1m, () => limit_is(0))
+    }
+  })
+}
