@@ -1847,3 +1847,23 @@ test "on a slow disk, a stop leaves the fixed limit, and the latest issue has th
     }
   })
 }
+
+test "however slow the disk, and whenever a stop comes, each change is written and acknowledged once"
+    with scenarios {
+  on_site(() => {
+    process = start_acknowledged(arguments)
+    wait(1s)
+    sync_time = each(4s, 6s, 11s, 25s, 70s)
+    set_disk_fault(:slow(sync_time))
+    send_for_days("a", 1, 9000)
+    wait(1s + sync_time * each(0..6) / 2)
+    process.signal(:term)
+    expect process.wait_for_exit(sync_time * 12) == 0 and limit_is(1500)
+    expect Inverter.set_limit.calls.map(call => call.args.limit) == [1500, 9000, 1500]
+    expect acknowledgements() == ["fixed, limit 1500", "issue 1, limit 9000", "fixed, limit 1500"]
+
+    // A write has two syncs.
+    expect logged(process, ["work"]).count(line => line == "failing set-limit")
+      == if sync_time * 2 > 10s { 2 } else { 0 }
+  })
+}
