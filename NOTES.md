@@ -60,8 +60,11 @@
   writes 0 W, acknowledged as `fixed` with `limit 0`. No other limit is sure to keep rule 5.
 - A lower limit that a stop finds in the control file is left as it is, and isn't acknowledged.
 - A write that fails is tried again every second. An outbox that fails or hangs doesn't delay a limit.
-- A stop keeps trying to write its limit for 20 seconds, and then waits as long for the outbox and the
-  store together. Acknowledgements that are still waiting then, or at a crash, are lost.
+- A write is never given up on, even at a stop, and the next one waits for it. One that takes over 10
+  seconds is logged as `failing`, and then as `recovered` if it succeeds.
+- A stop keeps trying to write its limit for 20 seconds. It then waits for the outbox and the store
+  together, for 20 seconds plus twice the time that its last good write took. Acknowledgements that are
+  still waiting then, or at a crash, are lost.
 - The outbox is made if it's missing. The control file and the outbox can't be inside the drop folder,
   and the store can't be inside that or the outbox. Neither the outbox nor the store can be at or below
   the control file's path. That's checked at the start, if the paths can be looked up within a second.

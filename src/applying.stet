@@ -1,4 +1,5 @@
 // Puts a chosen limit into force: first at the inverter, and only then in an acknowledgement.
+import clock
 import logging
 import tasks
 import ./acknowledging { Acknowledgement, Unsent }
@@ -9,8 +10,13 @@ import ./envelopes { Watts }
 // A check that takes longer than this has failed.
 pub const check_time = 1s
 
+// A write that takes longer than this is logged.
+const write_patience = 10s
+
 pub port Inverter {
-  set_limit(limit: Watts) keeps within 10s -> done | failed(LogLine)
+  // This has no time limit. A slow disk would never get a limit, and a write that was given up on
+  // could land on top of a newer one.
+  set_limit(limit: Watts) keeps within forever -> done | failed(LogLine)
 
   // `roughly` is a limit that isn't written as `set_limit` writes it, such as one with no newline.
   read_limit() readonly within 1m -> exactly(Watts) | roughly(Watts) | no_limit | failed(LogLine)
@@ -28,6 +34,8 @@ pub type Applier {
   pub readonly held: Held = :unknown,
   // The limit of the latest write, whether or not it succeeded.
   pub readonly tried: Watts? = none,
+  // How long the latest write that succeeded took.
+  pub readonly write_time: Duration = 0s,
   is_overwritten: Bool = false,
   has_hung: Bool = false,
   write_alarm: Alarm,
@@ -126,10 +134,17 @@ pub fn Applier.apply(edit self, choice: Choice) {
   @in_force = none
   @held = :unknown
   @tried = choice.limit()
-  match Inverter.set_limit(choice.limit()) {
-    :done => {}
+  began = Clock.monotonic()
+  answer = alarms.logging_a_hang(
+    write_patience,
+    edit @write_alarm,
+    () => Inverter.set_limit(choice.limit()),
+  )
+
+  match answer {
+    :done => @write_time = clock.since(began)
     :failed(reason) => return @write_alarm.raise(reason)
-    :timed_out | :canceled | :malformed | :cut_short(_) => return @write_alarm.raise("no answer")
+    :timed_out | :canceled | :malformed => return @write_alarm.raise("no answer")
   }
 
   is_restored = @is_overwritten and @written == some(choice)

@@ -75,7 +75,10 @@ pub fn follow(
       Unsent = Backlog.new(),
       Unwritten = LineQueue.new() {
     cores.each(if store is none { 5 } else { 7 }, thread => match thread {
-      0 => with Log = QueuedLog {} { quit_when_sent(keep_limit(fixed_limit, started)) }
+      0 => with Log = QueuedLog {} {
+        (is_saved, write_time) = keep_limit(fixed_limit, started)
+        quit_when_sent(is_saved, write_time)
+      }
       1 => with Log = QueuedLog {} { keep_publishing(drop) }
       2 => with Log = QueuedLog {} { tasks.uncanceled(forever, acknowledging.keep_acknowledging) }
       3 => tasks.uncanceled(forever, log_queue.keep_writing)
@@ -91,11 +94,14 @@ pub fn follow(
   panic("the first thread ends the program")
 }
 
-fn quit_when_sent(is_saved: Bool) {
+fn quit_when_sent(is_saved: Bool, write_time: Duration) {
+  // The outbox may be on a disk that's as slow as the control file's, with two writes to
+  // acknowledge: one that was under way at the stop, and the stop's own.
+  patience = stop_patience + write_time * 2
   tasks.uncanceled(forever, () => {
     began = Clock.monotonic()
-    is_sent = acknowledging.wait_until_sent(stop_patience)
-    is_kept = kept.wait_until_settled(stop_patience - clock.since(began))
+    is_sent = acknowledging.wait_until_sent(patience)
+    is_kept = kept.wait_until_settled(patience - clock.since(began))
     log_queue.wait_until_written(log_patience)
     tasks.quit(if is_saved and is_sent and is_kept { 0 } else { 1 })
   })
@@ -204,8 +210,8 @@ fn keep_repeating(fixed_limit: Watts, interval: Duration) {
   }
 }
 
-// Returns false if the last limit was still unwritten at the stop.
-fn keep_limit(fixed_limit: Watts, started: MonotonicTime) -> Bool {
+// Returns whether the last limit was written by the end of the stop, and how long a write takes.
+fn keep_limit(fixed_limit: Watts, started: MonotonicTime) -> (Bool, Duration) {
   // It never touches the drop folder, the outbox or the store, which may hang.
   claim never uses files except [Inverter]
   claim never uses Outbox
@@ -218,7 +224,7 @@ fn keep_limit(fixed_limit: Watts, started: MonotonicTime) -> Bool {
   claim before await_first_reading(_, fallback) { fallback == fixed_limit and stop never called }
   claim before follow_envelopes(_, fallback) { fallback == fixed_limit and stop never called }
   claim before stop(_, fallback) { fallback == fixed_limit }
-  claim last stop returned is_saved and result == is_saved
+  claim last stop returned is_saved and result.0 == is_saved
 
   var applier = Applier.new()
   if await_first_reading(edit applier, fixed_limit, started) {
@@ -226,7 +232,8 @@ fn keep_limit(fixed_limit: Watts, started: MonotonicTime) -> Bool {
   }
 
   logging.info("stopping")
-  tasks.uncanceled(forever, () => stop(edit applier, fixed_limit, started))
+  is_saved = tasks.uncanceled(forever, () => stop(edit applier, fixed_limit, started))
+  (is_saved, applier.write_time)
 }
 
 // Waits a while for the store, and then for the drop folder. Returns false if the task is canceled

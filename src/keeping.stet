@@ -43,7 +43,7 @@ pub fn keep_storing(folder: Path, started: MonotonicTime) {
 
 fn try_to_load(folder: Path, started: MonotonicTime, edit alarm: Alarm) -> Bool {
   time = max(patience - clock.since(started), 1s)
-  entries = logging_a_hang(time, edit alarm, () => store_file.load(folder)) catch e {
+  entries = on_disk(time, edit alarm, () => store_file.load(folder)) catch e {
     if clock.since(started) >= patience { alarm.raise("{e}") }
     return false
   }
@@ -55,7 +55,7 @@ fn try_to_load(folder: Path, started: MonotonicTime, edit alarm: Alarm) -> Bool 
 
 fn try_to_save(folder: Path, edit alarm: Alarm) -> Bool {
   snapshot = Kept.snapshot()
-  logging_a_hang(patience, edit alarm, () => store_file.save(folder, snapshot.entries)) catch e {
+  on_disk(patience, edit alarm, () => store_file.save(folder, snapshot.entries)) catch e {
     alarm.raise("{e}")
     return false
   }
@@ -66,21 +66,12 @@ fn try_to_save(folder: Path, edit alarm: Alarm) -> Bool {
 }
 
 // The call is never given up on, since a save that ended late could overwrite a newer one.
-fn logging_a_hang<R: Owned, E>(
+fn on_disk<R: Owned, E>(
   time: Duration,
   edit alarm: Alarm,
   call: concurrent fn() -> R fails E,
 ) -> R {
-  tasks.cancel_when_with(
-    edit alarm,
-    () => cores.without_blocking(call),
-    lent => {
-      if tasks.sleep(time) is :woke {
-        lent.raise("no answer")
-        _ = tasks.sleep(forever)
-      }
-    },
-  )
+  alarms.logging_a_hang(time, edit alarm, () => cores.without_blocking(call))
 }
 
 fn log_stored(notice: Notice) {

@@ -39,8 +39,8 @@ claim never uses OutboxFolder.send except [follower.follow]
 claim never uses OutboxFolder.send_receipt except [follower.follow]
 claim never uses store_file.save except [follower.follow]
 
-// How long a stop may take to write the last limit and its acknowledgement.
-const stop_grace = 1m
+// A stop sees its writes through, however slow they are, and has its own limits for all else.
+const stop_grace = forever
 
 // How long each call on a file may take before the follower starts without its answer.
 const lookup_time = 1s

@@ -1819,8 +1819,12 @@ test "a slow write counts, and is made, logged and acknowledged once" with scena
   on_site(() => {
     write_file("limit", "4000\n")
     send_for_days("a", 1, 0)
-    set_disk_fault(:slow(each(11s, 6s)))
     process = start_command(arguments)
+
+    // A simulated sync can't be given up on, as the start does with the one that makes the outbox.
+    // So test/faults.sh has a disk that's slow from the very first.
+    wait(20ms)
+    set_disk_fault(:slow(each(11s, 6s)))
     wait(2m)
     expect limit_is(0) and Inverter.set_limit.calls.size == 1
     expect acknowledgements() == ["issue 1, limit 0"]

@@ -1,6 +1,7 @@
 // What the follower writes for others: the inverter's control file, and the utility's outbox.
 import cores
 import io
+import tasks
 import time
 import ./acknowledging { Acknowledgement, Outbox }
 import ./applying { Inverter }
@@ -24,7 +25,15 @@ pub ControlFile is Inverter {
     claim io.save called
     claim never uses files except [io.save]
 
-    io.save(@path, "{limit}\n") catch e { return :failed(e.text()) }
+    // The thread stays free, so that a write that hangs can be logged.
+    tasks.uncanceled(
+      forever,
+      () => cores.without_blocking(() => io.save(@path, "{limit}\n")),
+    ) catch e {
+      io.Error(failure) = e else panic("nothing interrupts it")
+      return :failed(failure.text())
+    }
+
     :done
   }
 
