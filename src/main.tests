@@ -7,6 +7,7 @@ import server/scenarios {
   write_file,
 }
 import system
+import tasks
 import time
 import ./envelopes { Issue }
 
@@ -1869,5 +1870,66 @@ test "however slow the disk, and whenever a stop comes, each change is written a
     // A write has two syncs.
     expect logged(process, ["work"]).count(line => line == "failing set-limit")
       == if sync_time * 2 > 10s { 2 } else { 0 }
+  })
+}
+
+// Each read of the control file takes as many milliseconds as the file `read-time` says.
+data SlowReads {}
+
+SlowReads is Fs {
+  forward begin,
+    write,
+    list,
+    list_with_stat,
+    stat_path,
+    prefetch,
+    mkdir,
+    mkdir_above,
+    rename,
+    remove
+
+  fn read(self, at: system.At, max_bytes: Int) -> Fs.read {
+    if at is :path(path) and path.display() == "limit" {
+      time = io.read_text("read-time") catch _ { "0" }
+      if tasks.sleep(1ms * (time.to_int() else panic("it's a number"))) is not :woke {
+        return :canceled
+      }
+    }
+
+    Fs.read(at, max_bytes)
+  }
+}
+
+fn main_with_slow_reads() -> u8 {
+  with Fs = SlowReads {} { main() }
+}
+
+fn on_site_with_slow_reads(scene: fn()) {
+  scenarios.run(main_with_slow_reads, autostart: false, () => {
+    main_host().edit_disk(disk => { disk.folders["drop"] = true })
+    scene()
+  })
+}
+
+fn set_read_time(time: Duration) { write_file("read-time", "{time.ms()}") }
+
+test "while reads of the control file hang, repeats, a new issue and a window's end are on time"
+    with scenarios {
+  on_site_with_slow_reads(() => {
+    end = Clock.now().round_down(1s) + 18s
+    write_file("drop/a", envelope_file(1, -48h, 18s, 4000))
+    _ = start_acknowledged(repeating)
+    set_read_time(100s)
+    wait(13s)
+    times = applied_times()
+    expect is_on_time(times[0], times[1]) and is_on_time(times[1], times[2])
+
+    if each("issue", "end") == "issue" {
+      send_for_days("b", 2, 0)
+      expect becomes_true(2s, () => limit_is(0) and acknowledgements().last() == "issue 2, limit 0")
+    } else {
+      wait(end - Clock.now())
+      expect limit_becomes(1500)
+    }
   })
 }
