@@ -1911,6 +1911,11 @@ fn on_site_with_slow_reads(scene: fn()) {
   })
 }
 
+// Each one begins by looking up its time.
+fn count_control_reads() -> Int {
+  Fs.read.calls.count(call => call.args.at is :path(path) and path.display() == "read-time")
+}
+
 fn set_read_time(time: Duration) { write_file("read-time", "{time.ms()}") }
 
 test "while reads of the control file hang, repeats, a new issue and a window's end are on time"
@@ -1931,5 +1936,62 @@ test "while reads of the control file hang, repeats, a new issue and a window's 
       wait(end - Clock.now())
       expect limit_becomes(1500)
     }
+  })
+}
+
+test "however slow its reads are, and whatever is due, the control file is written on time"
+    with scenarios {
+  on_site_with_slow_reads(() => {
+    due = each("start", "new issue", "window", "late reading", "kept window", "retry")
+    edge = Clock.now().round_down(1s) + 12s
+    if due == "kept window" { keep_in_store(envelope_file(1, 12s, 1h, 0)) }
+    if due == "window" { write_file("drop/a", envelope_file(1, 12s, 1h, 0)) }
+    if due == "start" or due == "late reading" { send("a", 1, 0) }
+    if due == "late reading" or due == "kept window" {
+      write_file("drop/slow", "junk")
+      set_disk_fault(:stalled("drop/slow"))
+    }
+
+    write_file("limit", "1000\n")
+    read_time = each(400ms, 950ms, 1500ms, 20s, 1h)
+    if due == "start" { set_read_time(read_time) }
+    _ = start_command(with_store)
+    if due == "start" {
+      expect becomes_true(200ms, () => limit_is(0))
+      return
+    }
+
+    wait(edge - 4500ms - Clock.now())
+    set_read_time(read_time)
+    if due == "retry" {
+      set_disk_fault(:full)
+      send("a", 1, 0)
+    }
+
+    wait(edge - 10ms - Clock.now())
+    expect not limit_is(0)
+    if due == "new issue" { send("a", 1, 0) }
+    if due == "late reading" or due == "retry" { set_disk_fault(:ok) }
+
+    // A write is tried again each second, and the simulator takes as long to resume a stalled call.
+    time = if due == "late reading" or due == "retry" { 1200ms } else { 200ms }
+    expect becomes_true(time, () => limit_is(0))
+  })
+}
+
+test "reads of the control file that hang don't pile up, even while its writes fail"
+    with scenarios {
+  on_site_with_slow_reads(() => {
+    process = start_acknowledged(arguments)
+    set_read_time(1h)
+    if each(true, false) {
+      set_disk_fault(:full)
+      send("a", 1, 0)
+    }
+
+    earlier = count_control_reads()
+    wait(25s)  // The library gives up on a read after 30.
+    expect 1 <= count_control_reads() - earlier <= 2
+    expect logged(process, ["work"]).count(line => line == "failing check-limit") == 1
   })
 }
