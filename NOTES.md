@@ -20,6 +20,7 @@
 9. A repeat never changes my limit, or delays a new one.
 10. However long the outbox is down, repeats don't pile up.
 11. A file that can't be looked up never hides another envelope.
+12. A slow control file only delays my limit by the time that its writes take.
 
 ## Other rules
 - An envelope's limit may be above the fixed limit.
@@ -55,7 +56,9 @@
 - The control file is restored unless it holds exactly the limit and a newline. But a number with
   other spacing still counts as a limit that mustn't be raised. For the fixed limit, `restored` gives
   `fixed` as the issue.
-- A control file that isn't a regular file, or takes over a second to read, counts as unreadable.
+- A control file that isn't a regular file, or takes over a second to read, counts as unreadable. A read
+  is given up after 50 ms if a limit may be due. Only a stop, or the first limit while the first reading
+  is late, waits for the whole second, since it mustn't raise what the file holds.
 - If a stop can't read the control file, and hasn't read the drop folder or hasn't read the store, it
   writes 0 W, acknowledged as `fixed` with `limit 0`. No other limit is sure to keep rule 5.
 - A lower limit that a stop finds in the control file is left as it is, and isn't acknowledged.

@@ -51,7 +51,7 @@ pub fn Applier.new() -> Applier {
 
 // Reads the inverter's limit back, so that the next `apply` undoes any outside change. Each read
 // that's given up on keeps a thread until the disk answers, so after one, it waits for `patience`.
-pub fn Applier.check(edit self, patience: Duration = 1m) {
+pub fn Applier.check(edit self, patience: Duration) {
   claim Inverter.read_limit.calls.size == 1 and Inverter.set_limit never called
   claim @written == old @written
 
@@ -71,13 +71,14 @@ pub fn Applier.check(edit self, patience: Duration = 1m) {
 
   time = if @has_hung { patience } else { check_time }
   answer = tasks.limit_waits(time, () => Inverter.read_limit())
-  @has_hung = false
+  had_hung = replace(edit @has_hung, false)
   held: Held = match answer {
     :exactly(found) | :roughly(found) => :limit(found)
     :no_limit => :no_limit
     :failed(reason) => return @check_alarm.raise(reason)
     :timed_out | :canceled | :malformed | :cut_short(_) => {
-      @has_hung = true
+      // A read that's canceled may have been about to end.
+      @has_hung = had_hung or not tasks.is_canceled()
       if not tasks.is_canceled() { @check_alarm.raise("no answer") }
       return
     }

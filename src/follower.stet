@@ -27,6 +27,11 @@ const stop_patience = 20s
 // How long a stop waits for the log's last lines, once all else is done.
 const log_patience = 1s
 
+// How long a read of the control file may hold up a limit, and how long one is waited for while
+// nothing is due.
+const check_grace = 50ms
+const check_patience = 1m
+
 // How soon a repeat is tried again, if the choice that applies now isn't the one in force.
 const repeat_pause = 250ms
 
@@ -246,12 +251,13 @@ fn await_first_reading(edit applier: Applier, fixed_limit: Watts, started: Monot
 
   published.wait_for_store(keeping.patience - clock.since(started))
   var alarm = Alarm.new("first-reading"), time = reading_patience - clock.since(started)
+  var (current, known, _) = choose_now(fixed_limit)
   while not published.wait_for_first(time) {
-    applier.check()
+    check_until_due(edit applier, fixed_limit, current, known)
     if tasks.is_canceled() { return false }
 
     alarm.raise("it hasn't ended after {reading_patience}")
-    (current, _, _) = choose_now(fixed_limit)
+    (current, known, _) = choose_now(fixed_limit)
     choice = choices.capped(current, fixed_limit)
     if applier.needs_lowering(choice.limit()) {
       _ = tasks.uncanceled(forever, () => applier.lower_to(choice))
@@ -279,9 +285,9 @@ fn follow_envelopes(edit applier: Applier, fixed_limit: Watts) {
   // No limit is ever written but the one that's wanted then, not even the fixed limit.
   claim before Inverter.set_limit(limit) { is_wanted(limit) }
 
-  // It never waits without having checked the inverter, and applied the latest choice.
-  claim before published.wait_for_change {
-    is_checked = after published.wait_for_change returned _ { Inverter.read_limit called }
+  // It never waits without having applied the latest choice, or again without a check in between.
+  claim before wait_for_next_turn {
+    is_checked = after wait_for_next_turn returned _ { Inverter.read_limit called }
     is_applied = after Inverter.read_limit returned _ { Applier.apply called }
     is_checked
       and is_applied
@@ -292,7 +298,6 @@ fn follow_envelopes(edit applier: Applier, fixed_limit: Watts) {
   var superseded = Set<Envelope>()
   loop {
     // A stop that came during the check mustn't have what it finds raised.
-    applier.check()
     if tasks.is_canceled() { return }
 
     (choice, known, now) = choose_now(fixed_limit)
@@ -300,13 +305,37 @@ fn follow_envelopes(edit applier: Applier, fixed_limit: Watts) {
     // A stop doesn't interrupt this, so that a limit isn't left without its acknowledgement.
     tasks.uncanceled(forever, () => applier.apply(choice))
     superseded = log_superseded(known.envelopes, now, choice, superseded)
+    wait_for_next_turn(known, now)
+    check_until_due(edit applier, fixed_limit, choice, known)
+  }
+}
+
+fn wait_for_next_turn(known: Known, chosen_at: Moment) {
+  published.wait_for_change(known, time_to_next_second(chosen_at))
+}
+
+// Reads the inverter's limit back, but gives that up once `choice` or `known` is out of date.
+fn check_until_due(edit applier: Applier, fixed_limit: Watts, choice: Choice, known: Known) {
+  // A write that failed is due all the time, so no read is begun after one that hung.
+  is_retry = applier.held is :unknown and applier.needs_lowering(min(choice.limit(), fixed_limit))
+  tasks.cancel_when(
+    () => applier.check(if is_retry { 0s } else { check_patience }),
+    () => if tasks.sleep(check_grace) is :woke { wait_until_outdated(fixed_limit, choice, known) },
+  )
+}
+
+fn wait_until_outdated(fixed_limit: Watts, choice: Choice, known: Known) {
+  while not tasks.is_canceled() {
+    (current, latest, now) = choose_now(fixed_limit)
+    if current != choice or latest != known { return }
     published.wait_for_change(known, time_to_next_second(now))
   }
 }
 
 // Whether this is the limit of the latest choice. Every wait makes the choices before it stale.
 spec fn is_wanted(limit: Watts) -> Bool {
-  is_fresh = after published.wait_for_change returned _ { choose_now called }
+  is_fresh = (after wait_for_next_turn returned _ { choose_now called })
+    and after check_until_due returned _ { choose_now called }
   is_fresh and last choose_now returned (chosen, _, _) and limit == chosen.limit()
 }
 

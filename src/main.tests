@@ -1648,11 +1648,12 @@ test "repeats are on time while the control file can't be read, or the folder or
 test "neither limit is repeated while a new one can't reach the control file" with scenarios {
   on_site(() => {
     send_for_days("a", 1, 4000)
-    _ = start_acknowledged(repeating)
+    write_file("inv/limit", "")
+    _ = start_acknowledged(repeating.replace("--control limit", "--control inv/limit"))
     if each("fails", "hangs") == "fails" {
-      main_host().edit_disk(disk => disk.denied.push("limit"))
+      main_host().edit_disk(disk => disk.denied.push("inv/limit"))
     } else {
-      set_disk_fault(:stalled("limit"))
+      set_disk_fault(:stalled("inv"))
     }
 
     wait(3s)

@@ -69,8 +69,18 @@ slow_syncs() {
   [ "$(count_logged '"applied"')" = 1 ]
 }
 
+slow_reads() {
+  site reads 4000
+  start -P "$PWD/limit" -e inject=preadv2:delay_enter=15s
+  wait_for 10 logged '"failing","work":"check-limit"'
+  sleep 2
+  send 2 0
+  wait_for 2 acknowledged 'issue 2'
+  limit_is 0
+}
+
 cases=
-for case in damaged_file 'slow_syncs 6s' 'slow_syncs 11s'; do
+for case in damaged_file 'slow_syncs 6s' 'slow_syncs 11s' slow_reads; do
   $case &
   cases="$cases $!"
 done
