@@ -1996,3 +1996,42 @@ test "reads of the control file that hang don't pile up, even while its writes f
     expect logged(process, ["work"]).count(line => line == "failing check-limit") == 1
   })
 }
+
+// Puts the folder in the store's place, as a mount would.
+fn mount_store(folder: Str) {
+  io.rename("store", "hidden")
+  io.rename("./{folder}", "store")
+}
+
+test "a store that turns up after the start counts, along with all that's been kept since"
+    with scenarios {
+  on_site(() => {
+    write_file("drop/a", envelope_file(1, -48h, 48h, 0))
+    cancel("b", 9)
+    var process = start_command(with_store)
+    expect receipts_become(["canceled 9", "kept 1"])
+    process.signal(:term)
+    expect process.wait_for_exit(1s) == 0
+    empty("drop")
+
+    io.rename("store", "real")
+    io.make_folders("store")
+    process = start_command(with_store)
+    expect limit_becomes(1500)
+    begins = Clock.now().round_down(1s) + 1m
+    write_file("drop/c", envelope_file(3, 1m, 48h, 2000))
+    expect receipts_become(["canceled 9", "kept 1", "kept 3"])
+    empty("drop")
+
+    mount_store("real")
+    expect becomes_true(5s, () => limit_is(0))
+    send_for_days("d", 9, 9000)
+    expect limit_stays(0)
+    crash(process)
+    _ = start_command(with_store)
+    wait(begins - 10ms - Clock.now())
+    expect limit_is(0) and limit_becomes(2000)
+    expect Inverter.set_limit(limit: 9000) never called
+    expect receipts() == ["canceled 9", "kept 1", "kept 3"]
+  })
+}
