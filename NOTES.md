@@ -21,6 +21,7 @@
 10. However long the outbox is down, repeats don't pile up.
 11. A file that can't be looked up never hides another envelope.
 12. A slow control file only delays my limit by the time that its writes take.
+13. What has a receipt is never forgotten because its store turned up late.
 
 ## Other rules
 - An envelope's limit may be above the fixed limit.
@@ -99,8 +100,15 @@ With a store:
 - The first choice waits up to 5 seconds for the store. While it's still unread, it's left untouched,
   there are no receipts, and what's read from the drop folder is remembered, to be stored later.
 - The store is one file in its folder. Other files there are ignored, and aren't damage.
-- The store is read only at the start, and isn't locked. If it's emptied or damaged after that, the next
-  save writes all of it again.
+- The store isn't locked. If it's emptied or damaged during a run, the next save writes all of it again.
+  A damaged file in the place of the follower's own, in the same folder, counts as that.
+- Another store is looked for every second, before and during each save, and for up to a second at a
+  stop. A save or a lookup that's slow delays that. Any other file or folder in the store's place counts
+  as one, even an empty folder. What it holds is merged with what's kept, and all of that is saved.
+- A store that turns up and is still unread after half a second is like one that's unread at the start,
+  so the fixed limit replaces a higher one. While the store can't even be looked up, nothing is saved,
+  that's logged as a failing save, and the limit isn't affected.
+- An envelope or a cancellation that's read again before its store turns up gets a second receipt.
 - A stop's 5 seconds are also for a store that's still unread. It exits with 0 despite such a store if
   there's nothing to keep. Until the first choice would have stopped waiting for that store, a stop only
   holds the limit to the fixed one, since a file may be one that the store knows to be canceled.

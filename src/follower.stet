@@ -14,7 +14,7 @@ import ./kept { Kept, Memory }
 import ./log_queue { LineQueue, QueuedLog, Unwritten }
 import ./published { Known, Latest, Published }
 import ./receipts
-import ./store_file
+import ./store_file { Store }
 import ./watching { Watcher }
 
 // How long the start, or a stop, waits for the drop folder to be read.
@@ -23,6 +23,9 @@ const reading_patience = 5s
 // How long a stop keeps trying to write the last limit, and then how long it waits for the outbox
 // and the store.
 const stop_patience = 20s
+
+// How long a stop waits to hear whether another store has turned up.
+const look_patience = 1s
 
 // How long a stop waits for the log's last lines, once all else is done.
 const log_patience = 1s
@@ -50,7 +53,8 @@ pub fn follow(
   claim never uses Unsent.remove except [acknowledging.send_waiting]
 
   // In the same way, no receipt is sent until the store has taken its notice.
-  claim never uses store_file.save except [keeping.keep_storing]
+  claim never uses Store.save except [keeping.keep_storing]
+  claim never uses Store.load except [keeping.keep_storing]
   claim never uses Kept.load except [keeping.keep_storing]
   claim never uses Kept.mark_saved except [keeping.keep_storing]
   claim never uses Outbox.send_receipt except [receipts.send_due]
@@ -152,6 +156,9 @@ fn keep_publishing(drop: Path) {
       if is_complete { break }
       _ = tasks.sleep(1s)
     }
+
+    // Nor may a store that has just turned up have been found.
+    kept.wait_for_look(look_patience)
   })
 
   Published.finish()

@@ -1,12 +1,11 @@
 // Reads the store, and then keeps it up to date, on a thread of its own that no limit waits for.
 import clock
-import cores
 import logging
 import tasks
 import ./alarms { Alarm }
 import ./envelopes { Notice }
-import ./kept { Kept }
-import ./store_file
+import ./kept { Entry, Kept }
+import ./store_file { Store }
 
 // How long the first choice waits for the store, and how long a save takes before it's logged.
 pub const patience = 5s
@@ -14,48 +13,88 @@ pub const patience = 5s
 // Without this, each receipt of a burst would have the whole store written again.
 const pause = 100ms
 
+// How long a store that turns up may take to read before the limit is held to the fixed one.
+const late_patience = 500ms
+
 pub fn keep_storing(folder: Path, started: MonotonicTime) {
-  // A store that hasn't been read is left untouched.
-  claim before store_file.load(loaded) { loaded == folder }
-  claim before store_file.save(saved) { saved == folder and Kept.load called }
+  // A save only replaces a store that's been read, and all that's been read has been taken in.
+  claim before Store.load(store) { store.folder == folder }
+  claim before Store.save(store) {
+    is_taken_in = after Store.load returned _ { Kept.load called }
+    store.folder == folder and Kept.load called and is_taken_in
+  }
 
   // The memory gets just what the store holds, and is only told of a save that has succeeded.
-  claim before Kept.load(loaded) { last store_file.load returned entries and loaded == entries }
+  claim before Kept.load(loaded) { last Store.load returned entries and loaded == entries }
   claim before Kept.mark_saved(saved) {
     last Kept.snapshot returned snapshot
       and saved == snapshot
-      and last store_file.save(entries: written) returned _
+      and last Store.save(entries: written) returned _
       and written == snapshot.entries
   }
 
-  var read_alarm = Alarm.new("read-store"), save_alarm = Alarm.new("save-store")
-  while not try_to_load(folder, started, edit read_alarm) {
-    _ = tasks.sleep(if clock.since(started) < patience { pause } else { 1s })
-  }
-
+  var store = Store.new(folder), alarm = Alarm.new("save-store")
+  Kept.load(wait_until_loaded(edit store, started))
   while not tasks.is_canceled() {
     Kept.forget_ended(Clock.now())
-    if kept.wait_for_change(1s) {
-      _ = tasks.sleep(if try_to_save(folder, edit save_alarm) { pause } else { 1s })
+    kept.wait_for_work(1s)
+    is_look_wanted = Kept.is_look_wanted()
+    is_own = try_to_look(edit store, started, edit alarm)
+    if is_look_wanted { Kept.mark_looked() }
+
+    if not is_own {
+      _ = tasks.sleep(1s)
+    } else if Kept.is_changed() {
+      _ = tasks.sleep(if try_to_save(edit store, edit alarm) { pause } else { 1s })
+    } else {
+      alarm.clear()
     }
   }
 }
 
-fn try_to_load(folder: Path, started: MonotonicTime, edit alarm: Alarm) -> Bool {
-  time = max(patience - clock.since(started), 1s)
-  entries = on_disk(time, edit alarm, () => store_file.load(folder)) catch e {
-    if clock.since(started) >= patience { alarm.raise("{e}") }
+fn wait_until_loaded(edit store: Store, started: MonotonicTime) -> List<Entry> {
+  var alarm = Alarm.new("read-store")
+  loop {
+    time = max(patience - clock.since(started), 1s)
+    entries = alarms.logging_a_hang(time, edit alarm, () => store.load()) catch e {
+      is_late = clock.since(started) >= patience
+      if is_late { alarm.raise("{e}") }
+      _ = tasks.sleep(if is_late { 1s } else { pause })
+      continue
+    }
+
+    alarm.clear()
+    return entries
+  }
+}
+
+// Takes in any store that has turned up. Returns false if it couldn't look.
+fn try_to_look(edit store: Store, started: MonotonicTime, edit alarm: Alarm) -> Bool {
+  is_replaced = alarms.logging_a_hang(patience, edit alarm, () => store.is_replaced()) catch e {
+    alarm.raise("{e}")
     return false
   }
 
-  alarm.clear()
+  if not is_replaced { return true }
+
+  entries = tasks.cancel_when(
+    () => wait_until_loaded(edit store, started),
+    () => {
+      if tasks.sleep(late_patience) is :woke {
+        Kept.mark_unread()
+        _ = tasks.sleep(forever)
+      }
+    },
+  )
+
   Kept.load(entries)
   true
 }
 
-fn try_to_save(folder: Path, edit alarm: Alarm) -> Bool {
+// A save is never given up on, since one that ended late could overwrite a newer one.
+fn try_to_save(edit store: Store, edit alarm: Alarm) -> Bool {
   snapshot = Kept.snapshot()
-  on_disk(patience, edit alarm, () => store_file.save(folder, snapshot.entries)) catch e {
+  alarms.logging_a_hang(patience, edit alarm, () => store.save(snapshot.entries)) catch e {
     alarm.raise("{e}")
     return false
   }
@@ -63,15 +102,6 @@ fn try_to_save(folder: Path, edit alarm: Alarm) -> Bool {
   alarm.clear()
   for notice in Kept.mark_saved(snapshot, Clock.now()) { log_stored(notice) }
   true
-}
-
-// The call is never given up on, since a save that ended late could overwrite a newer one.
-fn on_disk<R: Owned, E>(
-  time: Duration,
-  edit alarm: Alarm,
-  call: concurrent fn() -> R fails E,
-) -> R {
-  alarms.logging_a_hang(time, edit alarm, () => cores.without_blocking(call))
 }
 
 fn log_stored(notice: Notice) {

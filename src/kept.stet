@@ -13,7 +13,11 @@ pub locked port Kept = Memory {
   add,
   forget_ended,
   load,
+  mark_unread,
   is_unread,
+  want_look,
+  is_look_wanted,
+  mark_looked,
   notices,
   is_changed,
   snapshot,
@@ -39,6 +43,8 @@ pub type Memory {
   stages: Map<Notice, Stage> = Map(),
   revision: Int = 0,
   saved_revision: Int = 0,
+  // A stop is waiting to hear whether another store has turned up.
+  wants_look: Bool = false,
 }
 
 pub fn Memory.new(has_store: Bool) -> Memory {
@@ -111,25 +117,63 @@ fn is_long_over(notice: Notice, now: Moment) -> Bool {
 
 // Takes in what the store holds, as if that had come before all that's been read meanwhile.
 fn Memory.load(edit self, entries: [Entry]) {
-  // All that the store holds counts, and no receipt is due before the next save.
+  // All that the store holds counts, and no receipt falls due before the next save.
   claim every entry in entries { @stages.has(entry.notice) }
-  claim every _, stage in @stages { stage is not :stored(_, _) }
-
-  // What was read meanwhile is only dropped if it's canceled.
-  claim every notice, _ in old @stages { @stages.has(notice) or @is_canceled(notice) }
-
-  remembered = @stages.keys()
-  self = Memory { source: :read_store }
-  for entry in entries {
-    // A crash may have come before the store was synced, so it's saved again ahead of a receipt.
-    @stages[entry.notice] = if entry.has_receipt { :receipted } else { :unsaved }
-    if not entry.has_receipt { @note_change() }
+  claim every notice, stage in @stages {
+    stage is not :stored(_, _) or (old @stages).get(notice) == some(stage)
   }
 
-  for notice in remembered { @keep(notice) }
+  // What was read meanwhile is only dropped if it's canceled, and has never been saved.
+  claim every notice, stage in old @stages {
+    @stages.has(notice) or (stage is :unsaved and @is_canceled(notice))
+  }
+
+  // A save is due unless the store holds all of it already.
+  claim @is_changed() or every notice, _ in @stages { entries.any(entry => entry.notice == notice) }
+
+  remembered = replace(edit @stages, Map())
+  @saved_revision = @revision
+  for entry in entries {
+    @stages[entry.notice] = if entry.has_receipt { :receipted } else { :unsaved }
+  }
+
+  for notice, stage in remembered {
+    if stage is :unsaved {
+      @keep(notice)
+    } else if @stages.get(notice) is not some(:receipted) {
+      if stage is :receipted or not @stages.has(notice) { @note_change() }
+      @stages[notice] = stage
+    }
+  }
+
+  // A crash may have come before the store was synced, so it's saved again ahead of a receipt.
+  if @stages.any((_, stage) => stage is :unsaved) { @note_change() }
+
+  @source = :read_store
+  changed.wake_all()
   published.wake()
 }
 
+// Another store has turned up, which may hold anything, and may lack all that's kept.
+fn Memory.mark_unread(edit self) {
+  claim identical(@stages, old @stages)
+
+  @source = :unread_store
+  if not @stages.is_empty() { @note_change() }
+  published.wake()
+}
+
+fn Memory.want_look(edit self) {
+  @wants_look = @source is :read_store
+  changed.wake_all()
+}
+
+fn Memory.mark_looked(edit self) {
+  @wants_look = false
+  changed.wake_all()
+}
+
+fn Memory.is_look_wanted(self) -> Bool { @wants_look }
 fn Memory.is_unread(self) -> Bool { @source is :unread_store }
 fn Memory.is_changed(self) -> Bool { @revision != @saved_revision }
 
@@ -203,8 +247,16 @@ fn Memory.is_settled(self) -> Bool {
   not @is_changed() and @stages.all((_, stage) => stage is :receipted)
 }
 
-// Returns false if there's still nothing to save after `time`.
-pub fn wait_for_change(time: Duration) -> Bool { changed.wait_until(time, () => Kept.is_changed()) }
+// Waits until there's something to save or a look is wanted, or `time` has passed.
+pub fn wait_for_work(time: Duration) {
+  _ = changed.wait_until(time, () => Kept.is_changed() or Kept.is_look_wanted())
+}
+
+// Waits up to `time` for a store that has only just turned up to be found and read.
+pub fn wait_for_look(time: Duration) {
+  Kept.want_look()
+  _ = changed.wait_until(time, () => not Kept.is_look_wanted())
+}
 
 // Returns false if the task is canceled first.
 pub fn wait_for_due() -> Bool { changed.wait_until(test: () => not Kept.due().is_empty()) }

@@ -85,6 +85,36 @@ test "what's read before the store is, is judged by what the store holds" {
   expect memory.save() == [issued(3), issued(4)]
 }
 
+test "a store that turns up is merged, and each notice keeps the later of its two stages" {
+  var memory = empty_store()
+  memory.add([issued(1), issued(2), issued(3)], at(0))
+  _ = memory.save()
+  memory.send_receipts()
+  memory.add([issued(4), issued(5)], at(0))
+  _ = memory.save()
+  memory.mark_unread()
+  memory.load([
+    Entry { notice: issued(1), has_receipt: false },
+    Entry { notice: :cancellation(2), has_receipt: true },
+    Entry { notice: issued(4), has_receipt: true },
+    Entry { notice: issued(6), has_receipt: false },
+  ])
+
+  expect memory.notices().size == 7 and memory.due_notices() == [issued(5)]
+  expect memory.is_changed() and not memory.is_unread() and memory.save() == [issued(6)]
+}
+
+test "reading back what was just saved changes nothing" {
+  var memory = empty_store()
+  memory.add([issued(1)], at(0))
+  _ = memory.save()
+  if each(true, false) { memory.send_receipts() }
+  _ = memory.save()
+  due = memory.due()
+  memory.load(memory.snapshot().entries)
+  expect memory.due() == due and not memory.is_changed()
+}
+
 test "a restart that finds nothing new has nothing to save" {
   var memory = Memory.new(has_store: true)
   memory.add([issued(1)], at(0))

@@ -13,7 +13,7 @@ import ./drop_folder
 import ./envelopes { Watts }
 import ./follower
 import ./site_files { ControlFile, OutboxFolder }
-import ./store_file
+import ./store_file { Store }
 
 must only panic explicitly
 
@@ -25,19 +25,20 @@ claim never uses files except [
   file_watch.TreeWatch.next,
   drop_folder.read_all,
   ControlFile.read_limit,
-  store_file.load,
+  Store.load,
+  Store.is_replaced,
   io.make_folders,
   io.lock,
   ControlFile.set_limit,
   OutboxFolder.send,
   OutboxFolder.send_receipt,
-  store_file.save,
+  Store.save,
 ]
 
 claim never uses ControlFile.set_limit except [follower.follow]
 claim never uses OutboxFolder.send except [follower.follow]
 claim never uses OutboxFolder.send_receipt except [follower.follow]
-claim never uses store_file.save except [follower.follow]
+claim never uses Store.save except [follower.follow]
 
 // A stop sees its writes through, however slow they are, and has its own limits for all else.
 const stop_grace = forever

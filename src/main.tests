@@ -2095,6 +2095,7 @@ test "however and whenever a store turns up, nothing that has a receipt is forgo
       if others.is_empty() { expect limit_is(0) }
     } else {
       wait(5s)
+      io.sync("store")  // Or the power cut would undo the move itself.
       power_loss()
     }
 
@@ -2165,11 +2166,12 @@ test "a store that's emptied, damaged or unreadable during a run is rewritten by
     process = start_command(with_store)
     expect receipts_become(["canceled 9", "kept 1"])
     wait(1s)
-    match each("emptied", "removed", "cut short", "garbled", "unreadable") {
+    match each("emptied", "removed", "cut short", "garbled", "junk moved in", "unreadable") {
       "emptied" => empty("store")
       "removed" => io.remove_tree("store")
       "cut short" => write_file("store/kept.bin", "")
       "garbled" => write_file("store/kept.bin", "junk".repeat(20))
+      "junk moved in" => io.save("store/kept.bin", "junk")
       else => file_details.chmod("store/kept.bin", 0x80)
     }
 

@@ -1,7 +1,9 @@
 // The store is one file, which is replaced whole: its entries, and then their checksum.
 import bytes { Bytes }
+import cores
 import crc
 import io
+import system { Stat }
 import ./kept { Entry }
 
 data Saved { entries: List<Entry> }
@@ -14,39 +16,123 @@ pub Damaged is Shown {
   fn text(self) -> LogLine { "it's cut short or garbled" }
 }
 
-fn file_in(folder: Path) -> Path { "{folder}/kept.bin" }
+pub data Replaced {}
 
-// Changes nothing, except to make the folder if it's missing.
-pub fn load(folder: Path) -> List<Entry> {
+pub Replaced is Shown {
+  fn text(self) -> LogLine { "another store has turned up" }
+}
+
+// Other threads make its calls on files, so that one that hangs can be logged.
+pub type Store {
+  pub readonly folder: Path,
+  // What the follower last read or wrote there, to tell its own store from one that turns up.
+  own_folder: Stat? = none,
+  own_files: List<Stat> = [],
+}
+
+pub fn Store.new(folder: Path) -> Store { Store { folder } }
+
+fn file_in(folder: Path) -> Path { "{folder}/kept.bin" }
+fn draft_in(folder: Path) -> Path { "{folder}/.kept.bin.new" }
+
+// Changes nothing, except to make the folder if it's missing. The store is then the follower's own.
+pub fn Store.load(edit self) -> List<Entry> {
+  claim @folder == old @folder
   claim never uses files except [io.stat, io.read, io.make_folders]
 
   // If it reads the file, it returns just what that holds, or fails.
-  claim before io.read(path) { path == file_in(folder) }
+  claim before io.read(path) { path == file_in(old @folder) }
   claim if succeeds {
     every io.read returned contents { decode(contents) == some(result) }
   }
 
+  folder = @folder
+  (entries, found_folder, found_files) = cores.without_blocking(() => read_folder(folder))
+  (@own_folder, @own_files) = (found_folder, found_files)
+  entries
+}
+
+// The file is looked up before it's read, so that a change in between is noticed by the next look.
+fn read_folder(folder: Path) -> (List<Entry>, Stat?, List<Stat>) {
   file = file_in(folder)
   stat = io.stat(file) else {
     if io.stat(folder)?.kind != some(:folder) { io.make_folders(folder) }
-    return []
+    return ([], io.stat(folder), [])
   }
 
   // Reading a pipe could wait forever, even once the folder has been emptied.
   if stat.kind is not :file { fail io.error(file, :not_file) }
 
-  decode(io.read(file)) else fail Damaged {}
+  (decode(io.read(file)) else fail Damaged {}, io.stat(folder), [stat])
 }
 
-pub fn save(folder: Path, entries: [Entry]) {
-  // It only succeeds once these entries are durably in the file that `load` reads.
-  claim if succeeds { io.save returned _ }
-  claim before io.save(path, written, durable) {
-    path == file_in(folder) and written == encode(entries) and durable
+// Whether another store has turned up, even an empty one. The follower's own is still that if it
+// has been emptied, removed or damaged.
+pub fn Store.is_replaced(edit self) -> Bool {
+  claim @folder == old @folder
+  claim never uses files except [io.stat, io.read]
+
+  (folder, file) = (@folder, file_in(@folder))
+  (found, place) = cores.without_blocking(() => (io.stat(file), io.stat(folder)))
+  is_own_folder = place is some(now) and @own_folder is some(own) and own.is_same_file(now)
+  stat = found else {
+    @own_files = []
+    return place?.kind == some(:folder) and not is_own_folder
   }
 
+  // Anything else in the place of its own file is another store, unless it's seen to be damaged.
+  if not @own_files.has(stat) {
+    if @own_files.is_empty() or not is_own_folder or stat.kind is not :file { return true }
+    contents = cores.without_blocking(() => io.read(file)) catch _ { return true }
+    if decode(contents) is not none { return true }
+  }
+
+  @own_files = [stat]
+  false
+}
+
+pub fn Store.save(edit self, entries: [Entry]) {
+  claim @folder == old @folder
+
+  // It only succeeds once these entries are durably in the file that `load` reads.
+  claim before io.stage(_, written, at, durable) {
+    at == draft_in(old @folder) and written == encode(entries) and durable
+  }
+
+  claim before io.rename(from, to) {
+    from == draft_in(old @folder) and to == file_in(old @folder) and io.stage returned _
+  }
+
+  claim before io.sync_parent(path) { path == file_in(old @folder) and io.rename returned _ }
+  claim if succeeds { io.sync_parent returned _ }
+
+  // A slow disk leaves a store time to turn up, so it's looked for again after the write.
+  claim before io.rename {
+    is_fresh = after io.stage returned _ { Store.is_replaced called }
+    is_fresh and last Store.is_replaced returned false
+  }
+
+  folder = @folder
+  (place, draft) = cores.without_blocking(() => write_draft(folder, entries))
+  if @own_files.is_empty() { @own_folder = place }  // It may have been made again just now.
+  if @is_replaced() { fail Replaced {} }
+
+  // A rename that fails may have taken effect. One in a folder that's just been swapped finds no
+  // draft.
+  @own_files.push(draft)
+  cores.without_blocking(() => {
+    io.rename(draft_in(folder), file_in(folder), durable: false)
+    io.sync_parent(file_in(folder))
+  })
+}
+
+fn write_draft(folder: Path, entries: [Entry]) -> (Stat?, Stat) {
+  draft = draft_in(folder)
   io.make_folders(folder)
-  io.save(file_in(folder), encode(entries))
+  place = io.stat(folder)
+  io.remove(draft, durable: false)
+  io.stage(file_in(folder), encode(entries), at: draft)
+  (place, io.stat(draft) else fail Replaced {})
 }
 
 fn encode(entries: [Entry]) -> List<u8> {

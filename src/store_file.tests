@@ -5,6 +5,17 @@ import ./envelopes { Envelope }
 
 with Fs, Disk, FileInfo, FileControl = FakeDisk.new()
 
+fn load(folder: Path) -> List<Entry> {
+  var store = Store.new(folder)
+  store.load()
+}
+
+fn save(folder: Path, entries: [Entry]) {
+  var store = Store.new(folder)
+  _ = store.load()
+  store.save(entries)
+}
+
 fn sample() -> List<Entry> {
   from = time.parse("0000-01-01T00:00:00.000001Z") else panic("it's valid")
   until = time.parse("9999-12-31T23:59:59.999999Z") else panic("it's valid")
@@ -64,6 +75,27 @@ test "a store that refuses every write can still be read" {
   io.make_folders("store")
   Fs.failing_changes = List.filled(9, 0)
   expect load("store").is_empty()
+}
+
+test "a save never replaces a store that it hasn't read, and works once it has" {
+  save("real", sample())
+  var store = Store.new("store")
+  _ = store.load()
+  if each(true, false) { store.save([]) }
+  expect not store.is_replaced()
+
+  is_damaged = each(true, false)
+  if is_damaged { Fs.files["real/kept.bin"] = "junk".bytes }
+  real = io.read("real/kept.bin")
+  io.rename("store", "hidden")
+  io.rename("real", "store")
+  expect store.save([]) fails Replaced {}
+  expect store.is_replaced() and io.read("store/kept.bin") == real
+
+  if is_damaged { return }
+  expect store.load() == sample()
+  store.save([])
+  expect load("store").is_empty() and io.list_names("store") == ["kept.bin"]
 }
 
 test "a power cut leaves the old store or the new one, and the new one once it's saved" {

@@ -87,4 +87,21 @@ rm site/store/*
 wait_for 10 receipted 'kept 400'
 wait_for 10 limit_is 9000
 stop
+
+# A store that turns up after the start is merged with the one that stood in for it.
+rm drop/*
+mv site/store real
+envelope 399 700 > drop/399
+start
+wait_for 10 receipted 'kept 399'
+limit_is 700
+rm drop/399
+mv site/store hidden
+mv real site/store
+wait_for 5 limit_is 9000
+stop
+printf 'cancel 400\nend\n' > drop/cancel
+start
+wait_for 10 limit_is 700
+stop
 trap - EXIT
