@@ -1,9 +1,10 @@
 # Notes
 
 ## Open questions
-- **Should anything be repeated while the control file can't be written?** Nothing is, from a write's
-  start until one succeeds. Rule 4 forbids acknowledging the new limit, and the old one no longer
-  applies. So the utility sees such a site go quiet, as if its follower had died.
+- **Should a stop ever give up on a write that hangs?** It doesn't, since that can't be told from a slow
+  write that rule 5 needs. So with a control file that hangs for good, only a kill ends the follower.
+- **Should a store that turns up unreadable hold my limit to the fixed one?** It does, by rule 1, since
+  it may hold a cancellation. The ticket only says to leave it untouched.
 
 ## Rules that always hold
 1. While envelopes that aren't canceled cover now, my limit is that of the highest-numbered issue among
@@ -21,7 +22,10 @@
 10. However long the outbox is down, repeats don't pile up.
 11. A file that can't be looked up never hides another envelope.
 12. A slow control file only delays my limit by the time that its writes take.
-13. What has a receipt is never forgotten because its store turned up late.
+13. What has a receipt is never forgotten because its store turned up late, as long as the follower is
+    running when it does.
+14. Nothing is repeated from a write's start until a write succeeds. So while my control file can't be
+    written, the utility sees my site go quiet.
 
 ## Other rules
 - An envelope's limit may be above the fixed limit.
@@ -58,8 +62,8 @@
   other spacing still counts as a limit that mustn't be raised. For the fixed limit, `restored` gives
   `fixed` as the issue.
 - A control file that isn't a regular file, or takes over a second to read, counts as unreadable. A read
-  is given up after 50 ms if a limit may be due. Only a stop, or the first limit while the first reading
-  is late, waits for the whole second, since it mustn't raise what the file holds.
+  is given up after 50 ms if a limit may be due. Only a stop, or the first lowering while the first
+  reading is late, waits for the whole second, since it mustn't raise what the file holds.
 - If a stop can't read the control file, and hasn't read the drop folder or hasn't read the store, it
   writes 0 W, acknowledged as `fixed` with `limit 0`. No other limit is sure to keep rule 5.
 - A lower limit that a stop finds in the control file is left as it is, and isn't acknowledged.
