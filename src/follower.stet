@@ -293,6 +293,7 @@ fn follow_envelopes(edit applier: Applier, fixed_limit: Watts) {
   claim before Inverter.set_limit(limit) { is_wanted(limit) }
 
   // It never waits without having applied the latest choice, or again without a check in between.
+  claim never uses published.wait_for_change except [wait_for_next_turn, check_until_due]
   claim before wait_for_next_turn {
     is_checked = after wait_for_next_turn returned _ { Inverter.read_limit called }
     is_applied = after Inverter.read_limit returned _ { Applier.apply called }
