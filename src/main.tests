@@ -14,15 +14,16 @@ import ./envelopes { Issue }
 
 const arguments = "--drop drop --control limit --outbox outbox --fixed-limit 1500"
 
-fn on_site(scene: fn()) {
-  scenarios.run(main, autostart: false, () => {
+// Runs the scene on a machine that has an empty drop folder.
+fn on_site(program: concurrent fn() -> u8 = main, scene: fn()) {
+  scenarios.run(program, autostart: false, () => {
     main_host().edit_disk(disk => { disk.folders["drop"] = true })
     scene()
   })
 }
 
-// A file that stands for the pipe on standard error. It has to be where the follower may read.
-const pipe = "outbox/pipe"
+// A path that stands for the pipe on standard error.
+const pipe = "pipe"
 
 // While `pipe` is stalled, nobody reads the log, and a line blocks its thread.
 data PipedLog {}
@@ -31,7 +32,7 @@ PipedLog is Log {
   forward is_enabled
 
   fn line(self, line: LogLine) {
-    _ = io.exists("outbox/pipe") catch _ { false }
+    _ = io.exists("pipe") catch _ { false }
     Log.line(line)
   }
 
@@ -42,18 +43,29 @@ fn main_with_pipe() -> u8 {
   with Log = PipedLog {} { main() }
 }
 
-fn on_site_with_pipe(scene: fn()) {
-  scenarios.run(main_with_pipe, autostart: false, files: [(pipe, "")], () => {
-    main_host().edit_disk(disk => { disk.folders["drop"] = true })
-    scene()
-  })
-}
-
 // The window is counted from the start of the current second.
-fn envelope_file(issue: Issue, from: Duration, until: Duration, limit: Watts) -> Text {
+fn envelope_file(issue: Issue, limit: Watts, from: Duration = 0s, until: Duration = 1h) -> Text {
   now = Clock.now().round_down(1s)
   "issue {issue}\nfrom {now + from}\nuntil {now + until}\nlimit {limit}\nend\n"
 }
+
+// Delivers an envelope. Only a faulty or unreported file needs writing by hand.
+fn send(
+  name: Str,
+  issue: Issue,
+  limit: Watts,
+  from: Duration = 0s,
+  until: Duration = 1h,
+  folder: Str = "drop",
+) {
+  write_file("{folder}/{name}", envelope_file(issue, limit, from, until))
+}
+
+fn send_copy(name: Str, new_name: Str) {
+  write_file("drop/{new_name}", read_file("drop/{name}") else panic("it was sent"))
+}
+
+fn cancel(name: Str, issue: Issue) { write_file("drop/{name}", "cancel {issue}\nend\n") }
 
 fn limit_is(limit: Watts) -> Bool { read_file("limit") == "{limit}\n" }
 fn limit_becomes(limit: Watts) -> Bool { becomes_true(1200ms, () => limit_is(limit)) }
@@ -83,8 +95,8 @@ fn logged(process: HostProcess, fields: [Str]) -> List<Text> {
 
 test "the limit follows the windows as time passes" with scenarios {
   on_site(() => {
-    write_file("drop/a", envelope_file(1, 5s, 20s, 5000))
-    write_file("drop/b", envelope_file(2, 10s, 15s, 0))
+    send("a", 1, 5000, from: 5s, until: 20s)
+    send("b", 2, 0, from: 10s, until: 15s)
     start = Clock.now().round_down(1s)
     process = start_command(arguments)
     expect limit_becomes(1500)
@@ -118,12 +130,11 @@ test "the limit follows the windows as time passes" with scenarios {
 test "a file counts only once it has its closing line, and is logged once before that"
     with scenarios {
   on_site(() => {
-    whole = envelope_file(7, 0s, 1h, 9000)
-    write_file("drop/a", whole.trim_suffix("end\n"))
+    write_file("drop/a", envelope_file(7, 9000).trim_suffix("end\n"))
     process = start_command(arguments)
     expect limit_becomes(1500) and limit_stays(1500)
 
-    write_file("drop/a", whole)
+    send("a", 7, 9000)
     expect limit_becomes(9000)
     remove_file("drop/a")
     expect limit_becomes(1500)
@@ -135,17 +146,17 @@ test "a file counts only once it has its closing line, and is logged once before
 test "without a store, a cancellation counts while its file is there, closing line and all"
     with scenarios {
   on_site(() => {
-    write_file("drop/a", envelope_file(1, 0s, 1h, 4000))
-    write_file("drop/b", envelope_file(2, 0s, 1h, 0))
+    send("a", 1, 4000)
+    send("b", 2, 0)
     process = start_command(arguments)
     expect limit_becomes(0)
     write_file("drop/c", "cancel 2\n")
     expect limit_stays(0)
-    write_file("drop/c", "cancel 2\nend\n")
+    cancel("c", 2)
     expect limit_becomes(4000)
 
     main_host().edit_disk(disk => disk.denied.push("drop/c"))
-    write_file("drop/copy-of-a", read_file("drop/a") else panic("it was written"))
+    send_copy("a", "copy-of-a")
     expect limit_stays(4000)
     main_host().edit_disk(disk => disk.denied.clear())
     remove_file("drop/c")
@@ -163,13 +174,12 @@ test "without a store, a cancellation counts while its file is there, closing li
 
 test "an earlier issue that arrives late is logged once, and changes nothing" with scenarios {
   on_site(() => {
-    current = envelope_file(10, 0s, 1h, 0)
-    write_file("drop/a", current)
+    send("a", 10, 0)
     process = start_command(arguments)
     expect limit_becomes(0)
 
-    write_file("drop/copy-of-a", current)
-    write_file("drop/z", envelope_file(9, 0s, 1h, 9000))
+    send_copy("a", "copy-of-a")
+    send("z", 9, 9000)
     expect limit_stays(0)
     expect logged(process, ["issue", "by"]) == ["applied 10", "superseded 9 10"]
     expect acknowledgements() == ["issue 10, limit 0"]
@@ -178,7 +188,7 @@ test "an earlier issue that arrives late is logged once, and changes nothing" wi
 
 test "a clock that's set forward or back is followed" with scenarios {
   on_site(() => {
-    write_file("drop/a", envelope_file(1, 0s, 1h, 5000))
+    send("a", 1, 5000)
     _ = start_command(arguments)
     expect limit_becomes(5000)
     move_clock(2h)
@@ -193,7 +203,7 @@ test "the fixed limit applies while the drop folder is missing" with scenarios {
     process = start_command(arguments.replace("--drop drop", "--drop later"))
     expect limit_becomes(1500) and limit_stays(1500)
     expect logged(process, ["work"]).count(line => line == "failing read-drop-folder") == 1
-    write_file("later/a", envelope_file(1, 0s, 1h, 5000))
+    send("a", 1, 5000, folder: "later")
     expect limit_becomes(5000)
   })
 }
@@ -203,16 +213,16 @@ test "the fixed limit applies while the drop folder's parent is missing too" wit
     write_file("limit", "9000\n")
     _ = start_command(arguments.replace("--drop drop", "--drop share/drop"))
     expect limit_becomes(1500) and limit_stays(1500)
-    write_file("share/drop/a", envelope_file(1, 0s, 1h, 5000))
+    send("a", 1, 5000, folder: "share/drop")
     expect limit_becomes(5000)
   })
 }
 
 test "a failure to read an envelope doesn't bring back the issue that it replaced" with scenarios {
   on_site(() => {
-    write_file("drop/a", envelope_file(1, 0s, 1h, 9000))
-    write_file("drop/today/b", envelope_file(2, 0s, 20s, 0))
-    write_file("drop/today/c", envelope_file(3, 10s, 15s, 500))
+    send("a", 1, 9000)
+    send("today/b", 2, 0, until: 20s)
+    send("today/c", 3, 500, from: 10s, until: 15s)
     _ = start_command(arguments)
     expect limit_becomes(0) and limit_stays(0)
     unreadable = each("drop", "drop/today", "drop/today/b")
@@ -229,12 +239,12 @@ test "a failure to read an envelope doesn't bring back the issue that it replace
 
 test "a window ends on time while a reading hangs" with scenarios {
   on_site(() => {
-    write_file("drop/a", envelope_file(1, 0s, 10s, 9000))
+    send("a", 1, 9000, until: 10s)
     end = Clock.now().round_down(1s) + 10s
     _ = start_command(arguments)
     expect limit_becomes(9000)
     set_disk_fault(:stalled("drop/a"))
-    write_file("drop/b", envelope_file(2, 0s, 1h, 0))
+    send("b", 2, 0)
     wait(end + 100ms - Clock.now())
     expect limit_is(1500)
 
@@ -249,7 +259,7 @@ test "a new limit is written while the outbox hangs, and acknowledged afterward"
     expect limit_becomes(1500) and limit_stays(1500)
     set_disk_fault(:stalled("outbox"))
     for (issue, limit) in [(1, 9000), (2, 0)] {
-      write_file("drop/a", envelope_file(issue, 0s, 1h, limit))
+      send("a", issue, limit)
       expect limit_becomes(limit) and limit_stays(limit)
     }
 
@@ -262,8 +272,8 @@ test "a new limit is written while the outbox hangs, and acknowledged afterward"
 test "whatever hangs and whenever, the known windows are kept, and a stop lowers the limit"
     with scenarios {
   on_site(() => {
-    write_file("drop/a", envelope_file(1, 0s, 1h, 9000))
-    write_file("drop/later/b", envelope_file(2, 58s, 63s, 0))
+    send("a", 1, 9000)
+    send("later/b", 2, 0, from: 58s, until: 63s)
     start = Clock.now().round_down(1s)
     process = start_command(arguments)
     expect limit_becomes(9000)
@@ -289,15 +299,16 @@ test "whatever hangs and whenever, the known windows are kept, and a stop lowers
 }
 
 test "a stalled log delays no limit, acknowledgement or stop" with scenarios {
-  on_site_with_pipe(() => {
-    write_file("drop/a", envelope_file(1, 0s, 1h, 9000))
+  on_site(program: main_with_pipe, () => {
+    write_file(pipe, "")
+    send("a", 1, 9000)
     process = start_command(arguments)
     expect limit_becomes(9000) and limit_stays(9000)
     set_disk_fault(:stalled(pipe))
     write_file("drop/junk", "junk")
     wait(1s)
 
-    write_file("drop/b", envelope_file(2, 0s, 6s, 0))
+    send("b", 2, 0, until: 6s)
     end = Clock.now().round_down(1s) + 6s
     expect limit_becomes(0)
     wait(end + 100ms - Clock.now())
@@ -312,7 +323,8 @@ test "a stalled log delays no limit, acknowledgement or stop" with scenarios {
 
 test "whenever the log stalls, and whatever is being logged, all other work is on time"
     with scenarios {
-  on_site_with_pipe(() => {
+  on_site(program: main_with_pipe, () => {
+    write_file(pipe, "")
     stalls_at = each(0..6)
     if stalls_at == 0 { set_disk_fault(:stalled(pipe)) }
     process = start_command(arguments)
@@ -324,7 +336,7 @@ test "whenever the log stalls, and whatever is being logged, all other work is o
       if stalls_at == step { set_disk_fault(:stalled(pipe)) }
       if step == 2 { write_file("drop/junk", "junk") }
       if step == 3 { main_host().edit_disk(disk => disk.denied.push("outbox")) }
-      write_file("drop/{step}", envelope_file(step, 0s, 1h, 2000 * step))
+      send("{step}", step, 2000 * step)
       expect limit_becomes(2000 * step)
       wait(100ms)
       main_host().edit_disk(disk => disk.denied.clear())
@@ -340,7 +352,7 @@ test "whenever the log stalls, and whatever is being logged, all other work is o
 
 test "an acknowledgement's time is no earlier than the end of a slow write" with scenarios {
   on_site(() => {
-    write_file("drop/a", envelope_file(1, 5s, 1h, 0))
+    send("a", 1, 0, from: 5s)
     edge = Clock.now().round_down(1s) + 5s
     _ = start_command(arguments)
     expect limit_becomes(1500) and limit_stays(1500)
@@ -357,7 +369,7 @@ test "an acknowledgement's time is no earlier than the end of a slow write" with
 
 test "a control file that's changed or removed is restored, and acknowledged again" with scenarios {
   on_site(() => {
-    write_file("drop/a", envelope_file(1, 0s, 1h, 0))
+    send("a", 1, 0)
     process = start_command(arguments)
     expect limit_becomes(0) and limit_stays(0)
     write_file("limit", "10000\n")
@@ -398,7 +410,7 @@ test "whatever else the control file holds, the chosen limit is back within a se
     with scenarios {
   on_site(() => {
     (source, limit) = each(("fixed", 1500), ("issue 1", 0), ("issue 1", 9000))
-    if source != "fixed" { write_file("drop/a", envelope_file(1, 0s, 1h, limit)) }
+    if source != "fixed" { send("a", 1, limit) }
     process = start_command(arguments)
     expect limit_becomes(limit)
     wait_until_mid_second()
@@ -415,7 +427,7 @@ test "whatever a stop finds in the control file, it leaves the lowest of the thr
     with scenarios {
   on_site(() => {
     limit = each(0, 1000, 9000)
-    write_file("drop/a", envelope_file(1, 0s, 1h, limit))
+    send("a", 1, limit)
     process = start_command(arguments)
     expect limit_becomes(limit)
     wait_until_mid_second()
@@ -436,7 +448,7 @@ test "whatever a stop finds in the control file, it leaves the lowest of the thr
 test "a control file that hangs is logged, doesn't hold up a stop, and is checked once it answers"
     with scenarios {
   on_site(() => {
-    write_file("drop/a", envelope_file(1, 0s, 1h, 0))
+    send("a", 1, 0)
     process = start_command(arguments)
     expect limit_becomes(0) and limit_stays(0)
     set_disk_fault(:stalled("limit"))
@@ -468,7 +480,7 @@ test "a follower that can't make its outbox still sets the limit, and acknowledg
     with scenarios {
   on_site(() => {
     write_file("limit", "9000\n")
-    write_file("drop/a", envelope_file(1, 0s, 1h, 0))
+    send("a", 1, 0)
     write_file("outbox", "a file")
     process = start_command(arguments)
     expect limit_becomes(0) and limit_stays(0)
@@ -504,7 +516,7 @@ test "a wrong command line changes nothing" with scenarios {
 
 test "a stop lowers a high limit to the fixed one, and acknowledges that" with scenarios {
   on_site(() => {
-    write_file("drop/a", envelope_file(1, 0s, 1h, 9000))
+    send("a", 1, 9000)
     process = start_command(arguments)
     expect limit_becomes(9000)
     process.signal(each(:term, :int, :hup))
@@ -515,7 +527,7 @@ test "a stop lowers a high limit to the fixed one, and acknowledges that" with s
 
 test "a stop leaves a low limit in force" with scenarios {
   on_site(() => {
-    write_file("drop/a", envelope_file(1, 0s, 1h, 0))
+    send("a", 1, 0)
     process = start_command(arguments)
     expect limit_becomes(0)
     process.signal(:term)
@@ -526,7 +538,7 @@ test "a stop leaves a low limit in force" with scenarios {
 
 test "a stop lowers an outside limit that's higher, and leaves one that's lower" with scenarios {
   on_site(() => {
-    write_file("drop/a", envelope_file(1, 0s, 1h, 1000))
+    send("a", 1, 1000)
     process = start_command(arguments)
     expect limit_becomes(1000)
     wait_until_mid_second()
@@ -540,11 +552,11 @@ test "a stop lowers an outside limit that's higher, and leaves one that's lower"
 
 test "a stop counts an envelope that has just arrived, but only to lower the limit" with scenarios {
   on_site(() => {
-    write_file("drop/a", envelope_file(1, 0s, 1h, 1000))
+    send("a", 1, 1000)
     process = start_command(arguments)
     expect limit_becomes(1000) and limit_stays(1000)
     limit = each(0, 1200)
-    write_file("drop/b", envelope_file(2, 0s, 1h, limit))
+    send("b", 2, limit)
     wait(20ms)
     process.signal(:term)
     expect process.wait_for_exit(1s) == 0 and limit_is(min(limit, 1000))
@@ -557,22 +569,24 @@ test "however and whenever an envelope arrives before a stop, the limit that's l
     with scenarios {
   on_site(() => {
     earlier = each(1000, 9000)
-    write_file("drop/a", envelope_file(1, 0s, 1h, earlier))
+    send("a", 1, earlier)
     process = start_command(arguments)
     wait(each(20ms, 2s))  // The first reading is still under way, or long over.
-    envelope = envelope_file(2, 0s, 1h, 500)
     match each("new", "in place", "deep", "unreported", "busy") {
-      "new" => write_file("drop/b", envelope)
-      "in place" => write_file("drop/a", envelope)
-      "deep" => write_file("drop/2027/01/b", envelope)
-      "unreported" => main_host().edit_disk(disk => { disk.files["drop/b"] = envelope.bytes })
+      "new" => send("b", 2, 500)
+      "in place" => send("a", 2, 500)
+      "deep" => send("2027/01/b", 2, 500)
+      "unreported" => {
+        envelope = envelope_file(2, 500)
+        main_host().edit_disk(disk => { disk.files["drop/b"] = envelope.bytes })
+      }
       else => {
         for _ in 0..8 {
           write_file("drop/download", "more")
           wait(20ms)
         }
 
-        write_file("drop/b", envelope)
+        send("b", 2, 500)
       }
     }
 
@@ -586,10 +600,10 @@ test "however and whenever an envelope arrives before a stop, the limit that's l
 test "whichever calls to the disk fail during a stop, it counts an envelope that has just arrived"
     with scenarios {
   on_site(() => {
-    write_file("drop/a", envelope_file(1, 0s, 1h, 1000))
+    send("a", 1, 1000)
     process = start_command(arguments)
     expect limit_becomes(1000) and limit_stays(1000)
-    write_file("drop/b", envelope_file(2, 0s, 1h, 0))
+    send("b", 2, 0)
     failing = [each(0..30)] + List.filled(each(0, 3), 0)
     main_host().edit_disk(disk => { disk.failing_calls = failing })
     process.signal(:term)
@@ -602,11 +616,11 @@ test "whichever calls to the disk fail during a stop, it counts an envelope that
 test "a stop lowers the limit at once, and then waits up to 5 seconds for its reading"
     with scenarios {
   on_site(() => {
-    write_file("drop/a", envelope_file(1, 0s, 1h, 9000))
+    send("a", 1, 9000)
     process = start_command(arguments)
     expect limit_becomes(9000) and limit_stays(9000)
     set_disk_fault(:stalled("drop/a"))
-    write_file("drop/b", envelope_file(2, 0s, 1h, 0))
+    send("b", 2, 0)
     wait(each(0ms, 1s))
     process.signal(:term)
     wait(100ms)
@@ -623,7 +637,7 @@ test "a stop lowers the limit at once, and then waits up to 5 seconds for its re
 
 test "a stop while the folder is being read leaves a low limit in force" with scenarios {
   on_site(() => {
-    write_file("drop/a", envelope_file(1, 0s, 1h, 0))
+    send("a", 1, 0)
     process = start_command(arguments)
     expect limit_becomes(0) and limit_stays(0)
     for _ in 0..each(1..10) {
@@ -639,7 +653,7 @@ test "a stop while the folder is being read leaves a low limit in force" with sc
 
 test "a stop lowers the limit even if the disk is full for a moment" with scenarios {
   on_site(() => {
-    write_file("drop/a", envelope_file(1, 0s, 1h, 9000))
+    send("a", 1, 9000)
     process = start_command(arguments)
     expect limit_becomes(9000) and limit_stays(9000)
     set_disk_fault(:full)
@@ -654,7 +668,7 @@ test "a stop lowers the limit even if the disk is full for a moment" with scenar
 test "whichever calls to the disk fail during a stop, it lowers the limit and acknowledges that"
     with scenarios {
   on_site(() => {
-    write_file("drop/a", envelope_file(1, 0s, 1h, 9000))
+    send("a", 1, 9000)
     process = start_command(arguments)
     expect limit_becomes(9000) and limit_stays(9000)
     failing = [each(0..30)] + List.filled(each(0, 5), 0)
@@ -668,7 +682,7 @@ test "whichever calls to the disk fail during a stop, it lowers the limit and ac
 
 test "a stop that can't write the fixed limit exits with 1" with scenarios {
   on_site(() => {
-    write_file("drop/a", envelope_file(1, 0s, 1h, 9000))
+    send("a", 1, 9000)
     process = start_command(arguments)
     expect limit_becomes(9000) and limit_stays(9000)
     set_disk_fault(:full)
@@ -684,7 +698,7 @@ test "a stop at any point in a slow write still lowers the limit, and acknowledg
     process = start_command(arguments)
     expect limit_becomes(1500) and limit_stays(1500)
     set_disk_fault(:slow(1s))
-    write_file("drop/a", envelope_file(1, 0s, 1h, 9000))
+    send("a", 1, 9000)
     wait(500ms * each(1..10))
     process.signal(:term)
     expect process.wait_for_exit(30s) == 0 and limit_is(1500)
@@ -694,7 +708,7 @@ test "a stop at any point in a slow write still lowers the limit, and acknowledg
 
 test "a stop with a broken outbox still lowers the limit, and exits with 1" with scenarios {
   on_site(() => {
-    write_file("drop/a", envelope_file(1, 0s, 1h, 9000))
+    send("a", 1, 9000)
     process = start_command(arguments)
     expect limit_becomes(9000) and limit_stays(9000)
     main_host().edit_disk(disk => disk.denied.push("outbox"))
@@ -706,7 +720,7 @@ test "a stop with a broken outbox still lowers the limit, and exits with 1" with
 
 test "a stop waits for an outbox that's broken for a moment" with scenarios {
   on_site(() => {
-    write_file("drop/a", envelope_file(1, 0s, 1h, 9000))
+    send("a", 1, 9000)
     process = start_command(arguments)
     expect limit_becomes(9000) and limit_stays(9000)
     main_host().edit_disk(disk => disk.denied.push("outbox"))
@@ -721,7 +735,7 @@ test "a stop waits for an outbox that's broken for a moment" with scenarios {
 test "a stop just after a crash and a restart leaves the lower limit too" with scenarios {
   on_site(() => {
     limit = each(0, 9000)
-    write_file("drop/a", envelope_file(1, 0s, 1h, limit))
+    send("a", 1, limit)
     write_file("limit", "{limit}\n")
     process = start_command(arguments)
     wait(each(10ms, 100ms))
@@ -732,7 +746,7 @@ test "a stop just after a crash and a restart leaves the lower limit too" with s
 
 test "a stop during the first reading never raises the limit, even for a moment" with scenarios {
   on_site(() => {
-    write_file("drop/a", envelope_file(1, 0s, 1h, 9000))
+    send("a", 1, 9000)
     write_file("limit", "1500\n")
     set_disk_fault(:stalled("drop/a"))
     process = start_command(arguments)
@@ -749,7 +763,7 @@ test "a first reading that hangs lowers an old high limit, and is followed once 
   on_site(() => {
     old_limit = each(9000, 0)
     write_file("limit", "{old_limit}\n")
-    write_file("drop/a", envelope_file(1, 0s, 1h, 4000))
+    send("a", 1, 4000)
     set_disk_fault(:stalled("drop/a"))
     process = start_command(arguments)
     wait(4900ms)
@@ -773,7 +787,7 @@ test "a first reading that hangs lowers an old high limit, and is followed once 
 test "a stop lowers an old high limit while the first reading hangs" with scenarios {
   on_site(() => {
     write_file("limit", "9000\n")
-    write_file("drop/a", envelope_file(1, 0s, 1h, 4000))
+    send("a", 1, 4000)
     set_disk_fault(:stalled("drop/a"))
     process = start_command(arguments)
     wait(1s)
@@ -787,7 +801,7 @@ test "a stop lowers an old high limit while the first reading hangs" with scenar
 test "whatever hangs at the start, no old limit stays above the fixed one, and none is raised"
     with scenarios {
   on_site(() => {
-    write_file("drop/today/a", envelope_file(1, 0s, 1h, 1500))
+    send("today/a", 1, 1500)
     write_file("outbox/collected", "")
     (contents, found) = each_outside_change()
     if contents is some(text) { write_file("limit", text) }
@@ -819,7 +833,7 @@ test "while the first reading hangs, the fixed limit is tried until it's acknowl
     with scenarios {
   on_site(() => {
     write_file("limit", "9000\n")
-    write_file("drop/a", envelope_file(1, 0s, 1h, 4000))
+    send("a", 1, 4000)
     set_disk_fault(:stalled("drop/a"))
     _ = start_command(arguments)
     wait(4s)
@@ -838,7 +852,7 @@ test "while the first reading hangs, the fixed limit is tried until it's acknowl
 test "a full disk delays a limit, which is written and acknowledged once there's room"
     with scenarios {
   on_site(() => {
-    write_file("drop/a", envelope_file(1, 3s, 1h, 0))
+    send("a", 1, 0, from: 3s)
     process = start_command(arguments)
     expect limit_becomes(1500)
     wait(100ms)
@@ -857,8 +871,11 @@ test "a full disk delays a limit, which is written and acknowledged once there's
 test "whatever fails, no acknowledgement is ahead of the limit, and a restart catches up"
     with scenarios {
   on_site(() => {
-    write_file("drop/a", envelope_file(1, -1000h, 1000h, 5000))
-    write_file("drop/unfinished", envelope_file(3, -1000h, 1000h, 9000).trim_suffix("end\n"))
+    send("a", 1, 5000, from: -1000h, until: 1000h)
+    write_file(
+      "drop/unfinished",
+      envelope_file(3, 9000, from: -1000h, until: 1000h).trim_suffix("end\n"),
+    )
     write_file("limit", "1500\n")
     simulate(() => {
       process = start_command(arguments)
@@ -940,7 +957,7 @@ fn check_against_model(steps: Steps, has_store: Bool, repeat: Int? = none) {
     match step {
       :send(file, sent) => {
         (from, limit) = (1s * sent.delay, sent.kilowatts * 1000)
-        text = envelope_file(sent.issue, from, from + 1s * (sent.length + 1), limit)
+        text = envelope_file(sent.issue, limit, from, until: from + 1s * (sent.length + 1))
         write_file("drop/{file}", if sent.is_finished { text } else { text.trim_suffix("end\n") })
         said = Said.window(sent.issue, round + sent.delay, round + sent.delay + sent.length, limit)
         files[file] = if sent.is_finished { some(said) } else { none }
@@ -984,12 +1001,6 @@ test "the control file matches a simple model, up to and after a stop" (steps: S
 
 // The rest of these tests have a store.
 const with_store = "{arguments} --store store"
-
-fn send(name: Str, issue: Issue, limit: Watts) {
-  write_file("drop/{name}", envelope_file(issue, 0s, 1h, limit))
-}
-
-fn cancel(name: Str, issue: Issue) { write_file("drop/{name}", "cancel {issue}\nend\n") }
 
 fn files_in(folder: Str) -> List<Text> {
   paths = main_host().edit_disk(disk => disk.files.keys())
@@ -1090,7 +1101,7 @@ test "an envelope stays while its file is resent, overwritten and lost" with sce
     wait(2s)
     write_file("drop/b", resent)
     expect limit_stays(0)
-    write_file("drop/b", envelope_file(3, 24h, 25h, 5000))
+    send("b", 3, 5000, from: 24h, until: 25h)
     expect limit_stays(0)
     empty("drop")
     remove_file("drop")
@@ -1104,7 +1115,7 @@ test "a kept window begins and ends after a kill, with no new receipt" with scen
     send("a", 1, 4000)
     process = start_command(with_store)
     expect limit_becomes(4000)
-    write_file("drop/b", envelope_file(2, 10s, 15s, 0))
+    send("b", 2, 0, from: 10s, until: 15s)
     start = Clock.now().round_down(1s)
     expect receipts_become(["kept 1", "kept 2"])
     wait(1s)
@@ -1156,14 +1167,14 @@ test "what's canceled or over gets no receipt, and each envelope of an issue get
     cancel("a", 7)
     expect receipts_become(["canceled 7"])
     send("b", 7, 9000)
-    write_file("drop/c", envelope_file(8, -25h, -24h, 0))
+    send("c", 8, 0, from: -25h, until: -24h)
     expect limit_stays(1500) and receipts() == ["canceled 7"]
 
     send("d", 9, 2000)
     expect receipts_become(["canceled 7", "kept 9"])
     send("d", 9, 3000)
     expect limit_stays(2000)
-    write_file("drop/e", read_file("drop/d") else panic("it was written"))
+    send_copy("d", "e")
     expect limit_stays(2000) and receipts() == ["canceled 7", "kept 9", "kept 9"]
     cancel("f", 9)
     expect limit_becomes(1500)
@@ -1221,9 +1232,9 @@ test "a damaged store is left untouched, and emptying it starts afresh" with sce
   })
 }
 
-// Leaves the envelope in the store, with its file gone and the outbox collected.
-fn keep_in_store(envelope: Str) {
-  write_file("drop/a", envelope)
+// Leaves issue 1 in the store, with its file gone and the outbox collected.
+fn keep_in_store(limit: Watts, from: Duration = 0s, until: Duration = 1h) {
+  send("a", 1, limit, from, until)
   process = start_command(with_store)
   expect receipts_become(["kept 1"])
   wait(1s)
@@ -1235,7 +1246,7 @@ fn keep_in_store(envelope: Str) {
 test "while the first reading hangs, what's kept is applied if it lowers the limit" with scenarios {
   on_site(() => {
     (old_limit, kept_limit) = (each(9000, 1000, 0), each(0, 1200, 4000))
-    keep_in_store(envelope_file(1, 10s, 1h, kept_limit))
+    keep_in_store(kept_limit, from: 10s)
     wait(10s)
     write_file("limit", "{old_limit}\n")
     write_file("drop/slow", "junk")
@@ -1259,7 +1270,7 @@ test "while the first reading hangs, a kept window lowers the limit, and its end
     with scenarios {
   on_site(() => {
     start = Clock.now().round_down(1s)
-    keep_in_store(envelope_file(1, 10s, 12s, 0))
+    keep_in_store(0, from: 10s, until: 12s)
     write_file("drop/slow", "junk")
     set_disk_fault(:stalled("drop/slow"))
     _ = start_command(with_store)
@@ -1278,7 +1289,7 @@ test "a day's envelopes get their receipts, and a stop keeps one that has just a
     expect limit_becomes(1000)
     for slot in 0..288 {
       from = 24h + 5m * slot
-      write_file("drop/{slot}", envelope_file(2 + slot, from, from + 5m, 5000))
+      send("{slot}", 2 + slot, 5000, from, until: from + 5m)
     }
 
     wait(9s)
@@ -1303,7 +1314,7 @@ test "a day's envelopes get their receipts, and a stop keeps one that has just a
 test "a stop just after the start counts what's kept, whatever is slow, and raises nothing"
     with scenarios {
   on_site(() => {
-    keep_in_store(envelope_file(1, 0s, 1h, 500))
+    keep_in_store(500)
     old_limit = each(9000, 1000, 0)
     write_file("limit", "{old_limit}\n")
     write_file("drop/slow", "junk")
@@ -1391,7 +1402,7 @@ test "whatever fails, what has a receipt is remembered, and what's remembered ge
     with scenarios {
   set_time_limit(120s)
   on_site(() => {
-    write_file("drop/a", envelope_file(1, -1000h, 1000h, 5000))
+    send("a", 1, 5000, from: -1000h, until: 1000h)
     write_file("drop/unfinished", "cancel 1\n")
     simulate(() => {
       process = start_command(with_store)
@@ -1421,7 +1432,7 @@ test "whichever change to the disk fails, each notice gets exactly one receipt" 
     expect limit_becomes(1500) and limit_stays(1500)
     failing = [each(0..30)] + List.filled(each(0, 2), 0)
     main_host().edit_disk(disk => { disk.failing_changes = failing })
-    write_file("drop/a", envelope_file(1, 1h, 2h, 0))
+    send("a", 1, 0, from: 1h, until: 2h)
     cancel("b", 2)
     wait(5s)
     main_host().edit_disk(disk => disk.failing_changes.clear())
@@ -1450,7 +1461,7 @@ test "an outbox that hangs doesn't hold up the store" with scenarios {
 
 test "a clock that's ahead loses an envelope only once it's a day past the window" with scenarios {
   on_site(() => {
-    keep_in_store(envelope_file(1, 0s, 1h, 0))
+    keep_in_store(0)
     process = start_command(with_store)
     ahead = each(24h + 59m, 25h)
     move_clock(ahead)
@@ -1478,10 +1489,6 @@ test "an envelope that seemed to be over when it was read is kept once the clock
 // The rest of these tests are of repeats.
 const repeating = "{arguments} --repeat 5"
 
-fn send_for_days(name: Str, issue: Issue, limit: Watts) {
-  write_file("drop/{name}", envelope_file(issue, -48h, 48h, limit))
-}
-
 // Returns the time in each acknowledgement, in the order of their names.
 fn applied_times() -> List<Moment> {
   files_in("outbox").filter(path => path.ends_with(".ack")).map(path => {
@@ -1508,7 +1515,7 @@ test "an envelope or the fixed limit is acknowledged again, with no write and no
     with scenarios {
   on_site(() => {
     (text, line) = each(("issue 1, limit 4000", "applied"), ("fixed, limit 1500", "fallback"))
-    if line == "applied" { send_for_days("a", 1, 4000) }
+    if line == "applied" { send("a", 1, 4000) }
     process = start_acknowledged(repeating)
     written = io.stat("limit")
     wait(13s)
@@ -1534,13 +1541,13 @@ test "without --repeat, nothing is repeated" with scenarios {
 
 test "a change starts the count again, and a receipt doesn't" with scenarios {
   on_site(() => {
-    send_for_days("a", 1, 4000)
+    send("a", 1, 4000)
     _ = start_acknowledged("{repeating} --store store")
     wait(2s)
-    send_for_days("b", 2, 0)
+    send("b", 2, 0)
     expect count_becomes(2, 1s)
     wait(3s)
-    write_file("drop/c", envelope_file(3, 24h, 25h, 9000))
+    send("c", 3, 9000, from: 24h, until: 25h)
     expect receipts_become(["kept 1", "kept 2", "kept 3"]) and count_becomes(3, 3s)
     expect acknowledgements() == ["issue 1, limit 4000", "issue 2, limit 0", "issue 2, limit 0"]
     expect is_on_time(applied_times()[1], applied_times()[2])
@@ -1549,7 +1556,7 @@ test "a change starts the count again, and a receipt doesn't" with scenarios {
 
 test "setting the clock neither brings a repeat nor delays one" with scenarios {
   on_site(() => {
-    send_for_days("a", 1, 4000)
+    send("a", 1, 4000, from: -48h, until: 48h)
     _ = start_acknowledged(repeating)
     first = applied_times()[0]
     empty("outbox")
@@ -1564,7 +1571,7 @@ test "setting the clock neither brings a repeat nor delays one" with scenarios {
 test "repeats don't pile up while the outbox fails or hangs, and one is due when it's back"
     with scenarios {
   on_site(() => {
-    send_for_days("a", 1, 4000)
+    send("a", 1, 4000)
     _ = start_acknowledged(repeating)
     wait(1s)
     if each("fails", "hangs") == "fails" {
@@ -1586,7 +1593,7 @@ test "repeats don't pile up while the outbox fails or hangs, and one is due when
 
 test "repeats end when a stop begins" with scenarios {
   on_site(() => {
-    send_for_days("a", 1, 1000)
+    send("a", 1, 1000)
     process = start_acknowledged(repeating)
     wait(3s)
     set_disk_fault(:stalled("drop/a"))
@@ -1631,14 +1638,14 @@ test "a repeat doesn't replace an acknowledgement that had the same time" with s
 test "repeats are on time while the control file can't be read, or the folder or the store hangs"
     with scenarios {
   on_site(() => {
-    send_for_days("a", 1, 4000)
+    send("a", 1, 4000)
     _ = start_acknowledged("{repeating} --store store")
     match each("denied", "limit", "drop", "store") {
       "denied" => main_host().edit_disk(disk => disk.denied.push("limit"))
       stalled => set_disk_fault(:stalled(stalled))
     }
 
-    write_file("drop/b", envelope_file(2, 24h, 25h, 0))
+    send("b", 2, 0, from: 24h, until: 25h)
     wait(13s)
     expect acknowledgements() == List.filled(3, "issue 1, limit 4000")
     times = applied_times()
@@ -1648,7 +1655,7 @@ test "repeats are on time while the control file can't be read, or the folder or
 
 test "neither limit is repeated while a new one can't reach the control file" with scenarios {
   on_site(() => {
-    send_for_days("a", 1, 4000)
+    send("a", 1, 4000)
     write_file("inv/limit", "")
     _ = start_acknowledged(repeating.replace("--control limit", "--control inv/limit"))
     if each("fails", "hangs") == "fails" {
@@ -1658,7 +1665,7 @@ test "neither limit is repeated while a new one can't reach the control file" wi
     }
 
     wait(3s)
-    send_for_days("b", 2, 0)
+    send("b", 2, 0)
     wait(10s)
     expect acknowledgements() == ["issue 1, limit 4000"]
 
@@ -1671,7 +1678,7 @@ test "neither limit is repeated while a new one can't reach the control file" wi
 
 test "a window that ends as a repeat falls due isn't repeated after its end" with scenarios {
   on_site(() => {
-    write_file("drop/a", envelope_file(1, 2s, 7s, 4000))
+    send("a", 1, 4000, from: 2s, until: 7s)
     _ = start_acknowledged(repeating)
     wait(8s)
     expect acknowledgements() == ["fixed, limit 1500", "issue 1, limit 4000", "fixed, limit 1500"]
@@ -1697,7 +1704,7 @@ test "while a repeat waits for the outbox, a new limit is written, and is acknow
     _ = start_acknowledged(repeating)
     set_disk_fault(:stalled("outbox"))
     wait(7s)
-    send_for_days("a", 1, 0)
+    send("a", 1, 0)
     expect becomes_true(200ms, () => limit_is(0))
     wait(12s)
     set_disk_fault(:ok)
@@ -1711,11 +1718,11 @@ test "whatever fails, only the latest acknowledgement is repeated, and its limit
     with scenarios {
   set_time_limit(120s)
   on_site(() => {
-    send_for_days("a", 1, 4000)
+    send("a", 1, 4000, from: -48h, until: 48h)
     simulate(() => {
       process = start_command("{arguments} --repeat 1")
       wait(1050ms)
-      send_for_days("b", 2, 0)
+      send("b", 2, 0, from: -48h, until: 48h)
       wait(1500ms)
       process.signal(:kill)
       _ = process.wait_for_exit(1m)
@@ -1756,11 +1763,11 @@ fn count_logged(process: HostProcess, message: Str) -> Int {
 test "a file that can't be looked up is rejected by name, and an envelope beside it counts"
     with scenarios {
   on_site(() => {
-    send_for_days("a", 1, 4000)
+    send("a", 1, 4000)
     process = start_acknowledged(each(arguments, with_store))
     add_damaged_file("drop/bad")
     wait(3s)
-    send_for_days("b", 2, 0)
+    send("b", 2, 0)
     expect limit_becomes(0) and limit_stays(0)
     expect count_logged(process, "rejected") == 1 and logged(process, ["file"]).has("rejected bad")
   })
@@ -1770,8 +1777,8 @@ test "at a start, a file that can't be looked up doesn't bring back a superseded
     with scenarios {
   on_site(() => {
     write_file("limit", "0\n")
-    send_for_days("a", 1, 9000)
-    send_for_days("today/b", 2, 0)
+    send("a", 1, 9000)
+    send("today/b", 2, 0)
     add_damaged_file("drop/today/bad")
     _ = start_command(arguments)
     expect limit_stays(0) and acknowledgements() == ["issue 2, limit 0"]
@@ -1781,7 +1788,7 @@ test "at a start, a file that can't be looked up doesn't bring back a superseded
 
 test "a file that's too large is logged with its issue" with scenarios {
   on_site(() => {
-    write_file("drop/a", envelope_file(7, -48h, 48h, 0).pad_end(5000))
+    write_file("drop/a", envelope_file(7, 0, from: -48h, until: 48h).pad_end(5000))
     process = start_acknowledged(arguments)
     expect limit_stays(1500) and logged(process, ["issue"]) == ["rejected 7", "fallback"]
   })
@@ -1792,7 +1799,7 @@ test "a store can't be at or below the control file's path, but may be its folde
     store = each("limit", "limit/store", ".")
     process = start_command("{arguments} --store {store}")
     if store == "." {
-      send_for_days("a", 1, 0)
+      send("a", 1, 0)
       expect limit_becomes(0) and receipts_become(["kept 1"])
     } else {
       expect process.wait_for_exit(1s) == 2
@@ -1821,7 +1828,7 @@ test "wherever the outbox and the store are, the start is refused or the limit i
 test "a slow write counts, and is made, logged and acknowledged once" with scenarios {
   on_site(() => {
     write_file("limit", "4000\n")
-    send_for_days("a", 1, 0)
+    send("a", 1, 0)
     process = start_command(arguments)
 
     // A simulated sync can't be given up on, as the start does with the one that makes the outbox.
@@ -1838,7 +1845,7 @@ test "a slow write counts, and is made, logged and acknowledged once" with scena
 test "on a slow disk, a stop leaves the fixed limit, and the latest issue has the last word"
     with scenarios {
   on_site(() => {
-    send_for_days("a", 1, 4000)
+    send("a", 1, 4000)
     process = start_acknowledged(arguments)
     wait(1s)
     set_disk_fault(:slow(11s))
@@ -1847,9 +1854,9 @@ test "on a slow disk, a stop leaves the fixed limit, and the latest issue has th
       expect process.wait_for_exit(1m) == 0 and limit_is(1500)
       expect acknowledgements() == ["issue 1, limit 4000", "fixed, limit 1500"]
     } else {
-      send_for_days("b", 2, 9000)
+      send("b", 2, 9000)
       wait(3s)
-      send_for_days("c", 3, 0)
+      send("c", 3, 0)
       expect becomes_true(40s, () => limit_is(0)) and consistently(1m, () => limit_is(0))
     }
   })
@@ -1862,7 +1869,7 @@ test "however slow the disk, and whenever a stop comes, each change is written a
     wait(1s)
     sync_time = each(4s, 6s, 11s, 25s, 70s)
     set_disk_fault(:slow(sync_time))
-    send_for_days("a", 1, 9000)
+    send("a", 1, 9000)
     wait(1s + sync_time * each(0..6) / 2)
     process.signal(:term)
     expect process.wait_for_exit(sync_time * 12) == 0 and limit_is(1500)
@@ -1906,13 +1913,6 @@ fn main_with_slow_reads() -> u8 {
   with Fs = SlowReads {} { main() }
 }
 
-fn on_site_with_slow_reads(scene: fn()) {
-  scenarios.run(main_with_slow_reads, autostart: false, () => {
-    main_host().edit_disk(disk => { disk.folders["drop"] = true })
-    scene()
-  })
-}
-
 // Each one begins by looking up its time.
 fn count_control_reads() -> Int {
   Fs.read.calls.count(call => call.args.at is :path(path) and path.display() == "read-time")
@@ -1922,9 +1922,9 @@ fn set_read_time(time: Duration) { write_file("read-time", "{time.ms()}") }
 
 test "while reads of the control file hang, repeats, a new issue and a window's end are on time"
     with scenarios {
-  on_site_with_slow_reads(() => {
+  on_site(program: main_with_slow_reads, () => {
     end = Clock.now().round_down(1s) + 18s
-    write_file("drop/a", envelope_file(1, -48h, 18s, 4000))
+    send("a", 1, 4000, from: -48h, until: 18s)
     _ = start_acknowledged(repeating)
     set_read_time(100s)
     wait(13s)
@@ -1932,7 +1932,7 @@ test "while reads of the control file hang, repeats, a new issue and a window's 
     expect is_on_time(times[0], times[1]) and is_on_time(times[1], times[2])
 
     if each("issue", "end") == "issue" {
-      send_for_days("b", 2, 0)
+      send("b", 2, 0)
       expect becomes_true(2s, () => limit_is(0) and acknowledgements().last() == "issue 2, limit 0")
     } else {
       wait(end - Clock.now())
@@ -1943,11 +1943,11 @@ test "while reads of the control file hang, repeats, a new issue and a window's 
 
 test "however slow its reads are, and whatever is due, the control file is written on time"
     with scenarios {
-  on_site_with_slow_reads(() => {
+  on_site(program: main_with_slow_reads, () => {
     due = each("start", "new issue", "window", "late reading", "kept window", "retry")
     edge = Clock.now().round_down(1s) + 12s
-    if due == "kept window" { keep_in_store(envelope_file(1, 12s, 1h, 0)) }
-    if due == "window" { write_file("drop/a", envelope_file(1, 12s, 1h, 0)) }
+    if due == "kept window" { keep_in_store(0, from: 12s) }
+    if due == "window" { send("a", 1, 0, from: 12s) }
     if due == "start" or due == "late reading" { send("a", 1, 0) }
     if due == "late reading" or due == "kept window" {
       write_file("drop/slow", "junk")
@@ -1983,7 +1983,7 @@ test "however slow its reads are, and whatever is due, the control file is writt
 
 test "reads of the control file that hang don't pile up, even while its writes fail"
     with scenarios {
-  on_site_with_slow_reads(() => {
+  on_site(program: main_with_slow_reads, () => {
     process = start_acknowledged(arguments)
     set_read_time(1h)
     if each(true, false) {
@@ -2007,7 +2007,7 @@ fn mount_store(folder: Str) {
 // Leaves issue 1 (0 W) and a cancellation of issue 9 in the store `real`, each with its receipt,
 // and starts again with an empty folder in its place.
 fn start_without_real_store() -> HostProcess {
-  send_for_days("a", 1, 0)
+  send("a", 1, 0)
   cancel("b", 9)
   first = start_command(with_store)
   expect receipts_become(["canceled 9", "kept 1"])
@@ -2027,13 +2027,13 @@ test "a store that turns up after the start counts, along with all that's been k
   on_site(() => {
     process = start_without_real_store()
     begins = Clock.now().round_down(1s) + 1m
-    write_file("drop/c", envelope_file(3, 1m, 48h, 2000))
+    send("c", 3, 2000, from: 1m, until: 48h)
     expect receipts_become(["canceled 9", "kept 1", "kept 3"])
     empty("drop")
 
     mount_store("real")
     expect becomes_true(5s, () => limit_is(0))
-    send_for_days("d", 9, 9000)
+    send("d", 9, 9000)
     expect limit_stays(0)
     crash(process)
     _ = start_command(with_store)
@@ -2048,7 +2048,7 @@ test "a store that turns up after the start counts, along with all that's been k
 fn check_remembered(others: [Issue]) {
   empty("drop")
   _ = start_command(with_store)
-  send_for_days("canceled", 9, 9000)
+  send("canceled", 9, 9000)
   wait(1s)
   for issue in reverse others {
     expect acknowledgements().last() == "issue {issue}, limit {issue * 100}"
@@ -2067,7 +2067,7 @@ test "however and whenever a store turns up, nothing that has a receipt is forgo
     process = start_without_real_store()
     var others = List<Issue>()
     if each(true, false) {
-      send_for_days("c", 2, 200)
+      send("c", 2, 200)
       others.push(2)
       wait(1500ms)
     }
@@ -2076,7 +2076,7 @@ test "however and whenever a store turns up, nothing that has a receipt is forgo
     save_began = each(none, some(0ms), some(400ms), some(800ms), some(1400ms))
     if save_began is some(time) {
       set_disk_fault(:slow(300ms), optional: true)
-      send_for_days("d", 3, 300)
+      send("d", 3, 300)
       others.push(3)
       wait(time)
     }
@@ -2109,7 +2109,7 @@ test "a store that turns up is left untouched while it can't be read, and nothin
     process = start_without_real_store()
     var others = List<Issue>()
     if each(true, false) {
-      send_for_days("c", 2, 200)
+      send("c", 2, 200)
       others.push(2)
       wait(1500ms)
     }
@@ -2121,7 +2121,7 @@ test "a store that turns up is left untouched while it can't be read, and nothin
     before = read_file_bytes("real/kept.bin")
     mount_store("real")
     if fault == "hangs" { set_disk_fault(:stalled("store/kept.bin")) }
-    send_for_days("d", 3, 300)
+    send("d", 3, 300)
     expect limit_becomes(300)
     wait(7s)
     expect read_file_bytes("store/kept.bin") == before and receipts().size == 2 + others.size
@@ -2129,7 +2129,7 @@ test "a store that turns up is left untouched while it can't be read, and nothin
 
     // One that can't even be looked up can't be told from the follower's own.
     if fault != "hangs" {
-      send_for_days("e", 9, 9000)
+      send("e", 9, 9000)
       expect limit_becomes(1500) and limit_stays(1500)
     }
 
@@ -2145,7 +2145,7 @@ test "a store that turns up is left untouched while it can't be read, and nothin
 
 test "an empty disk that turns up gets what's been kept since the start" with scenarios {
   on_site(() => {
-    send_for_days("a", 1, 0)
+    send("a", 1, 0)
     cancel("b", 9)
     process = start_command(with_store)
     expect receipts_become(["canceled 9", "kept 1"])
@@ -2161,7 +2161,7 @@ test "an empty disk that turns up gets what's been kept since the start" with sc
 test "a store that's emptied, damaged or unreadable during a run is rewritten by the next save"
     with scenarios {
   on_site(() => {
-    send_for_days("a", 1, 0)
+    send("a", 1, 0)
     cancel("b", 9)
     process = start_command(with_store)
     expect receipts_become(["canceled 9", "kept 1"])
@@ -2176,7 +2176,7 @@ test "a store that's emptied, damaged or unreadable during a run is rewritten by
     }
 
     wait(each(0s, 3s))
-    send_for_days("c", 2, 200)
+    send("c", 2, 200)
     expect receipts_become(["canceled 9", "kept 1", "kept 2"])
     wait(1s)
     expect count_logged(process, "failing") == 0
