@@ -61,9 +61,7 @@ fn send(
   write_file("{folder}/{name}", envelope_file(issue, limit, from, until))
 }
 
-fn send_copy(name: Str, new_name: Str) {
-  write_file("drop/{new_name}", read_file("drop/{name}") else panic("it was sent"))
-}
+fn send_copy(name: Str, new_name: Str) { write_file("drop/{new_name}", contents_of("drop/{name}")) }
 
 fn cancel(name: Str, issue: Issue) { write_file("drop/{name}", "cancel {issue}\nend\n") }
 
@@ -71,18 +69,61 @@ fn limit_is(limit: Watts) -> Bool { read_file("limit") == "{limit}\n" }
 fn limit_becomes(limit: Watts) -> Bool { becomes_true(1200ms, () => limit_is(limit)) }
 fn limit_stays(limit: Watts) -> Bool { consistently(3s, () => limit_is(limit)) }
 
+// At each of these times after `start`, the limit goes from the earlier one to the later one.
+fn check_edges(start: Moment, edges: [(Duration, Watts, Watts)]) {
+  for (edge, earlier, later) in edges {
+    wait(start + edge - 10ms - Clock.now())
+    expect limit_is(earlier)
+    wait(100ms)
+    expect limit_is(later)
+  }
+}
+
 // The follower checks the control file at each whole second.
 fn wait_until_mid_second() { wait(Clock.now().round_down(1s) + 1500ms - Clock.now()) }
 
+// Makes each call on this file or folder fail, until `allow_all`.
+fn deny(path: Str) { main_host().edit_disk(disk => disk.denied.push(path)) }
+fn allow_all() { main_host().edit_disk(disk => disk.denied.clear()) }
+
+// For each number in turn, that many calls or changes succeed, and then one fails.
+fn fail_calls(passing: [Int]) {
+  main_host().edit_disk(disk => { disk.failing_calls = passing })
+}
+
+fn fail_changes(passing: [Int]) {
+  main_host().edit_disk(disk => { disk.failing_changes = passing })
+}
+
+// Returns the paths of all the files below the folder, sorted.
+fn files_in(folder: Str) -> List<Text> {
+  paths = main_host().edit_disk(disk => disk.files.keys())
+  paths.filter(path => path.starts_with("{folder}/")).sorted()
+}
+
+fn outbox_files(ending: Str) -> List<Text> {
+  files_in("outbox").filter(path => path.ends_with(ending))
+}
+
+fn contents_of(path: Str) -> Text { read_file(path) else panic("it's there") }
+
 // Returns the first two lines of each acknowledgement, in the order of their names.
 fn acknowledgements() -> List<Text> {
-  paths = main_host().edit_disk(disk => disk.files.keys())
-  paths
-    .filter(path => path.starts_with("outbox/") and path.ends_with(".ack"))
-    .sorted()
-    .map(path => {
-      (read_file(path) else panic("it was listed")).lines().first_items(2).join(", ")
-    })
+  outbox_files(".ack").map(path => contents_of(path).lines().first_items(2).join(", "))
+}
+
+fn applied_time(path: Str) -> Moment {
+  text = contents_of(path)
+  [_, _, applied, "end"] = text.lines() else panic("it has four lines")
+  time.parse(applied.trim_prefix("applied ")) else panic("it has a time")
+}
+
+// Returns the time in each acknowledgement, in the order of their names.
+fn applied_times() -> List<Moment> { outbox_files(".ack").map(path => applied_time(path)) }
+
+// Returns the first line of each receipt, sorted.
+fn receipts() -> List<Text> {
+  outbox_files(".receipt").map(path => "{contents_of(path).cut('\n').0}").sorted()
 }
 
 // Returns each line of the log as its message, followed by those of these fields that it has.
@@ -93,6 +134,10 @@ fn logged(process: HostProcess, fields: [Str]) -> List<Text> {
   })
 }
 
+fn count_logged(process: HostProcess, fields: [Str], line: Str) -> Int {
+  logged(process, fields).count(other => other == line)
+}
+
 test "the limit follows the windows as time passes" with scenarios {
   on_site(() => {
     send("a", 1, 5000, from: 5s, until: 20s)
@@ -101,17 +146,7 @@ test "the limit follows the windows as time passes" with scenarios {
     process = start_command(arguments)
     expect limit_becomes(1500)
 
-    for (edge, earlier, later) in [
-      (5s, 1500, 5000),
-      (10s, 5000, 0),
-      (15s, 0, 5000),
-      (20s, 5000, 1500),
-    ] {
-      wait(start + edge - 10ms - Clock.now())
-      expect limit_is(earlier)
-      wait(100ms)
-      expect limit_is(later)
-    }
+    check_edges(start, [(5s, 1500, 5000), (10s, 5000, 0), (15s, 0, 5000), (20s, 5000, 1500)])
 
     expect acknowledgements() == [
       "fixed, limit 1500",
@@ -155,16 +190,15 @@ test "without a store, a cancellation counts while its file is there, closing li
     cancel("c", 2)
     expect limit_becomes(4000)
 
-    main_host().edit_disk(disk => disk.denied.push("drop/c"))
+    deny("drop/c")
     send_copy("a", "copy-of-a")
     expect limit_stays(4000)
-    main_host().edit_disk(disk => disk.denied.clear())
+    allow_all()
     remove_file("drop/c")
     expect limit_becomes(0) and limit_stays(0)
 
     expect acknowledgements() == ["issue 2, limit 0", "issue 1, limit 4000", "issue 2, limit 0"]
-    expect main_host().edit_disk(disk => disk.files.count((path, _) => path.starts_with("outbox/")))
-      == 3
+    expect files_in("outbox").size == 3
     expect logged(process, ["issue"]) == [
       "applied 2", "superseded 1", "rejected 2", "applied 1", "rejected unknown", "applied 2",
       "superseded 1",
@@ -202,7 +236,7 @@ test "the fixed limit applies while the drop folder is missing" with scenarios {
   on_site(() => {
     process = start_command(arguments.replace("--drop drop", "--drop later"))
     expect limit_becomes(1500) and limit_stays(1500)
-    expect logged(process, ["work"]).count(line => line == "failing read-drop-folder") == 1
+    expect count_logged(process, ["work"], "failing read-drop-folder") == 1
     send("a", 1, 5000, folder: "later")
     expect limit_becomes(5000)
   })
@@ -226,7 +260,7 @@ test "a failure to read an envelope doesn't bring back the issue that it replace
     _ = start_command(arguments)
     expect limit_becomes(0) and limit_stays(0)
     unreadable = each("drop", "drop/today", "drop/today/b")
-    main_host().edit_disk(disk => disk.denied.push(unreadable))
+    deny(unreadable)
     write_file("drop/download", "more")
     expect limit_stays(0)
 
@@ -285,12 +319,7 @@ test "whatever hangs and whenever, the known windows are kept, and a stop lowers
     wait(each(0ms, 30ms, 1s))
     stalled = each("drop", "drop/a", "drop/later", "outbox")
     set_disk_fault(:stalled(stalled))
-    for (edge, earlier, later) in [(58s, 9000, 0), (63s, 0, 9000)] {
-      wait(start + edge - 10ms - Clock.now())
-      expect limit_is(earlier)
-      wait(100ms)
-      expect limit_is(later)
-    }
+    check_edges(start, [(58s, 9000, 0), (63s, 0, 9000)])
 
     process.signal(:term)
     expect limit_becomes(1500)
@@ -335,11 +364,11 @@ test "whenever the log stalls, and whatever is being logged, all other work is o
       wait(500ms)
       if stalls_at == step { set_disk_fault(:stalled(pipe)) }
       if step == 2 { write_file("drop/junk", "junk") }
-      if step == 3 { main_host().edit_disk(disk => disk.denied.push("outbox")) }
+      if step == 3 { deny("outbox") }
       send("{step}", step, 2000 * step)
       expect limit_becomes(2000 * step)
       wait(100ms)
-      main_host().edit_disk(disk => disk.denied.clear())
+      allow_all()
       expect becomes_true(1200ms, () => acknowledgements().size == step + 1)
     }
 
@@ -359,11 +388,7 @@ test "an acknowledgement's time is no earlier than the end of a slow write" with
     set_disk_fault(:slow(1500ms))  // A write has two syncs.
     wait(20s)
 
-    paths = main_host().edit_disk(disk => disk.files.keys())
-    path = paths.first_where(path => path.ends_with("issue-1.ack")) else panic("it's acknowledged")
-    text = read_file(path) else panic("it was listed")
-    expect time.parse(text.lines()[2].trim_prefix("applied ")) is some(applied)
-      and applied >= edge + 3s
+    expect outbox_files("issue-1.ack") is [path] and applied_time(path) >= edge + 3s
   })
 }
 
@@ -605,10 +630,10 @@ test "whichever calls to the disk fail during a stop, it counts an envelope that
     expect limit_becomes(1000) and limit_stays(1000)
     send("b", 2, 0)
     failing = [each(0..30)] + List.filled(each(0, 3), 0)
-    main_host().edit_disk(disk => { disk.failing_calls = failing })
+    fail_calls(failing)
     process.signal(:term)
     expect process.wait_for_exit(10s) == 0
-    main_host().edit_disk(disk => disk.failing_calls.clear())
+    fail_calls([])
     expect limit_is(0) and acknowledgements() == ["issue 1, limit 1000", "issue 2, limit 0"]
   })
 }
@@ -672,10 +697,10 @@ test "whichever calls to the disk fail during a stop, it lowers the limit and ac
     process = start_command(arguments)
     expect limit_becomes(9000) and limit_stays(9000)
     failing = [each(0..30)] + List.filled(each(0, 5), 0)
-    main_host().edit_disk(disk => { disk.failing_calls = failing })
+    fail_calls(failing)
     process.signal(:term)
     expect process.wait_for_exit(10s) == 0
-    main_host().edit_disk(disk => disk.failing_calls.clear())
+    fail_calls([])
     expect limit_is(1500) and acknowledgements() == ["issue 1, limit 9000", "fixed, limit 1500"]
   })
 }
@@ -711,7 +736,7 @@ test "a stop with a broken outbox still lowers the limit, and exits with 1" with
     send("a", 1, 9000)
     process = start_command(arguments)
     expect limit_becomes(9000) and limit_stays(9000)
-    main_host().edit_disk(disk => disk.denied.push("outbox"))
+    deny("outbox")
     process.signal(:term)
     expect limit_becomes(1500) and process.wait_for_exit(21s) == 1
     expect acknowledgements() == ["issue 1, limit 9000"]
@@ -723,10 +748,10 @@ test "a stop waits for an outbox that's broken for a moment" with scenarios {
     send("a", 1, 9000)
     process = start_command(arguments)
     expect limit_becomes(9000) and limit_stays(9000)
-    main_host().edit_disk(disk => disk.denied.push("outbox"))
+    deny("outbox")
     process.signal(:term)
     wait(5s)
-    main_host().edit_disk(disk => disk.denied.clear())
+    allow_all()
     expect process.wait_for_exit(2s) == 0
     expect acknowledgements() == ["issue 1, limit 9000", "fixed, limit 1500"]
   })
@@ -838,7 +863,7 @@ test "while the first reading hangs, the fixed limit is tried until it's acknowl
     _ = start_command(arguments)
     wait(4s)
     passing = each(0..8)
-    main_host().edit_disk(disk => { disk.failing_changes = [passing] })
+    fail_changes([passing])
     wait(5s)
     expect limit_is(1500) and acknowledgements() == ["fixed, limit 1500"]
 
@@ -937,7 +962,7 @@ fn model_receipt(said: Said) -> Text {
 // The latest acknowledgement is of `limit`, and isn't overdue. Each repeat says what the one before
 // it said, and is neither early nor late.
 fn check_repeats(limit: Watts, interval: Duration) {
-  paths = files_in("outbox").filter(path => path.ends_with(".ack"))
+  paths = outbox_files(".ack")
   (texts, times) = (acknowledgements(), applied_times())
   expect texts[texts.size - 1].ends_with("limit {limit}")
   expect Clock.now() - times[times.size - 1] <= interval + 1s
@@ -1002,19 +1027,8 @@ test "the control file matches a simple model, up to and after a stop" (steps: S
 // The rest of these tests have a store.
 const with_store = "{arguments} --store store"
 
-fn files_in(folder: Str) -> List<Text> {
-  paths = main_host().edit_disk(disk => disk.files.keys())
-  paths.filter(path => path.starts_with("{folder}/")).sorted()
-}
-
 fn empty(folder: Str) {
   for path in files_in(folder) { remove_file(path) }
-}
-
-// Returns the first line of each receipt, sorted.
-fn receipts() -> List<Text> {
-  paths = files_in("outbox").filter(path => path.ends_with(".receipt"))
-  paths.map(path => "{(read_file(path) else panic("it was listed")).cut('\n').0}").sorted()
 }
 
 fn receipts_become(expected: [Text]) -> Bool { becomes_true(2s, () => receipts() == expected) }
@@ -1059,7 +1073,7 @@ test "the first choice waits for the store, and after 5 seconds goes on within t
     if is_hanging {
       set_disk_fault(:stalled(each("store", "store/kept.bin")))
     } else {
-      main_host().edit_disk(disk => disk.denied.push("store/kept.bin"))
+      deny("store/kept.bin")
     }
 
     process = start_command(with_store)
@@ -1069,7 +1083,7 @@ test "the first choice waits for the store, and after 5 seconds goes on within t
     if is_late { expect limit_becomes(1500) and limit_stays(1500) }
 
     set_disk_fault(:ok)
-    main_host().edit_disk(disk => disk.denied.clear())
+    allow_all()
     expect limit_becomes(4000) and limit_stays(4000)
     expect logged(process, ["work"]).count(line => line.ends_with(" read-store"))
       == if is_late { 2 } else { 0 }
@@ -1094,7 +1108,7 @@ test "an envelope stays while its file is resent, overwritten and lost" with sce
   on_site(() => {
     send("a", 1, 10000)
     send("b", 2, 0)
-    resent = read_file("drop/b") else panic("it was written")
+    resent = contents_of("drop/b")
     _ = start_command(with_store)
     expect limit_becomes(0)
     write_file("drop/b", "")
@@ -1124,12 +1138,7 @@ test "a kept window begins and ends after a kill, with no new receipt" with scen
     empty("outbox")
 
     _ = start_command(with_store)
-    for (edge, earlier, later) in [(10s, 4000, 0), (15s, 0, 4000)] {
-      wait(start + edge - 10ms - Clock.now())
-      expect limit_is(earlier)
-      wait(100ms)
-      expect limit_is(later)
-    }
+    check_edges(start, [(10s, 4000, 0), (15s, 0, 4000)])
 
     expect acknowledgements() == ["issue 1, limit 4000", "issue 2, limit 0", "issue 1, limit 4000"]
     expect receipts().is_empty()
@@ -1187,7 +1196,7 @@ test "a store that fails or hangs delays only the receipt" with scenarios {
     process = start_command(with_store)
     expect limit_becomes(9000) and limit_stays(9000)
     if each("fails", "hangs") == "fails" {
-      main_host().edit_disk(disk => disk.denied.push("store/kept.bin"))
+      deny("store/kept.bin")
     } else {
       set_disk_fault(:stalled("store"))
     }
@@ -1196,10 +1205,10 @@ test "a store that fails or hangs delays only the receipt" with scenarios {
     expect limit_becomes(0) and becomes_true(500ms, () => acknowledgements().size == 2)
     remove_file("drop/b")
     expect consistently(6s, () => limit_is(0)) and receipts() == ["kept 1"]
-    expect logged(process, ["work"]).count(line => line == "failing save-store") == 1
+    expect count_logged(process, ["work"], "failing save-store") == 1
     expect not logged(process, ["issue"]).has("kept 2")
 
-    main_host().edit_disk(disk => disk.denied.clear())
+    allow_all()
     set_disk_fault(:ok)
     expect receipts_become(["kept 1", "kept 2"])
   })
@@ -1373,9 +1382,9 @@ test "a stop waits 20 seconds in all for the store and the outbox, and no receip
     process = start_command(with_store)
     expect limit_becomes(9000) and limit_stays(9000)
     match each("store fails", "store hangs", "outbox fails", "outbox hangs") {
-      "store fails" => main_host().edit_disk(disk => disk.denied.push("store/kept.bin"))
+      "store fails" => deny("store/kept.bin")
       "store hangs" => set_disk_fault(:stalled("store"))
-      "outbox fails" => main_host().edit_disk(disk => disk.denied.push("outbox"))
+      "outbox fails" => deny("outbox")
       else => set_disk_fault(:stalled("outbox"))
     }
 
@@ -1386,7 +1395,7 @@ test "a stop waits 20 seconds in all for the store and the outbox, and no receip
     expect process.wait_for_exit(if is_in_time { 15s } else { 21s })
       == if is_in_time { none } else { some(1) }
 
-    main_host().edit_disk(disk => disk.denied.clear())
+    allow_all()
     set_disk_fault(:ok)
     if is_in_time { expect process.wait_for_exit(2s) == 0 } else { _ = start_command(with_store) }
     expect receipts_become(["kept 1", "kept 2"])
@@ -1431,13 +1440,13 @@ test "whichever change to the disk fails, each notice gets exactly one receipt" 
     process = start_command(with_store)
     expect limit_becomes(1500) and limit_stays(1500)
     failing = [each(0..30)] + List.filled(each(0, 2), 0)
-    main_host().edit_disk(disk => { disk.failing_changes = failing })
+    fail_changes(failing)
     send("a", 1, 0, from: 1h, until: 2h)
     cancel("b", 2)
     wait(5s)
-    main_host().edit_disk(disk => disk.failing_changes.clear())
+    fail_changes([])
     expect receipts() == ["canceled 2", "kept 1"]
-    expect logged(process, ["issue"]).count(line => line == "kept 1") == 1
+    expect count_logged(process, ["issue"], "kept 1") == 1
   })
 }
 
@@ -1488,15 +1497,6 @@ test "an envelope that seemed to be over when it was read is kept once the clock
 
 // The rest of these tests are of repeats.
 const repeating = "{arguments} --repeat 5"
-
-// Returns the time in each acknowledgement, in the order of their names.
-fn applied_times() -> List<Moment> {
-  files_in("outbox").filter(path => path.ends_with(".ack")).map(path => {
-    text = read_file(path) else panic("it was listed")
-    [_, _, applied, "end"] = text.lines() else panic("it has four lines")
-    time.parse(applied.trim_prefix("applied ")) else panic("it has a time")
-  })
-}
 
 fn count_becomes(count: Int, time: Duration) -> Bool {
   becomes_true(time, () => acknowledgements().size == count)
@@ -1575,14 +1575,14 @@ test "repeats don't pile up while the outbox fails or hangs, and one is due when
     _ = start_acknowledged(repeating)
     wait(1s)
     if each("fails", "hangs") == "fails" {
-      main_host().edit_disk(disk => disk.denied.push("outbox"))
+      deny("outbox")
     } else {
       set_disk_fault(:stalled("outbox"))
     }
 
     wait(30s)
     back = Clock.now()
-    main_host().edit_disk(disk => disk.denied.clear())
+    allow_all()
     set_disk_fault(:ok)
     wait(3s)
     expect acknowledgements() == List.filled(3, "issue 1, limit 4000")
@@ -1641,7 +1641,7 @@ test "repeats are on time while the control file can't be read, or the folder or
     send("a", 1, 4000)
     _ = start_acknowledged("{repeating} --store store")
     match each("denied", "limit", "drop", "store") {
-      "denied" => main_host().edit_disk(disk => disk.denied.push("limit"))
+      "denied" => deny("limit")
       stalled => set_disk_fault(:stalled(stalled))
     }
 
@@ -1659,7 +1659,7 @@ test "neither limit is repeated while a new one can't reach the control file" wi
     write_file("inv/limit", "")
     _ = start_acknowledged(repeating.replace("--control limit", "--control inv/limit"))
     if each("fails", "hangs") == "fails" {
-      main_host().edit_disk(disk => disk.denied.push("inv/limit"))
+      deny("inv/limit")
     } else {
       set_disk_fault(:stalled("inv"))
     }
@@ -1669,7 +1669,7 @@ test "neither limit is repeated while a new one can't reach the control file" wi
     wait(10s)
     expect acknowledgements() == ["issue 1, limit 4000"]
 
-    main_host().edit_disk(disk => disk.denied.clear())
+    allow_all()
     set_disk_fault(:ok)
     wait(8s)
     expect acknowledgements() == ["issue 1, limit 4000", "issue 2, limit 0", "issue 2, limit 0"]
@@ -1752,12 +1752,8 @@ test "with repeats, the control file and the outbox match a simple model" (
 
 // The rest of these tests are of a disk that's damaged, slow or late.
 fn add_damaged_file(path: Str) {
-  main_host().edit_disk(disk => disk.denied.push(path))
+  deny(path)
   write_file(path, "junk")
-}
-
-fn count_logged(process: HostProcess, message: Str) -> Int {
-  logged(process, []).count(line => line == message)
 }
 
 test "a file that can't be looked up is rejected by name, and an envelope beside it counts"
@@ -1769,7 +1765,8 @@ test "a file that can't be looked up is rejected by name, and an envelope beside
     wait(3s)
     send("b", 2, 0)
     expect limit_becomes(0) and limit_stays(0)
-    expect count_logged(process, "rejected") == 1 and logged(process, ["file"]).has("rejected bad")
+    expect count_logged(process, [], "rejected") == 1
+      and logged(process, ["file"]).has("rejected bad")
   })
 }
 
@@ -1877,7 +1874,7 @@ test "however slow the disk, and whenever a stop comes, each change is written a
     expect acknowledgements() == ["fixed, limit 1500", "issue 1, limit 9000", "fixed, limit 1500"]
 
     // A write has two syncs.
-    expect logged(process, ["work"]).count(line => line == "failing set-limit")
+    expect count_logged(process, ["work"], "failing set-limit")
       == if sync_time * 2 > 10s { 2 } else { 0 }
   })
 }
@@ -1994,7 +1991,7 @@ test "reads of the control file that hang don't pile up, even while its writes f
     earlier = count_control_reads()
     wait(25s)  // The library gives up on a read after 30.
     expect 1 <= count_control_reads() - earlier <= 2
-    expect logged(process, ["work"]).count(line => line == "failing check-limit") == 1
+    expect count_logged(process, ["work"], "failing check-limit") == 1
   })
 }
 
@@ -2125,7 +2122,7 @@ test "a store that turns up is left untouched while it can't be read, and nothin
     expect limit_becomes(300)
     wait(7s)
     expect read_file_bytes("store/kept.bin") == before and receipts().size == 2 + others.size
-    expect count_logged(process, "failing") == 1
+    expect count_logged(process, [], "failing") == 1
 
     // One that can't even be looked up can't be told from the follower's own.
     if fault != "hangs" {
@@ -2179,7 +2176,7 @@ test "a store that's emptied, damaged or unreadable during a run is rewritten by
     send("c", 2, 200)
     expect receipts_become(["canceled 9", "kept 1", "kept 2"])
     wait(1s)
-    expect count_logged(process, "failing") == 0
+    expect count_logged(process, [], "failing") == 0
     crash(process)
     file_details.chmod("store/kept.bin", 0x1a4)
     check_remembered([2])
