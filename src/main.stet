@@ -163,7 +163,7 @@ fn spelling(path: Path) -> Text {
   text
 }
 
-fn main() -> u8 {
+pub fn main() -> u8 {
   options = cli.read<Options>("follower") catch e { return cli.report(e) }
   (exit_code, _) = sockets.until_signal([:int, :term, :hup], stop_grace, () => run(options))
   exit_code

@@ -1,25 +1,20 @@
 // These tests run the real main on a simulated machine.
 import file_details
 import io
-import json
+import system
 import server/scenarios {
   CommandResult, HostProcess, becomes_true, consistently, main_host, move_clock, power_loss,
   read_file, read_file_bytes, remove_file, run_command, set_disk_fault, start_command, wait,
   write_file,
 }
-import system
-import tasks
-import time
 import ./envelopes { Issue }
-
-const arguments = "--drop drop --control limit --outbox outbox --fixed-limit 1500"
-
-// Runs the scene on a machine that has an empty drop folder.
-fn on_site(program: concurrent fn() -> u8 = main, scene: fn()) {
-  scenarios.run(program, autostart: false, () => {
-    main_host().edit_disk(disk => { disk.folders["drop"] = true })
-    scene()
-  })
+import ./scenes/site {
+  acknowledgements, allow_all, applied_time, applied_times, arguments, cancel, check_edges,
+  contents_of, count_becomes, count_control_reads, count_logged, crash, deny, each_outside_change,
+  empty, envelope_file, fail_calls, fail_changes, files_in, is_on_time, keep_in_store,
+  limit_becomes, limit_is, limit_stays, logged, main_with_slow_reads, on_site, outbox_files,
+  receipts, receipts_become, repeating, send, send_copy, set_control_file, set_read_time,
+  start_acknowledged, wait_until_mid_second, with_store,
 }
 
 // A path that stands for the pipe on standard error.
@@ -41,101 +36,6 @@ PipedLog is Log {
 
 fn main_with_pipe() -> u8 {
   with Log = PipedLog {} { main() }
-}
-
-// The window is counted from the start of the current second.
-fn envelope_file(issue: Issue, limit: Watts, from: Duration = 0s, until: Duration = 1h) -> Text {
-  now = Clock.now().round_down(1s)
-  "issue {issue}\nfrom {now + from}\nuntil {now + until}\nlimit {limit}\nend\n"
-}
-
-// Delivers an envelope. Only a faulty or unreported file needs writing by hand.
-fn send(
-  name: Str,
-  issue: Issue,
-  limit: Watts,
-  from: Duration = 0s,
-  until: Duration = 1h,
-  folder: Str = "drop",
-) {
-  write_file("{folder}/{name}", envelope_file(issue, limit, from, until))
-}
-
-fn send_copy(name: Str, new_name: Str) { write_file("drop/{new_name}", contents_of("drop/{name}")) }
-
-fn cancel(name: Str, issue: Issue) { write_file("drop/{name}", "cancel {issue}\nend\n") }
-
-fn limit_is(limit: Watts) -> Bool { read_file("limit") == "{limit}\n" }
-fn limit_becomes(limit: Watts) -> Bool { becomes_true(1200ms, () => limit_is(limit)) }
-fn limit_stays(limit: Watts) -> Bool { consistently(3s, () => limit_is(limit)) }
-
-// At each of these times after `start`, the limit goes from the earlier one to the later one.
-fn check_edges(start: Moment, edges: [(Duration, Watts, Watts)]) {
-  for (edge, earlier, later) in edges {
-    wait(start + edge - 10ms - Clock.now())
-    expect limit_is(earlier)
-    wait(100ms)
-    expect limit_is(later)
-  }
-}
-
-// The follower checks the control file at each whole second.
-fn wait_until_mid_second() { wait(Clock.now().round_down(1s) + 1500ms - Clock.now()) }
-
-// Makes each call on this file or folder fail, until `allow_all`.
-fn deny(path: Str) { main_host().edit_disk(disk => disk.denied.push(path)) }
-fn allow_all() { main_host().edit_disk(disk => disk.denied.clear()) }
-
-// For each number in turn, that many calls or changes succeed, and then one fails.
-fn fail_calls(passing: [Int]) {
-  main_host().edit_disk(disk => { disk.failing_calls = passing })
-}
-
-fn fail_changes(passing: [Int]) {
-  main_host().edit_disk(disk => { disk.failing_changes = passing })
-}
-
-// Returns the paths of all the files below the folder, sorted.
-fn files_in(folder: Str) -> List<Text> {
-  paths = main_host().edit_disk(disk => disk.files.keys())
-  paths.filter(path => path.starts_with("{folder}/")).sorted()
-}
-
-fn outbox_files(ending: Str) -> List<Text> {
-  files_in("outbox").filter(path => path.ends_with(ending))
-}
-
-fn contents_of(path: Str) -> Text { read_file(path) else panic("it's there") }
-
-// Returns the first two lines of each acknowledgement, in the order of their names.
-fn acknowledgements() -> List<Text> {
-  outbox_files(".ack").map(path => contents_of(path).lines().first_items(2).join(", "))
-}
-
-fn applied_time(path: Str) -> Moment {
-  text = contents_of(path)
-  [_, _, applied, "end"] = text.lines() else panic("it has four lines")
-  time.parse(applied.trim_prefix("applied ")) else panic("it has a time")
-}
-
-// Returns the time in each acknowledgement, in the order of their names.
-fn applied_times() -> List<Moment> { outbox_files(".ack").map(path => applied_time(path)) }
-
-// Returns the first line of each receipt, sorted.
-fn receipts() -> List<Text> {
-  outbox_files(".receipt").map(path => "{contents_of(path).cut('\n').0}").sorted()
-}
-
-// Returns each line of the log as its message, followed by those of these fields that it has.
-fn logged(process: HostProcess, fields: [Str]) -> List<Text> {
-  process.stderr().lines().map(line => {
-    record = json.parse(line)
-    (["msg"] + fields).filter_map(name => record.at(name).opt_text()).join(" ")
-  })
-}
-
-fn count_logged(process: HostProcess, fields: [Str], line: Str) -> Int {
-  logged(process, fields).count(other => other == line)
 }
 
 test "the limit follows the windows as time passes" with scenarios {
@@ -407,28 +307,6 @@ test "a control file that's changed or removed is restored, and acknowledged aga
     expect logged(process, ["issue", "limit"]) == ["applied 1 0", "restored 1 0", "restored 1 0"]
     expect acknowledgements() == ["issue 1, limit 0", "issue 1, limit 0", "issue 1, limit 0"]
   })
-}
-
-// What something else may leave in the control file, and the limit that a reader would see in it.
-fn each_outside_change() -> (Text?, Watts?) {
-  each(
-    (none, none),
-    (some(""), none),
-    (some("off\n"), none),
-    (some("-5\n"), none),
-    (some("0\nand more\n"), none),
-    (some("9".repeat(5000)), none),
-    (some("0"), some(0)),
-    (some("700\n"), some(700)),
-    (some(" 700\r\n"), some(700)),
-    (some("1200\n"), some(1200)),
-    (some("1500"), some(1500)),
-    (some("9001\n"), some(9001)),
-  )
-}
-
-fn set_control_file(contents: Text?) {
-  if contents is some(text) { write_file("limit", text) } else { remove_file("limit") }
 }
 
 test "whatever else the control file holds, the chosen limit is back within a second"
@@ -1024,20 +902,6 @@ test "the control file matches a simple model, up to and after a stop" (steps: S
   on_site(() => check_against_model(steps, has_store: false))
 }
 
-// The rest of these tests have a store.
-const with_store = "{arguments} --store store"
-
-fn empty(folder: Str) {
-  for path in files_in(folder) { remove_file(path) }
-}
-
-fn receipts_become(expected: [Text]) -> Bool { becomes_true(2s, () => receipts() == expected) }
-
-fn crash(process: HostProcess) {
-  process.signal(:kill)
-  _ = process.wait_for_exit(1s)
-}
-
 test "an envelope or a cancellation counts without its file, after a kill or a power cut"
     with scenarios {
   on_site(() => {
@@ -1239,17 +1103,6 @@ test "a damaged store is left untouched, and emptying it starts afresh" with sce
     cancel("c", 2)
     expect limit_becomes(9000)
   })
-}
-
-// Leaves issue 1 in the store, with its file gone and the outbox collected.
-fn keep_in_store(limit: Watts, from: Duration = 0s, until: Duration = 1h) {
-  send("a", 1, limit, from, until)
-  process = start_command(with_store)
-  expect receipts_become(["kept 1"])
-  wait(1s)
-  crash(process)
-  empty("drop")
-  empty("outbox")
 }
 
 test "while the first reading hangs, what's kept is applied if it lowers the limit" with scenarios {
@@ -1495,22 +1348,6 @@ test "an envelope that seemed to be over when it was read is kept once the clock
   })
 }
 
-// The rest of these tests are of repeats.
-const repeating = "{arguments} --repeat 5"
-
-fn count_becomes(count: Int, time: Duration) -> Bool {
-  becomes_true(time, () => acknowledgements().size == count)
-}
-
-// Returns once the first acknowledgement is in the outbox.
-fn start_acknowledged(command: Str) -> HostProcess {
-  process = start_command(command)
-  expect count_becomes(1, 1s)
-  process
-}
-
-fn is_on_time(earlier: Moment, later: Moment) -> Bool { 5s <= later - earlier <= 6s }
-
 test "an envelope or the fixed limit is acknowledged again, with no write and no log line"
     with scenarios {
   on_site(() => {
@@ -1750,7 +1587,6 @@ test "with repeats, the control file and the outbox match a simple model" (
   on_site(() => check_against_model(steps, has_store, repeat: 1 + extra_seconds))
 }
 
-// The rest of these tests are of a disk that's damaged, slow or late.
 fn add_damaged_file(path: Str) {
   deny(path)
   write_file(path, "junk")
@@ -1878,44 +1714,6 @@ test "however slow the disk, and whenever a stop comes, each change is written a
       == if sync_time * 2 > 10s { 2 } else { 0 }
   })
 }
-
-// Each read of the control file takes as many milliseconds as the file `read-time` says.
-data SlowReads {}
-
-SlowReads is Fs {
-  forward begin,
-    write,
-    list,
-    list_with_stat,
-    stat_path,
-    prefetch,
-    mkdir,
-    mkdir_above,
-    rename,
-    remove
-
-  fn read(self, at: system.At, max_bytes: Int) -> Fs.read {
-    if at is :path(path) and path.display() == "limit" {
-      time = io.read_text("read-time") catch _ { "0" }
-      if tasks.sleep(1ms * (time.to_int() else panic("it's a number"))) is not :woke {
-        return :canceled
-      }
-    }
-
-    Fs.read(at, max_bytes)
-  }
-}
-
-fn main_with_slow_reads() -> u8 {
-  with Fs = SlowReads {} { main() }
-}
-
-// Each one begins by looking up its time.
-fn count_control_reads() -> Int {
-  Fs.read.calls.count(call => call.args.at is :path(path) and path.display() == "read-time")
-}
-
-fn set_read_time(time: Duration) { write_file("read-time", "{time.ms()}") }
 
 test "while reads of the control file hang, repeats, a new issue and a window's end are on time"
     with scenarios {
