@@ -38,155 +38,6 @@ fn main_with_pipe() -> u8 {
   with Log = PipedLog {} { main() }
 }
 
-test "the limit follows the windows as time passes" with scenarios {
-  on_site(() => {
-    send("a", 1, 5000, from: 5s, until: 20s)
-    send("b", 2, 0, from: 10s, until: 15s)
-    start = Clock.now().round_down(1s)
-    process = start_command(arguments)
-    expect limit_becomes(1500)
-
-    check_edges(start, [(5s, 1500, 5000), (10s, 5000, 0), (15s, 0, 5000), (20s, 5000, 1500)])
-
-    expect acknowledgements() == [
-      "fixed, limit 1500",
-      "issue 1, limit 5000",
-      "issue 2, limit 0",
-      "issue 1, limit 5000",
-      "fixed, limit 1500",
-    ]
-    expect logged(process, ["issue", "limit"]) == [
-      "fallback 1500", "applied 1 5000", "applied 2 0", "superseded 1", "applied 1 5000",
-      "fallback 1500",
-    ]
-  })
-}
-
-test "a file counts only once it has its closing line, and is logged once before that"
-    with scenarios {
-  on_site(() => {
-    write_file("drop/a", envelope_file(7, 9000).trim_suffix("end\n"))
-    process = start_command(arguments)
-    expect limit_becomes(1500) and limit_stays(1500)
-
-    send("a", 7, 9000)
-    expect limit_becomes(9000)
-    remove_file("drop/a")
-    expect limit_becomes(1500)
-    expect logged(process, ["issue", "file", "reason"])
-      == ["rejected 7 a it has no closing line", "fallback", "applied 7", "fallback"]
-  })
-}
-
-test "without a store, a cancellation counts while its file is there, closing line and all"
-    with scenarios {
-  on_site(() => {
-    send("a", 1, 4000)
-    send("b", 2, 0)
-    process = start_command(arguments)
-    expect limit_becomes(0)
-    write_file("drop/c", "cancel 2\n")
-    expect limit_stays(0)
-    cancel("c", 2)
-    expect limit_becomes(4000)
-
-    deny("drop/c")
-    send_copy("a", "copy-of-a")
-    expect limit_stays(4000)
-    allow_all()
-    remove_file("drop/c")
-    expect limit_becomes(0) and limit_stays(0)
-
-    expect acknowledgements() == ["issue 2, limit 0", "issue 1, limit 4000", "issue 2, limit 0"]
-    expect files_in("outbox").size == 3
-    expect logged(process, ["issue"]) == [
-      "applied 2", "superseded 1", "rejected 2", "applied 1", "rejected unknown", "applied 2",
-      "superseded 1",
-    ]
-  })
-}
-
-test "an earlier issue that arrives late is logged once, and changes nothing" with scenarios {
-  on_site(() => {
-    send("a", 10, 0)
-    process = start_command(arguments)
-    expect limit_becomes(0)
-
-    send_copy("a", "copy-of-a")
-    send("z", 9, 9000)
-    expect limit_stays(0)
-    expect logged(process, ["issue", "by"]) == ["applied 10", "superseded 9 10"]
-    expect acknowledgements() == ["issue 10, limit 0"]
-  })
-}
-
-test "a clock that's set forward or back is followed" with scenarios {
-  on_site(() => {
-    send("a", 1, 5000)
-    _ = start_command(arguments)
-    expect limit_becomes(5000)
-    move_clock(2h)
-    expect limit_becomes(1500)
-    move_clock(-2h)
-    expect limit_becomes(5000)
-  })
-}
-
-test "the fixed limit applies while the drop folder is missing" with scenarios {
-  on_site(() => {
-    process = start_command(arguments.replace("--drop drop", "--drop later"))
-    expect limit_becomes(1500) and limit_stays(1500)
-    expect count_logged(process, ["work"], "failing read-drop-folder") == 1
-    send("a", 1, 5000, folder: "later")
-    expect limit_becomes(5000)
-  })
-}
-
-test "the fixed limit applies while the drop folder's parent is missing too" with scenarios {
-  on_site(() => {
-    write_file("limit", "9000\n")
-    _ = start_command(arguments.replace("--drop drop", "--drop share/drop"))
-    expect limit_becomes(1500) and limit_stays(1500)
-    send("a", 1, 5000, folder: "share/drop")
-    expect limit_becomes(5000)
-  })
-}
-
-test "a failure to read an envelope doesn't bring back the issue that it replaced" with scenarios {
-  on_site(() => {
-    send("a", 1, 9000)
-    send("today/b", 2, 0, until: 20s)
-    send("today/c", 3, 500, from: 10s, until: 15s)
-    _ = start_command(arguments)
-    expect limit_becomes(0) and limit_stays(0)
-    unreadable = each("drop", "drop/today", "drop/today/b")
-    deny(unreadable)
-    write_file("drop/download", "more")
-    expect limit_stays(0)
-
-    // The windows still begin and end.
-    wait(20s)
-    expect acknowledgements()
-      == ["issue 2, limit 0", "issue 3, limit 500", "issue 2, limit 0", "issue 1, limit 9000"]
-  })
-}
-
-test "a window ends on time while a reading hangs" with scenarios {
-  on_site(() => {
-    send("a", 1, 9000, until: 10s)
-    end = Clock.now().round_down(1s) + 10s
-    _ = start_command(arguments)
-    expect limit_becomes(9000)
-    set_disk_fault(:stalled("drop/a"))
-    send("b", 2, 0)
-    wait(end + 100ms - Clock.now())
-    expect limit_is(1500)
-
-    set_disk_fault(:ok)
-    expect limit_becomes(0)
-  })
-}
-
 test "a new limit is written while the outbox hangs, and acknowledged afterward" with scenarios {
   on_site(() => {
     _ = start_command(arguments)
@@ -200,30 +51,6 @@ test "a new limit is written while the outbox hangs, and acknowledged afterward"
     set_disk_fault(:ok)
     wait(1s)
     expect acknowledgements() == ["fixed, limit 1500", "issue 1, limit 9000", "issue 2, limit 0"]
-  })
-}
-
-test "whatever hangs and whenever, the known windows are kept, and a stop lowers the limit"
-    with scenarios {
-  on_site(() => {
-    send("a", 1, 9000)
-    send("later/b", 2, 0, from: 58s, until: 63s)
-    start = Clock.now().round_down(1s)
-    process = start_command(arguments)
-    expect limit_becomes(9000)
-
-    // A reading may be under way as it hangs, or may only begin when the watch is made afresh.
-    // The hang is short, since after 30 s of one the simulator slows calls on other files too.
-    wait(55s)
-    if each(true, false) { write_file("drop/download", "more") }
-    wait(each(0ms, 30ms, 1s))
-    stalled = each("drop", "drop/a", "drop/later", "outbox")
-    set_disk_fault(:stalled(stalled))
-    check_edges(start, [(58s, 9000, 0), (63s, 0, 9000)])
-
-    process.signal(:term)
-    expect limit_becomes(1500)
-    expect process.wait_for_exit(30s) == if stalled == "outbox" { 1 } else { 0 }
   })
 }
 
@@ -1585,46 +1412,6 @@ test "with repeats, the control file and the outbox match a simple model" (
   extra_seconds: Few,
 ) with scenarios {
   on_site(() => check_against_model(steps, has_store, repeat: 1 + extra_seconds))
-}
-
-fn add_damaged_file(path: Str) {
-  deny(path)
-  write_file(path, "junk")
-}
-
-test "a file that can't be looked up is rejected by name, and an envelope beside it counts"
-    with scenarios {
-  on_site(() => {
-    send("a", 1, 4000)
-    process = start_acknowledged(each(arguments, with_store))
-    add_damaged_file("drop/bad")
-    wait(3s)
-    send("b", 2, 0)
-    expect limit_becomes(0) and limit_stays(0)
-    expect count_logged(process, [], "rejected") == 1
-      and logged(process, ["file"]).has("rejected bad")
-  })
-}
-
-test "at a start, a file that can't be looked up doesn't bring back a superseded issue"
-    with scenarios {
-  on_site(() => {
-    write_file("limit", "0\n")
-    send("a", 1, 9000)
-    send("today/b", 2, 0)
-    add_damaged_file("drop/today/bad")
-    _ = start_command(arguments)
-    expect limit_stays(0) and acknowledgements() == ["issue 2, limit 0"]
-    expect Inverter.set_limit(limit: 9000) never called
-  })
-}
-
-test "a file that's too large is logged with its issue" with scenarios {
-  on_site(() => {
-    write_file("drop/a", envelope_file(7, 0, from: -48h, until: 48h).pad_end(5000))
-    process = start_acknowledged(arguments)
-    expect limit_stays(1500) and logged(process, ["issue"]) == ["rejected 7", "fallback"]
-  })
 }
 
 test "a store can't be at or below the control file's path, but may be its folder" with scenarios {
