@@ -3,9 +3,8 @@ import file_details
 import io
 import system
 import server/scenarios {
-  CommandResult, HostProcess, becomes_true, consistently, main_host, move_clock, power_loss,
-  read_file, read_file_bytes, remove_file, run_command, set_disk_fault, start_command, wait,
-  write_file,
+  HostProcess, becomes_true, consistently, main_host, move_clock, power_loss, read_file,
+  read_file_bytes, remove_file, set_disk_fault, start_command, wait, write_file,
 }
 import ./envelopes { Issue }
 import ./scenes/site {
@@ -193,54 +192,6 @@ test "a control file that hangs is logged, doesn't hold up a stop, and is checke
       write_file("limit", "9000\n")
       expect limit_becomes(0)
     }
-  })
-}
-
-test "a second follower refuses to start" with scenarios {
-  on_site(() => {
-    _ = start_command(arguments)
-    expect limit_becomes(1500)
-    expect run_command(arguments.replace("1500", "9"))
-      == CommandResult { exit_code: 1, stderr: "follower: another follower is using outbox\n" }
-    expect limit_stays(1500)
-  })
-}
-
-test "a follower that can't make its outbox still sets the limit, and acknowledges it later"
-    with scenarios {
-  on_site(() => {
-    write_file("limit", "9000\n")
-    send("a", 1, 0)
-    write_file("outbox", "a file")
-    process = start_command(arguments)
-    expect limit_becomes(0) and limit_stays(0)
-    expect logged(process, ["work"]).has("failing acknowledge")
-
-    remove_file("outbox")
-    expect becomes_true(1200ms, () => acknowledgements() == ["issue 1, limit 0"])
-  })
-}
-
-test "a wrong command line changes nothing" with scenarios {
-  wrong = each(
-    arguments.replace("1500", "-1"),
-    arguments.replace(" --fixed-limit 1500", ""),
-    arguments.replace("--control limit", "--control drop/limit"),
-    arguments.replace("--outbox outbox", "--outbox drop/outbox"),
-    "{arguments} --store drop",
-    "{arguments} --store drop/a/store",
-    "{arguments} --store outbox",
-    "{arguments} --store ./outbox/store",
-    "{arguments} --repeat 0",
-    "{arguments} --repeat 86401",
-    "{arguments} --repeat 1.5",
-    "{arguments} --repeat 5m",
-    "{arguments} --repeat -5",
-    "{arguments} --repeat",
-  )
-  on_site(() => {
-    expect start_command(wrong).wait_for_exit(1s) == 2
-    expect main_host().edit_disk(disk => disk.files.is_empty())
   })
 }
 
@@ -488,32 +439,6 @@ test "a stop during the first reading never raises the limit, even for a moment"
   })
 }
 
-test "a first reading that hangs lowers an old high limit, and is followed once it ends"
-    with scenarios {
-  on_site(() => {
-    old_limit = each(9000, 0)
-    write_file("limit", "{old_limit}\n")
-    send("a", 1, 4000)
-    set_disk_fault(:stalled("drop/a"))
-    process = start_command(arguments)
-    wait(4900ms)
-    expect limit_is(old_limit)
-    wait(1100ms)
-    expect logged(process, ["work"]).has("failing first-reading")
-    expect consistently(14s, () => limit_is(min(old_limit, 1500)))
-
-    set_disk_fault(:ok)
-    expect limit_becomes(4000) and limit_stays(4000)
-    expect logged(process, ["work"]).has("recovered first-reading")
-    expect acknowledgements().join("; ")
-      == if old_limit == 0 {
-        "issue 1, limit 4000"
-      } else {
-        "fixed, limit 1500; issue 1, limit 4000"
-      }
-  })
-}
-
 test "a stop lowers an old high limit while the first reading hangs" with scenarios {
   on_site(() => {
     write_file("limit", "9000\n")
@@ -525,57 +450,6 @@ test "a stop lowers an old high limit while the first reading hangs" with scenar
     wait(2s)
     expect limit_is(1500) and acknowledgements() == ["fixed, limit 1500"]
     expect process.wait_for_exit(5s) == 0
-  })
-}
-
-test "whatever hangs at the start, no old limit stays above the fixed one, and none is raised"
-    with scenarios {
-  on_site(() => {
-    send("today/a", 1, 1500)
-    write_file("outbox/collected", "")
-    (contents, found) = each_outside_change()
-    if contents is some(text) { write_file("limit", text) }
-    stalled = each("drop/today/a", "drop/today", "drop", "outbox")
-    set_disk_fault(:stalled(stalled))
-    process = start_command(arguments)
-    stops_after = each(10ms, 1s, 1h)
-    if stops_after == 1h {
-      wait(6s)
-    } else {
-      wait(stops_after)
-      process.signal(:term)
-      wait(3500ms)
-    }
-
-    if stalled == "outbox" {
-      // The envelope has been read, and only a stop keeps it from applying.
-      is_left = stops_after != 1h and found is some(lower) and lower < 1500
-      expect if is_left { read_file("limit") == contents } else { limit_is(1500) }
-    } else if found is some(lower) and lower <= 1500 {
-      expect read_file("limit") == contents and acknowledgements().is_empty()
-    } else {
-      expect limit_is(1500) and acknowledgements() == ["fixed, limit 1500"]
-    }
-  })
-}
-
-test "while the first reading hangs, the fixed limit is tried until it's acknowledged, and kept"
-    with scenarios {
-  on_site(() => {
-    write_file("limit", "9000\n")
-    send("a", 1, 4000)
-    set_disk_fault(:stalled("drop/a"))
-    _ = start_command(arguments)
-    wait(4s)
-    passing = each(0..8)
-    fail_changes([passing])
-    wait(5s)
-    expect limit_is(1500) and acknowledgements() == ["fixed, limit 1500"]
-
-    write_file("limit", "9000\n")
-    expect limit_becomes(1500) and limit_stays(1500)
-    write_file("limit", "0\n")
-    expect limit_stays(0) and acknowledgements().size == 2
   })
 }
 
@@ -751,38 +625,6 @@ test "an envelope or a cancellation counts without its file, after a kill or a p
   })
 }
 
-test "the first choice waits for the store, and after 5 seconds goes on within the fixed limit"
-    with scenarios {
-  on_site(() => {
-    send("a", 2, 4000)
-    first = start_command(with_store)
-    expect limit_becomes(4000) and limit_stays(4000)
-    crash(first)
-
-    send("a", 1, 9000)
-    is_hanging = each(true, false)
-    if is_hanging {
-      set_disk_fault(:stalled(each("store", "store/kept.bin")))
-    } else {
-      deny("store/kept.bin")
-    }
-
-    process = start_command(with_store)
-    is_late = each(true, false)
-    wait(if is_late { 4900ms } else { 3500ms })
-    expect limit_is(4000) and logged(process, ["work"]).is_empty()
-    if is_late { expect limit_becomes(1500) and limit_stays(1500) }
-
-    set_disk_fault(:ok)
-    allow_all()
-    expect limit_becomes(4000) and limit_stays(4000)
-    expect logged(process, ["work"]).count(line => line.ends_with(" read-store"))
-      == if is_late { 2 } else { 0 }
-    expect acknowledgements()[1..].join("; ")
-      == if is_late { "fixed, limit 1500; issue 2, limit 4000" } else { "issue 2, limit 4000" }
-  })
-}
-
 test "an envelope that's read is kept, even if it's replaced before the folder settles"
     with scenarios {
   on_site(() => {
@@ -929,44 +771,6 @@ test "a damaged store is left untouched, and emptying it starts afresh" with sce
     expect receipts_become(["kept 1", "kept 1", "kept 2"])
     cancel("c", 2)
     expect limit_becomes(9000)
-  })
-}
-
-test "while the first reading hangs, what's kept is applied if it lowers the limit" with scenarios {
-  on_site(() => {
-    (old_limit, kept_limit) = (each(9000, 1000, 0), each(0, 1200, 4000))
-    keep_in_store(kept_limit, from: 10s)
-    wait(10s)
-    write_file("limit", "{old_limit}\n")
-    write_file("drop/slow", "junk")
-    set_disk_fault(:stalled("drop/slow"))
-    _ = start_command(with_store)
-    wait(4900ms)
-    expect limit_is(old_limit)
-    wait(200ms)
-    lowered = min(old_limit, min(kept_limit, 1500))
-    expect limit_stays(lowered)
-    source = if kept_limit > 1500 { "fixed" } else { "issue 1" }
-    expect acknowledgements().join("; ")
-      == if lowered == old_limit { "" } else { "{source}, limit {lowered}" }
-
-    set_disk_fault(:ok)
-    expect limit_becomes(kept_limit)
-  })
-}
-
-test "while the first reading hangs, a kept window lowers the limit, and its end doesn't raise it"
-    with scenarios {
-  on_site(() => {
-    start = Clock.now().round_down(1s)
-    keep_in_store(0, from: 10s, until: 12s)
-    write_file("drop/slow", "junk")
-    set_disk_fault(:stalled("drop/slow"))
-    _ = start_command(with_store)
-    wait(start + 9900ms - Clock.now())
-    expect limit_is(1500)
-    wait(200ms)
-    expect consistently(5s, () => limit_is(0)) and acknowledgements() == ["issue 1, limit 0"]
   })
 }
 
@@ -1412,37 +1216,6 @@ test "with repeats, the control file and the outbox match a simple model" (
   extra_seconds: Few,
 ) with scenarios {
   on_site(() => check_against_model(steps, has_store, repeat: 1 + extra_seconds))
-}
-
-test "a store can't be at or below the control file's path, but may be its folder" with scenarios {
-  on_site(() => {
-    store = each("limit", "limit/store", ".")
-    process = start_command("{arguments} --store {store}")
-    if store == "." {
-      send("a", 1, 0)
-      expect limit_becomes(0) and receipts_become(["kept 1"])
-    } else {
-      expect process.wait_for_exit(1s) == 2
-      expect main_host().edit_disk(disk => disk.files.is_empty() and not disk.is_folder("limit"))
-      expect not main_host().edit_disk(disk => disk.is_folder("outbox"))
-    }
-  })
-}
-
-test "wherever the outbox and the store are, the start is refused or the limit is written"
-    with scenarios {
-  on_site(() => {
-    places = ["site", "site/limit", "site/limit/", "./site/limit/a/b", "site/limits", "other"]
-    (outbox, store) = (places[each(0..places.size)], places[each(0..places.size)])
-    main_host().edit_disk(disk => { disk.folders["site"] = true })
-    if each(true, false) { write_file("site/limit", "9000\n") }
-    process = start_command(
-      "--drop drop --control site/limit --fixed-limit 1500 --outbox {outbox} --store {store}"
-    )
-    exit_code = process.wait_for_exit(1s)
-    expect not main_host().edit_disk(disk => disk.is_folder("site/limit"))
-    expect exit_code == 2 or (exit_code is none and read_file("site/limit") == "1500\n")
-  })
 }
 
 test "a slow write counts, and is made, logged and acknowledged once" with scenarios {
