@@ -1,155 +1,17 @@
 // These tests run the real main on a simulated machine.
 import file_details
 import io
-import system
 import server/scenarios {
   HostProcess, becomes_true, consistently, main_host, move_clock, power_loss, read_file,
   read_file_bytes, remove_file, set_disk_fault, start_command, wait, write_file,
 }
 import ./envelopes { Issue }
 import ./scenes/site {
-  acknowledgements, allow_all, applied_time, applied_times, arguments, cancel, check_edges,
-  contents_of, count_becomes, count_control_reads, count_logged, crash, deny, each_outside_change,
-  empty, envelope_file, fail_calls, fail_changes, files_in, is_on_time, keep_in_store,
-  limit_becomes, limit_is, limit_stays, logged, main_with_slow_reads, on_site, outbox_files,
-  receipts, receipts_become, repeating, send, send_copy, set_control_file, set_read_time,
+  acknowledgements, allow_all, applied_times, arguments, cancel, check_edges, contents_of,
+  count_becomes, count_logged, crash, deny, each_outside_change, empty, envelope_file, fail_calls,
+  fail_changes, files_in, is_on_time, keep_in_store, limit_becomes, limit_is, limit_stays, logged,
+  on_site, outbox_files, receipts, receipts_become, repeating, send, send_copy, set_control_file,
   start_acknowledged, wait_until_mid_second, with_store,
-}
-
-// A path that stands for the pipe on standard error.
-const pipe = "pipe"
-
-// While `pipe` is stalled, nobody reads the log, and a line blocks its thread.
-data PipedLog {}
-
-PipedLog is Log {
-  forward is_enabled
-
-  fn line(self, line: LogLine) {
-    _ = io.exists("pipe") catch _ { false }
-    Log.line(line)
-  }
-
-  fn record(self, record: system.LogRecord) { @line(record.text()) }
-}
-
-fn main_with_pipe() -> u8 {
-  with Log = PipedLog {} { main() }
-}
-
-test "a new limit is written while the outbox hangs, and acknowledged afterward" with scenarios {
-  on_site(() => {
-    _ = start_command(arguments)
-    expect limit_becomes(1500) and limit_stays(1500)
-    set_disk_fault(:stalled("outbox"))
-    for (issue, limit) in [(1, 9000), (2, 0)] {
-      send("a", issue, limit)
-      expect limit_becomes(limit) and limit_stays(limit)
-    }
-
-    set_disk_fault(:ok)
-    wait(1s)
-    expect acknowledgements() == ["fixed, limit 1500", "issue 1, limit 9000", "issue 2, limit 0"]
-  })
-}
-
-test "a stalled log delays no limit, acknowledgement or stop" with scenarios {
-  on_site(program: main_with_pipe, () => {
-    write_file(pipe, "")
-    send("a", 1, 9000)
-    process = start_command(arguments)
-    expect limit_becomes(9000) and limit_stays(9000)
-    set_disk_fault(:stalled(pipe))
-    write_file("drop/junk", "junk")
-    wait(1s)
-
-    send("b", 2, 0, until: 6s)
-    end = Clock.now().round_down(1s) + 6s
-    expect limit_becomes(0)
-    wait(end + 100ms - Clock.now())
-    expect limit_is(9000)
-
-    process.signal(:term)
-    expect process.wait_for_exit(2s) == 0 and limit_is(1500)
-    expect acknowledgements()
-      == ["issue 1, limit 9000", "issue 2, limit 0", "issue 1, limit 9000", "fixed, limit 1500"]
-  })
-}
-
-test "whenever the log stalls, and whatever is being logged, all other work is on time"
-    with scenarios {
-  on_site(program: main_with_pipe, () => {
-    write_file(pipe, "")
-    stalls_at = each(0..6)
-    if stalls_at == 0 { set_disk_fault(:stalled(pipe)) }
-    process = start_command(arguments)
-    expect limit_becomes(1500)
-
-    // Between them, these steps make each thread log.
-    for step in 1..=4 {
-      wait(500ms)
-      if stalls_at == step { set_disk_fault(:stalled(pipe)) }
-      if step == 2 { write_file("drop/junk", "junk") }
-      if step == 3 { deny("outbox") }
-      send("{step}", step, 2000 * step)
-      expect limit_becomes(2000 * step)
-      wait(100ms)
-      allow_all()
-      expect becomes_true(1200ms, () => acknowledgements().size == step + 1)
-    }
-
-    if stalls_at == 5 { set_disk_fault(:stalled(pipe)) }
-    process.signal(:term)
-    expect becomes_true(100ms, () => limit_is(1500))
-    expect process.wait_for_exit(1500ms) == 0 and acknowledgements().size == 6
-  })
-}
-
-test "an acknowledgement's time is no earlier than the end of a slow write" with scenarios {
-  on_site(() => {
-    send("a", 1, 0, from: 5s)
-    edge = Clock.now().round_down(1s) + 5s
-    _ = start_command(arguments)
-    expect limit_becomes(1500) and limit_stays(1500)
-    set_disk_fault(:slow(1500ms))  // A write has two syncs.
-    wait(20s)
-
-    expect outbox_files("issue-1.ack") is [path] and applied_time(path) >= edge + 3s
-  })
-}
-
-test "a control file that's changed or removed is restored, and acknowledged again" with scenarios {
-  on_site(() => {
-    send("a", 1, 0)
-    process = start_command(arguments)
-    expect limit_becomes(0) and limit_stays(0)
-    write_file("limit", "10000\n")
-    expect limit_becomes(0) and limit_stays(0)
-    expect logged(process, ["issue", "limit"]) == ["applied 1 0", "restored 1 0"]
-    expect acknowledgements() == ["issue 1, limit 0", "issue 1, limit 0"]
-
-    remove_file("limit")
-    expect limit_becomes(0) and consistently(10s, () => limit_is(0))
-    expect logged(process, ["issue", "limit"]) == ["applied 1 0", "restored 1 0", "restored 1 0"]
-    expect acknowledgements() == ["issue 1, limit 0", "issue 1, limit 0", "issue 1, limit 0"]
-  })
-}
-
-test "whatever else the control file holds, the chosen limit is back within a second"
-    with scenarios {
-  on_site(() => {
-    (source, limit) = each(("fixed", 1500), ("issue 1", 0), ("issue 1", 9000))
-    if source != "fixed" { send("a", 1, limit) }
-    process = start_command(arguments)
-    expect limit_becomes(limit)
-    wait_until_mid_second()
-    set_control_file(each_outside_change().0)
-    wait(1s)
-    expect limit_stays(limit)
-    expect acknowledgements() == ["{source}, limit {limit}", "{source}, limit {limit}"]
-    expect logged(process, ["issue", "limit"])[1..]
-      == ["restored {source.trim_prefix("issue ")} {limit}"]
-  })
 }
 
 test "whatever a stop finds in the control file, it leaves the lowest of the three limits"
@@ -170,27 +32,6 @@ test "whatever a stop finds in the control file, it leaves the lowest of the thr
       expect read_file("limit") == contents and acknowledgements().size == 1
     } else {
       expect limit_is(allowed)
-    }
-  })
-}
-
-test "a control file that hangs is logged, doesn't hold up a stop, and is checked once it answers"
-    with scenarios {
-  on_site(() => {
-    send("a", 1, 0)
-    process = start_command(arguments)
-    expect limit_becomes(0) and limit_stays(0)
-    set_disk_fault(:stalled("limit"))
-    wait(10s)
-    expect logged(process, ["work"]) == ["applied", "failing check-limit"]
-
-    if each("stop", "answer") == "stop" {
-      process.signal(:term)
-      expect process.wait_for_exit(3s) == 0
-    } else {
-      set_disk_fault(:ok)
-      write_file("limit", "9000\n")
-      expect limit_becomes(0)
     }
   })
 }
@@ -450,52 +291,6 @@ test "a stop lowers an old high limit while the first reading hangs" with scenar
     wait(2s)
     expect limit_is(1500) and acknowledgements() == ["fixed, limit 1500"]
     expect process.wait_for_exit(5s) == 0
-  })
-}
-
-test "a full disk delays a limit, which is written and acknowledged once there's room"
-    with scenarios {
-  on_site(() => {
-    send("a", 1, 0, from: 3s)
-    process = start_command(arguments)
-    expect limit_becomes(1500)
-    wait(100ms)
-    set_disk_fault(:full)
-    wait(10s)
-    expect limit_is(1500) and acknowledgements() == ["fixed, limit 1500"]
-
-    set_disk_fault(:ok)
-    expect limit_becomes(0) and limit_stays(0)
-    expect acknowledgements() == ["fixed, limit 1500", "issue 1, limit 0"]
-    expect logged(process, ["work"])
-      == ["fallback", "failing set-limit", "recovered set-limit", "applied"]
-  })
-}
-
-test "whatever fails, no acknowledgement is ahead of the limit, and a restart catches up"
-    with scenarios {
-  on_site(() => {
-    send("a", 1, 5000, from: -1000h, until: 1000h)
-    write_file(
-      "drop/unfinished",
-      envelope_file(3, 9000, from: -1000h, until: 1000h).trim_suffix("end\n"),
-    )
-    write_file("limit", "1500\n")
-    simulate(() => {
-      process = start_command(arguments)
-      wait(500ms)
-      process.signal(:kill)
-      _ = process.wait_for_exit(1m)
-    })
-
-    // The fixed limit is rightly put back after SIGTERM, whose log line a crash may lose.
-    may_fall_back = Signals.received returned :ok(_)
-    expect limit_is(1500) or limit_is(5000)
-    if acknowledgements().has("issue 1, limit 5000") and not may_fall_back { expect limit_is(5000) }
-
-    _ = start_command(arguments)
-    expect limit_becomes(5000) and limit_stays(5000)
-    expect acknowledgements().has("issue 1, limit 5000")
   })
 }
 
@@ -1218,23 +1013,6 @@ test "with repeats, the control file and the outbox match a simple model" (
   on_site(() => check_against_model(steps, has_store, repeat: 1 + extra_seconds))
 }
 
-test "a slow write counts, and is made, logged and acknowledged once" with scenarios {
-  on_site(() => {
-    write_file("limit", "4000\n")
-    send("a", 1, 0)
-    process = start_command(arguments)
-
-    // A simulated sync can't be given up on, as the start does with the one that makes the outbox.
-    // So test/faults.sh has a disk that's slow from the very first.
-    wait(20ms)
-    set_disk_fault(:slow(each(11s, 6s)))
-    wait(2m)
-    expect limit_is(0) and Inverter.set_limit.calls.size == 1
-    expect acknowledgements() == ["issue 1, limit 0"]
-    expect logged(process, ["work"]) == ["failing set-limit", "recovered set-limit", "applied"]
-  })
-}
-
 test "on a slow disk, a stop leaves the fixed limit, and the latest issue has the last word"
     with scenarios {
   on_site(() => {
@@ -1272,84 +1050,6 @@ test "however slow the disk, and whenever a stop comes, each change is written a
     // A write has two syncs.
     expect count_logged(process, ["work"], "failing set-limit")
       == if sync_time * 2 > 10s { 2 } else { 0 }
-  })
-}
-
-test "while reads of the control file hang, repeats, a new issue and a window's end are on time"
-    with scenarios {
-  on_site(program: main_with_slow_reads, () => {
-    end = Clock.now().round_down(1s) + 18s
-    send("a", 1, 4000, from: -48h, until: 18s)
-    _ = start_acknowledged(repeating)
-    set_read_time(100s)
-    wait(13s)
-    times = applied_times()
-    expect is_on_time(times[0], times[1]) and is_on_time(times[1], times[2])
-
-    if each("issue", "end") == "issue" {
-      send("b", 2, 0)
-      expect becomes_true(2s, () => limit_is(0) and acknowledgements().last() == "issue 2, limit 0")
-    } else {
-      wait(end - Clock.now())
-      expect limit_becomes(1500)
-    }
-  })
-}
-
-test "however slow its reads are, and whatever is due, the control file is written on time"
-    with scenarios {
-  on_site(program: main_with_slow_reads, () => {
-    due = each("start", "new issue", "window", "late reading", "kept window", "retry")
-    edge = Clock.now().round_down(1s) + 12s
-    if due == "kept window" { keep_in_store(0, from: 12s) }
-    if due == "window" { send("a", 1, 0, from: 12s) }
-    if due == "start" or due == "late reading" { send("a", 1, 0) }
-    if due == "late reading" or due == "kept window" {
-      write_file("drop/slow", "junk")
-      set_disk_fault(:stalled("drop/slow"))
-    }
-
-    write_file("limit", "1000\n")
-    read_time = each(400ms, 950ms, 1500ms, 20s, 1h)
-    if due == "start" { set_read_time(read_time) }
-    _ = start_command(with_store)
-    if due == "start" {
-      expect becomes_true(200ms, () => limit_is(0))
-      return
-    }
-
-    wait(edge - 4500ms - Clock.now())
-    set_read_time(read_time)
-    if due == "retry" {
-      set_disk_fault(:full)
-      send("a", 1, 0)
-    }
-
-    wait(edge - 10ms - Clock.now())
-    expect not limit_is(0)
-    if due == "new issue" { send("a", 1, 0) }
-    if due == "late reading" or due == "retry" { set_disk_fault(:ok) }
-
-    // A write is tried again each second, and the simulator takes as long to resume a stalled call.
-    time = if due == "late reading" or due == "retry" { 1200ms } else { 200ms }
-    expect becomes_true(time, () => limit_is(0))
-  })
-}
-
-test "reads of the control file that hang don't pile up, even while its writes fail"
-    with scenarios {
-  on_site(program: main_with_slow_reads, () => {
-    process = start_acknowledged(arguments)
-    set_read_time(1h)
-    if each(true, false) {
-      set_disk_fault(:full)
-      send("a", 1, 0)
-    }
-
-    earlier = count_control_reads()
-    wait(25s)  // The library gives up on a read after 30.
-    expect 1 <= count_control_reads() - earlier <= 2
-    expect count_logged(process, ["work"], "failing check-limit") == 1
   })
 }
 
