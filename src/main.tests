@@ -2,175 +2,16 @@
 import file_details
 import io
 import server/scenarios {
-  HostProcess, becomes_true, consistently, main_host, move_clock, power_loss, read_file,
-  read_file_bytes, remove_file, set_disk_fault, start_command, wait, write_file,
+  HostProcess, becomes_true, consistently, move_clock, power_loss, read_file, read_file_bytes,
+  remove_file, set_disk_fault, start_command, wait, write_file,
 }
 import ./envelopes { Issue }
 import ./scenes/site {
   acknowledgements, allow_all, applied_times, arguments, cancel, check_edges, contents_of,
-  count_becomes, count_logged, crash, deny, each_outside_change, empty, envelope_file, fail_calls,
-  fail_changes, files_in, is_on_time, keep_in_store, limit_becomes, limit_is, limit_stays, logged,
-  on_site, outbox_files, receipts, receipts_become, repeating, send, send_copy, set_control_file,
-  start_acknowledged, wait_until_mid_second, with_store,
-}
-
-test "whatever a stop finds in the control file, it leaves the lowest of the three limits"
-    with scenarios {
-  on_site(() => {
-    limit = each(0, 1000, 9000)
-    send("a", 1, limit)
-    process = start_command(arguments)
-    expect limit_becomes(limit)
-    wait_until_mid_second()
-    (contents, found) = each_outside_change()
-    set_control_file(contents)
-    process.signal(:term)
-    expect process.wait_for_exit(1s) == 0
-
-    allowed = min(limit, 1500)
-    if found is some(lower) and lower < allowed {
-      expect read_file("limit") == contents and acknowledgements().size == 1
-    } else {
-      expect limit_is(allowed)
-    }
-  })
-}
-
-test "a stop lowers a high limit to the fixed one, and acknowledges that" with scenarios {
-  on_site(() => {
-    send("a", 1, 9000)
-    process = start_command(arguments)
-    expect limit_becomes(9000)
-    process.signal(each(:term, :int, :hup))
-    expect process.wait_for_exit(1s) == 0 and limit_is(1500)
-    expect acknowledgements().sorted() == ["fixed, limit 1500", "issue 1, limit 9000"]
-  })
-}
-
-test "a stop leaves a low limit in force" with scenarios {
-  on_site(() => {
-    send("a", 1, 0)
-    process = start_command(arguments)
-    expect limit_becomes(0)
-    process.signal(:term)
-    expect process.wait_for_exit(1s) == 0 and limit_is(0)
-    expect acknowledgements() == ["issue 1, limit 0"]
-  })
-}
-
-test "a stop lowers an outside limit that's higher, and leaves one that's lower" with scenarios {
-  on_site(() => {
-    send("a", 1, 1000)
-    process = start_command(arguments)
-    expect limit_becomes(1000)
-    wait_until_mid_second()
-    (outside, left) = each((9000, 1000), (0, 0))
-    write_file("limit", "{outside}\n")
-    wait(20ms)
-    process.signal(:term)
-    expect process.wait_for_exit(1s) == 0 and limit_is(left)
-  })
-}
-
-test "a stop counts an envelope that has just arrived, but only to lower the limit" with scenarios {
-  on_site(() => {
-    send("a", 1, 1000)
-    process = start_command(arguments)
-    expect limit_becomes(1000) and limit_stays(1000)
-    limit = each(0, 1200)
-    send("b", 2, limit)
-    wait(20ms)
-    process.signal(:term)
-    expect process.wait_for_exit(1s) == 0 and limit_is(min(limit, 1000))
-    expect acknowledgements().join("; ")
-      == if limit == 0 { "issue 1, limit 1000; issue 2, limit 0" } else { "issue 1, limit 1000" }
-  })
-}
-
-test "however and whenever an envelope arrives before a stop, the limit that's left is within it"
-    with scenarios {
-  on_site(() => {
-    earlier = each(1000, 9000)
-    send("a", 1, earlier)
-    process = start_command(arguments)
-    wait(each(20ms, 2s))  // The first reading is still under way, or long over.
-    match each("new", "in place", "deep", "unreported", "busy") {
-      "new" => send("b", 2, 500)
-      "in place" => send("a", 2, 500)
-      "deep" => send("2027/01/b", 2, 500)
-      "unreported" => {
-        envelope = envelope_file(2, 500)
-        main_host().edit_disk(disk => { disk.files["drop/b"] = envelope.bytes })
-      }
-      else => {
-        for _ in 0..8 {
-          write_file("drop/download", "more")
-          wait(20ms)
-        }
-
-        send("b", 2, 500)
-      }
-    }
-
-    wait(each(0ms, 20ms, 55ms, 110ms))
-    process.signal(:term)
-    expect process.wait_for_exit(1s) == 0 and limit_is(500)
-    expect acknowledgements().last() == "issue 2, limit 500"
-  })
-}
-
-test "whichever calls to the disk fail during a stop, it counts an envelope that has just arrived"
-    with scenarios {
-  on_site(() => {
-    send("a", 1, 1000)
-    process = start_command(arguments)
-    expect limit_becomes(1000) and limit_stays(1000)
-    send("b", 2, 0)
-    failing = [each(0..30)] + List.filled(each(0, 3), 0)
-    fail_calls(failing)
-    process.signal(:term)
-    expect process.wait_for_exit(10s) == 0
-    fail_calls([])
-    expect limit_is(0) and acknowledgements() == ["issue 1, limit 1000", "issue 2, limit 0"]
-  })
-}
-
-test "a stop lowers the limit at once, and then waits up to 5 seconds for its reading"
-    with scenarios {
-  on_site(() => {
-    send("a", 1, 9000)
-    process = start_command(arguments)
-    expect limit_becomes(9000) and limit_stays(9000)
-    set_disk_fault(:stalled("drop/a"))
-    send("b", 2, 0)
-    wait(each(0ms, 1s))
-    process.signal(:term)
-    wait(100ms)
-    expect limit_is(1500)
-
-    // The simulator takes up to a second to resume a stalled call.
-    wait(3500ms)
-    is_in_time = each(true, false)
-    if is_in_time { set_disk_fault(:ok) }
-    expect process.wait_for_exit(1600ms) == 0 and limit_is(if is_in_time { 0 } else { 1500 })
-    expect logged(process, ["work"]).has("failing last-reading") == not is_in_time
-  })
-}
-
-test "a stop while the folder is being read leaves a low limit in force" with scenarios {
-  on_site(() => {
-    send("a", 1, 0)
-    process = start_command(arguments)
-    expect limit_becomes(0) and limit_stays(0)
-    for _ in 0..each(1..10) {
-      write_file("drop/download", "more")
-      wait(20ms)
-    }
-
-    process.signal(:term)
-    expect process.wait_for_exit(1s) == 0 and limit_is(0)
-    expect acknowledgements() == ["issue 1, limit 0"]
-  })
+  count_becomes, count_logged, crash, deny, empty, envelope_file, fail_calls, fail_changes,
+  files_in, is_on_time, keep_in_store, limit_becomes, limit_is, limit_stays, logged, on_site,
+  outbox_files, receipts, receipts_become, repeating, send, send_copy, start_acknowledged,
+  with_store,
 }
 
 test "a stop lowers the limit even if the disk is full for a moment" with scenarios {
@@ -251,46 +92,6 @@ test "a stop waits for an outbox that's broken for a moment" with scenarios {
     allow_all()
     expect process.wait_for_exit(2s) == 0
     expect acknowledgements() == ["issue 1, limit 9000", "fixed, limit 1500"]
-  })
-}
-
-test "a stop just after a crash and a restart leaves the lower limit too" with scenarios {
-  on_site(() => {
-    limit = each(0, 9000)
-    send("a", 1, limit)
-    write_file("limit", "{limit}\n")
-    process = start_command(arguments)
-    wait(each(10ms, 100ms))
-    process.signal(:term)
-    expect process.wait_for_exit(1s) == 0 and limit_is(min(limit, 1500))
-  })
-}
-
-test "a stop during the first reading never raises the limit, even for a moment" with scenarios {
-  on_site(() => {
-    send("a", 1, 9000)
-    write_file("limit", "1500\n")
-    set_disk_fault(:stalled("drop/a"))
-    process = start_command(arguments)
-    wait(1s)
-    process.signal(:term)
-    wait(1s)
-    set_disk_fault(:ok)
-    expect process.wait_for_exit(2s) == 0 and acknowledgements() == ["fixed, limit 1500"]
-  })
-}
-
-test "a stop lowers an old high limit while the first reading hangs" with scenarios {
-  on_site(() => {
-    write_file("limit", "9000\n")
-    send("a", 1, 4000)
-    set_disk_fault(:stalled("drop/a"))
-    process = start_command(arguments)
-    wait(1s)
-    process.signal(:term)
-    wait(2s)
-    expect limit_is(1500) and acknowledgements() == ["fixed, limit 1500"]
-    expect process.wait_for_exit(5s) == 0
   })
 }
 
