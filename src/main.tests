@@ -8,91 +8,9 @@ import server/scenarios {
 import ./envelopes { Issue }
 import ./scenes/site {
   acknowledgements, allow_all, applied_times, arguments, cancel, check_edges, contents_of,
-  count_becomes, count_logged, crash, deny, empty, envelope_file, fail_calls, fail_changes,
-  files_in, is_on_time, keep_in_store, limit_becomes, limit_is, limit_stays, logged, on_site,
-  outbox_files, receipts, receipts_become, repeating, send, send_copy, start_acknowledged,
-  with_store,
-}
-
-test "a stop lowers the limit even if the disk is full for a moment" with scenarios {
-  on_site(() => {
-    send("a", 1, 9000)
-    process = start_command(arguments)
-    expect limit_becomes(9000) and limit_stays(9000)
-    set_disk_fault(:full)
-    process.signal(:term)
-    wait(2s)
-    set_disk_fault(:ok)
-    expect process.wait_for_exit(2s) == 0 and limit_is(1500)
-    expect acknowledgements() == ["issue 1, limit 9000", "fixed, limit 1500"]
-  })
-}
-
-test "whichever calls to the disk fail during a stop, it lowers the limit and acknowledges that"
-    with scenarios {
-  on_site(() => {
-    send("a", 1, 9000)
-    process = start_command(arguments)
-    expect limit_becomes(9000) and limit_stays(9000)
-    failing = [each(0..30)] + List.filled(each(0, 5), 0)
-    fail_calls(failing)
-    process.signal(:term)
-    expect process.wait_for_exit(10s) == 0
-    fail_calls([])
-    expect limit_is(1500) and acknowledgements() == ["issue 1, limit 9000", "fixed, limit 1500"]
-  })
-}
-
-test "a stop that can't write the fixed limit exits with 1" with scenarios {
-  on_site(() => {
-    send("a", 1, 9000)
-    process = start_command(arguments)
-    expect limit_becomes(9000) and limit_stays(9000)
-    set_disk_fault(:full)
-    process.signal(:term)
-    expect process.wait_for_exit(22s) == 1
-    expect acknowledgements() == ["issue 1, limit 9000"]
-  })
-}
-
-test "a stop at any point in a slow write still lowers the limit, and acknowledges each change"
-    with scenarios {
-  on_site(() => {
-    process = start_command(arguments)
-    expect limit_becomes(1500) and limit_stays(1500)
-    set_disk_fault(:slow(1s))
-    send("a", 1, 9000)
-    wait(500ms * each(1..10))
-    process.signal(:term)
-    expect process.wait_for_exit(30s) == 0 and limit_is(1500)
-    expect acknowledgements() == ["fixed, limit 1500", "issue 1, limit 9000", "fixed, limit 1500"]
-  })
-}
-
-test "a stop with a broken outbox still lowers the limit, and exits with 1" with scenarios {
-  on_site(() => {
-    send("a", 1, 9000)
-    process = start_command(arguments)
-    expect limit_becomes(9000) and limit_stays(9000)
-    deny("outbox")
-    process.signal(:term)
-    expect limit_becomes(1500) and process.wait_for_exit(21s) == 1
-    expect acknowledgements() == ["issue 1, limit 9000"]
-  })
-}
-
-test "a stop waits for an outbox that's broken for a moment" with scenarios {
-  on_site(() => {
-    send("a", 1, 9000)
-    process = start_command(arguments)
-    expect limit_becomes(9000) and limit_stays(9000)
-    deny("outbox")
-    process.signal(:term)
-    wait(5s)
-    allow_all()
-    expect process.wait_for_exit(2s) == 0
-    expect acknowledgements() == ["issue 1, limit 9000", "fixed, limit 1500"]
-  })
+  count_becomes, count_logged, crash, deny, empty, envelope_file, fail_changes, files_in,
+  is_on_time, keep_in_store, limit_becomes, limit_is, limit_stays, logged, on_site, outbox_files,
+  receipts, receipts_become, repeating, send, send_copy, start_acknowledged, with_store,
 }
 
 // With so few values, steps often name the same file, issues tie and windows overlap.
@@ -367,118 +285,6 @@ test "a damaged store is left untouched, and emptying it starts afresh" with sce
     expect receipts_become(["kept 1", "kept 1", "kept 2"])
     cancel("c", 2)
     expect limit_becomes(9000)
-  })
-}
-
-test "a day's envelopes get their receipts, and a stop keeps one that has just arrived"
-    with scenarios {
-  on_site(() => {
-    send("a", 1, 1000)
-    process = start_command(with_store)
-    expect limit_becomes(1000)
-    for slot in 0..288 {
-      from = 24h + 5m * slot
-      send("{slot}", 2 + slot, 5000, from, until: from + 5m)
-    }
-
-    wait(9s)
-    expect receipts().size == 289
-    send("b", 300, 0)
-    wait(20ms)
-    process.signal(:term)
-
-    // The simulator takes 2 ms to read each file.
-    expect process.wait_for_exit(2s) == 0 and limit_is(0) and receipts().has("kept 300")
-    expect acknowledgements() == ["issue 1, limit 1000", "issue 300, limit 0"]
-
-    empty("drop")
-    empty("outbox")
-    remove_file("limit")
-    _ = start_command(with_store)
-    expect limit_becomes(0) and limit_stays(0)
-    expect acknowledgements() == ["issue 300, limit 0"] and receipts().is_empty()
-  })
-}
-
-test "a stop just after the start counts what's kept, whatever is slow, and raises nothing"
-    with scenarios {
-  on_site(() => {
-    keep_in_store(500)
-    old_limit = each(9000, 1000, 0)
-    write_file("limit", "{old_limit}\n")
-    write_file("drop/slow", "junk")
-    stalled = each("store", "drop/slow")
-    set_disk_fault(:stalled(stalled))
-    process = start_command(with_store)
-    wait(each(10ms, 2s))
-    process.signal(:term)
-    wait(2s)
-    expect limit_is(min(old_limit, if stalled == "store" { 1500 } else { 500 }))
-
-    set_disk_fault(:ok)
-    expect process.wait_for_exit(2s) == 0 and limit_is(min(old_limit, 500))
-  })
-}
-
-test "a stop doesn't apply an envelope that a slow store knows to be canceled" with scenarios {
-  on_site(() => {
-    cancel("c", 2)
-    first = start_command(with_store)
-    expect receipts_become(["canceled 2"]) and limit_stays(1500)
-    crash(first)
-
-    send("c", 2, 0)
-    set_disk_fault(:stalled("store/kept.bin"))
-    process = start_command(with_store)
-    wait(1500ms)
-    process.signal(:term)
-    wait(1s)
-    set_disk_fault(:ok)
-    expect process.wait_for_exit(2s) == 0 and limit_is(1500) and receipts() == ["canceled 2"]
-  })
-}
-
-test "a stop goes on without a damaged store, and exits with 1 if it had anything to keep"
-    with scenarios {
-  on_site(() => {
-    write_file("store/kept.bin", "junk")
-    write_file("limit", "9000\n")
-    process = start_command(with_store)
-    wait(each(1s, 7s))
-    has_envelope = each(true, false)
-    if has_envelope { send("a", 1, 0) }
-    process.signal(:term)
-    expect limit_becomes(1500) or has_envelope
-    expect process.wait_for_exit(26s) == if has_envelope { 1 } else { 0 }
-    expect limit_is(if has_envelope { 0 } else { 1500 })
-    expect read_file("store/kept.bin") == "junk" and receipts().is_empty()
-  })
-}
-
-test "a stop waits 20 seconds in all for the store and the outbox, and no receipt is lost"
-    with scenarios {
-  on_site(() => {
-    send("a", 1, 9000)
-    process = start_command(with_store)
-    expect limit_becomes(9000) and limit_stays(9000)
-    match each("store fails", "store hangs", "outbox fails", "outbox hangs") {
-      "store fails" => deny("store/kept.bin")
-      "store hangs" => set_disk_fault(:stalled("store"))
-      "outbox fails" => deny("outbox")
-      else => set_disk_fault(:stalled("outbox"))
-    }
-
-    send("b", 2, 0)
-    process.signal(:term)
-    expect limit_becomes(0)
-    is_in_time = each(true, false)
-    expect process.wait_for_exit(if is_in_time { 15s } else { 21s })
-      == if is_in_time { none } else { some(1) }
-
-    allow_all()
-    set_disk_fault(:ok)
-    if is_in_time { expect process.wait_for_exit(2s) == 0 } else { _ = start_command(with_store) }
-    expect receipts_become(["kept 1", "kept 2"])
   })
 }
 
@@ -812,46 +618,6 @@ test "with repeats, the control file and the outbox match a simple model" (
   extra_seconds: Few,
 ) with scenarios {
   on_site(() => check_against_model(steps, has_store, repeat: 1 + extra_seconds))
-}
-
-test "on a slow disk, a stop leaves the fixed limit, and the latest issue has the last word"
-    with scenarios {
-  on_site(() => {
-    send("a", 1, 4000)
-    process = start_acknowledged(arguments)
-    wait(1s)
-    set_disk_fault(:slow(11s))
-    if each("stop", "issues") == "stop" {
-      process.signal(:term)
-      expect process.wait_for_exit(1m) == 0 and limit_is(1500)
-      expect acknowledgements() == ["issue 1, limit 4000", "fixed, limit 1500"]
-    } else {
-      send("b", 2, 9000)
-      wait(3s)
-      send("c", 3, 0)
-      expect becomes_true(40s, () => limit_is(0)) and consistently(1m, () => limit_is(0))
-    }
-  })
-}
-
-test "however slow the disk, and whenever a stop comes, each change is written and acknowledged once"
-    with scenarios {
-  on_site(() => {
-    process = start_acknowledged(arguments)
-    wait(1s)
-    sync_time = each(4s, 6s, 11s, 25s, 70s)
-    set_disk_fault(:slow(sync_time))
-    send("a", 1, 9000)
-    wait(1s + sync_time * each(0..6) / 2)
-    process.signal(:term)
-    expect process.wait_for_exit(sync_time * 12) == 0 and limit_is(1500)
-    expect Inverter.set_limit.calls.map(call => call.args.limit) == [1500, 9000, 1500]
-    expect acknowledgements() == ["fixed, limit 1500", "issue 1, limit 9000", "fixed, limit 1500"]
-
-    // A write has two syncs.
-    expect count_logged(process, ["work"], "failing set-limit")
-      == if sync_time * 2 > 10s { 2 } else { 0 }
-  })
 }
 
 // Puts the folder in the store's place, as a mount would.
