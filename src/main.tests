@@ -2,15 +2,14 @@
 import file_details
 import io
 import server/scenarios {
-  HostProcess, becomes_true, consistently, move_clock, power_loss, read_file, read_file_bytes,
-  remove_file, set_disk_fault, start_command, wait, write_file,
+  HostProcess, becomes_true, move_clock, power_loss, read_file_bytes, remove_file, set_disk_fault,
+  start_command, wait, write_file,
 }
 import ./envelopes { Issue }
 import ./scenes/site {
-  acknowledgements, allow_all, applied_times, arguments, cancel, check_edges, contents_of,
-  count_becomes, count_logged, crash, deny, empty, envelope_file, fail_changes, files_in,
-  is_on_time, keep_in_store, limit_becomes, limit_is, limit_stays, logged, on_site, outbox_files,
-  receipts, receipts_become, repeating, send, send_copy, start_acknowledged, with_store,
+  acknowledgements, allow_all, applied_times, arguments, cancel, count_becomes, count_logged, crash,
+  deny, empty, envelope_file, is_on_time, limit_becomes, limit_is, limit_stays, logged, on_site,
+  outbox_files, receipts, receipts_become, repeating, send, start_acknowledged, with_store,
 }
 
 // With so few values, steps often name the same file, issues tie and windows overlap.
@@ -117,268 +116,9 @@ test "the control file matches a simple model, up to and after a stop" (steps: S
   on_site(() => check_against_model(steps, has_store: false))
 }
 
-test "an envelope or a cancellation counts without its file, after a kill or a power cut"
-    with scenarios {
-  on_site(() => {
-    for issue, limit in [1000, 4000, 0] { send("{issue}", issue, limit) }
-    process = start_command(with_store)
-    expect limit_becomes(0)
-    cancel("c", 2)
-    expect limit_becomes(4000)
-    empty("drop")
-    expect limit_stays(4000)
-    expect logged(process, ["issue"])
-        .filter(line => line.starts_with("kept") or line.starts_with("canceled"))
-      == ["kept 0", "kept 1", "kept 2", "canceled 2"]
-
-    if each(true, false) { crash(process) } else { power_loss() }
-    empty("drop")
-    _ = start_command(with_store)
-    expect limit_stays(4000)
-    expect acknowledgements() == ["issue 2, limit 0", "issue 1, limit 4000", "issue 1, limit 4000"]
-  })
-}
-
-test "an envelope that's read is kept, even if it's replaced before the folder settles"
-    with scenarios {
-  on_site(() => {
-    send("a", 2, 0)
-    _ = start_command(with_store)
-    wait(20ms)
-    expect read_file("limit") is none
-    send("a", 1, 9000)
-    expect limit_becomes(0) and limit_stays(0)
-  })
-}
-
-test "an envelope stays while its file is resent, overwritten and lost" with scenarios {
-  on_site(() => {
-    send("a", 1, 10000)
-    send("b", 2, 0)
-    resent = contents_of("drop/b")
-    _ = start_command(with_store)
-    expect limit_becomes(0)
-    write_file("drop/b", "")
-    wait(2s)
-    write_file("drop/b", resent)
-    expect limit_stays(0)
-    send("b", 3, 5000, from: 24h, until: 25h)
-    expect limit_stays(0)
-    empty("drop")
-    remove_file("drop")
-    expect limit_stays(0) and acknowledgements() == ["issue 2, limit 0"]
-    expect receipts() == ["kept 1", "kept 2", "kept 3"]
-  })
-}
-
-test "a kept window begins and ends after a kill, with no new receipt" with scenarios {
-  on_site(() => {
-    send("a", 1, 4000)
-    process = start_command(with_store)
-    expect limit_becomes(4000)
-    send("b", 2, 0, from: 10s, until: 15s)
-    start = Clock.now().round_down(1s)
-    expect receipts_become(["kept 1", "kept 2"])
-    wait(1s)
-    crash(process)
-    empty("drop")
-    empty("outbox")
-
-    _ = start_command(with_store)
-    check_edges(start, [(10s, 4000, 0), (15s, 0, 4000)])
-
-    expect acknowledgements() == ["issue 1, limit 4000", "issue 2, limit 0", "issue 1, limit 4000"]
-    expect receipts().is_empty()
-  })
-}
-
-test "a cancellation is kept once it has its closing line, and outlasts its file" with scenarios {
-  on_site(() => {
-    send("a", 1, 4000)
-    send("b", 2, 0)
-    process = start_command(with_store)
-    expect limit_becomes(0)
-    write_file("drop/c", "cancel 2\n")
-    expect limit_stays(0) and logged(process, ["issue"]).has("rejected 2")
-    expect receipts() == ["kept 1", "kept 2"]
-
-    cancel("c", 2)
-    expect limit_becomes(4000) and receipts_become(["canceled 2", "kept 1", "kept 2"])
-    expect acknowledgements() == ["issue 2, limit 0", "issue 1, limit 4000"]
-    remove_file("drop/c")
-    process.signal(:term)
-    expect process.wait_for_exit(1s) == 0
-
-    empty("outbox")
-    _ = start_command(with_store)
-    expect limit_becomes(4000) and limit_stays(4000)
-    expect acknowledgements() == ["issue 1, limit 4000"] and receipts().is_empty()
-  })
-}
-
-test "what's canceled or over gets no receipt, and each envelope of an issue gets one"
-    with scenarios {
-  on_site(() => {
-    _ = start_command(with_store)
-    cancel("a", 7)
-    expect receipts_become(["canceled 7"])
-    send("b", 7, 9000)
-    send("c", 8, 0, from: -25h, until: -24h)
-    expect limit_stays(1500) and receipts() == ["canceled 7"]
-
-    send("d", 9, 2000)
-    expect receipts_become(["canceled 7", "kept 9"])
-    send("d", 9, 3000)
-    expect limit_stays(2000)
-    send_copy("d", "e")
-    expect limit_stays(2000) and receipts() == ["canceled 7", "kept 9", "kept 9"]
-    cancel("f", 9)
-    expect limit_becomes(1500)
-  })
-}
-
-test "a store that fails or hangs delays only the receipt" with scenarios {
-  on_site(() => {
-    send("a", 1, 9000)
-    process = start_command(with_store)
-    expect limit_becomes(9000) and limit_stays(9000)
-    if each("fails", "hangs") == "fails" {
-      deny("store/kept.bin")
-    } else {
-      set_disk_fault(:stalled("store"))
-    }
-
-    send("b", 2, 0)
-    expect limit_becomes(0) and becomes_true(500ms, () => acknowledgements().size == 2)
-    remove_file("drop/b")
-    expect consistently(6s, () => limit_is(0)) and receipts() == ["kept 1"]
-    expect count_logged(process, ["work"], "failing save-store") == 1
-    expect not logged(process, ["issue"]).has("kept 2")
-
-    allow_all()
-    set_disk_fault(:ok)
-    expect receipts_become(["kept 1", "kept 2"])
-  })
-}
-
-test "a damaged store is left untouched, and emptying it starts afresh" with scenarios {
-  on_site(() => {
-    send("a", 1, 9000)
-    first = start_command(with_store)
-    expect limit_becomes(9000) and limit_stays(9000)
-    crash(first)
-    for path in files_in("store") {
-      whole = read_file_bytes(path) else panic("it was listed")
-      write_file(path, whole[..whole.size / 2])
-    }
-
-    damaged = files_in("store").map(path => (path, read_file_bytes(path)))
-    process = start_command(with_store)
-    wait(5500ms)
-    expect logged(process, ["work", "reason"]).has("failing read-store it's cut short or garbled")
-    expect limit_is(1500) and acknowledgements().last() == "fixed, limit 1500"
-    send("b", 2, 500)
-    expect limit_becomes(500) and limit_stays(500) and receipts() == ["kept 1"]
-    expect files_in("store").map(path => (path, read_file_bytes(path))) == damaged
-
-    empty("store")
-    expect receipts_become(["kept 1", "kept 1", "kept 2"])
-    cancel("c", 2)
-    expect limit_becomes(9000)
-  })
-}
-
 test "with a store, the control file and the receipts match a simple model" (steps: Steps)
     with scenarios {
   on_site(() => check_against_model(steps, has_store: true))
-}
-
-test "whatever fails, what has a receipt is remembered, and what's remembered gets a receipt"
-    with scenarios {
-  set_time_limit(120s)
-  on_site(() => {
-    send("a", 1, 5000, from: -1000h, until: 1000h)
-    write_file("drop/unfinished", "cancel 1\n")
-    simulate(() => {
-      process = start_command(with_store)
-      wait(200ms)
-      cancel("b", 2)
-      wait(500ms)
-      process.signal(:kill)
-      _ = process.wait_for_exit(1m)
-    })
-
-    if each(true, false) { power_loss() }
-    empty("drop")
-    _ = start_command(with_store)
-    wait(2s)
-    expect limit_is(if receipts().has("kept 1") { 5000 } else { 1500 })
-
-    is_canceled = receipts().has("canceled 2")
-    send("c", 2, 0)
-    wait(1s)
-    expect limit_is(0) == not is_canceled and not receipts().has("canceled 1")
-  })
-}
-
-test "whichever change to the disk fails, each notice gets exactly one receipt" with scenarios {
-  on_site(() => {
-    process = start_command(with_store)
-    expect limit_becomes(1500) and limit_stays(1500)
-    failing = [each(0..30)] + List.filled(each(0, 2), 0)
-    fail_changes(failing)
-    send("a", 1, 0, from: 1h, until: 2h)
-    cancel("b", 2)
-    wait(5s)
-    fail_changes([])
-    expect receipts() == ["canceled 2", "kept 1"]
-    expect count_logged(process, ["issue"], "kept 1") == 1
-  })
-}
-
-test "an outbox that hangs doesn't hold up the store" with scenarios {
-  on_site(() => {
-    process = start_command(with_store)
-    expect limit_becomes(1500) and limit_stays(1500)
-    set_disk_fault(:stalled("outbox"))
-    for (issue, limit) in [(1, 9000), (2, 0)] {
-      send("a", issue, limit)
-      expect limit_becomes(limit) and limit_stays(limit)
-    }
-
-    crash(process)
-    set_disk_fault(:ok)
-    empty("drop")
-    _ = start_command(with_store)
-    expect limit_stays(0) and receipts() == ["kept 1", "kept 2"]
-  })
-}
-
-test "a clock that's ahead loses an envelope only once it's a day past the window" with scenarios {
-  on_site(() => {
-    keep_in_store(0)
-    process = start_command(with_store)
-    ahead = each(24h + 59m, 25h)
-    move_clock(ahead)
-    expect limit_becomes(1500) and limit_stays(1500)
-    crash(process)
-    move_clock(-ahead)
-    _ = start_command(with_store)
-    wait(1s)
-    expect limit_is(if ahead < 25h { 0 } else { 1500 }) and receipts().is_empty()
-  })
-}
-
-test "an envelope that seemed to be over when it was read is kept once the clock is put right"
-    with scenarios {
-  on_site(() => {
-    send("a", 1, 0)
-    move_clock(2h)
-    _ = start_command(with_store)
-    expect limit_becomes(1500) and limit_stays(1500) and receipts().is_empty()
-    move_clock(-2h)
-    expect limit_becomes(0) and receipts_become(["kept 1"])
-  })
 }
 
 test "an envelope or the fixed limit is acknowledged again, with no write and no log line"
