@@ -1,9 +1,12 @@
-// These tests run the real main on a simulated machine.
+// Compares the whole program with a simple model, on generated steps.
 import server/scenarios { remove_file, start_command, wait, write_file }
-import ./scenes/site {
+import ../envelopes { Watts }
+import ./site {
   acknowledgements, applied_times, arguments, cancel, crash, envelope_file, limit_is, on_site,
   outbox_files, receipts, send, with_store,
 }
+
+with scenarios
 
 // With so few values, steps often name the same file, issues tie and windows overlap.
 type Few = Int where 0 <= it <= 3
@@ -104,13 +107,11 @@ fn check_against_model(steps: Steps, has_store: Bool, repeat: Int? = none) {
   expect receipts() == if has_store { counted.map(model_receipt).sorted() } else { [] }
 }
 
-test "the control file matches a simple model, up to and after a stop" (steps: Steps)
-    with scenarios {
+test "the control file matches a simple model, up to and after a stop" (steps: Steps) {
   on_site(() => check_against_model(steps, has_store: false))
 }
 
-test "with a store, the control file and the receipts match a simple model" (steps: Steps)
-    with scenarios {
+test "with a store, the control file and the receipts match a simple model" (steps: Steps) {
   on_site(() => check_against_model(steps, has_store: true))
 }
 
@@ -118,6 +119,6 @@ test "with repeats, the control file and the outbox match a simple model" (
   steps: Steps,
   has_store: Bool,
   extra_seconds: Few,
-) with scenarios {
+) {
   on_site(() => check_against_model(steps, has_store, repeat: 1 + extra_seconds))
 }
