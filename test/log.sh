@@ -1,54 +1,20 @@
 #!/bin/sh
 # Runs the built program with a flood of junk files, and a log that's read late or never.
-set -eu
+. "$(dirname "$0")/helpers.sh"
 
-fail() {
-  echo "$1"
-  exit 1
-}
-
-# wait_for SECONDS TEST...: waits that long for the test to pass.
-wait_for() {
-  tries=$(($1 * 20))
-  shift
-  for _ in $(seq $tries); do
-    if "$@"; then return; fi
-    sleep 0.05
-  done
-  fail "still not true: $*"
-}
-
-limit_is() { [ "$(cat limit 2> /dev/null)" = "$1" ]; }
 add_junk() { seq "$1" | sed 's|^|drop/junk-|' | xargs touch; }
 
-# envelope ISSUE LIMIT [UNTIL]
-envelope() {
-  printf 'issue %s\nfrom 2000-01-01T00:00:00Z\nuntil %s\nlimit %s\nend\n' \
-    "$1" "${3:-9999-01-01T00:00:00Z}" "$2"
-}
-
-start() {
-  "$PROGRAM" --drop drop --control limit --outbox outbox --fixed-limit 1500 2> "$1" &
-  follower=$!
-}
-
-stop() {
-  kill -TERM $follower
-  wait $follower
-}
-
-trap 'kill -KILL $follower 2> /dev/null || true' EXIT
 mkdir drop
 mkfifo pipe
 
 # The pipe is open, and nobody reads it.
 envelope 1 9000 > drop/first
-start pipe
+start pipe "$PROGRAM" $options
 exec 3< pipe
 wait_for 10 limit_is 9000
 add_junk 1500
 sleep 1
-envelope 2 0 "$(date -u -d '+6 seconds' +%Y-%m-%dT%H:%M:%SZ)" > drop/second
+envelope 2 0 "" "$(seconds_from_now 6)" > drop/second
 wait_for 2 limit_is 0
 wait_for 7 limit_is 9000
 began=$(date +%s%3N)
@@ -61,14 +27,14 @@ exec 3<&-
 # A file takes every line, however fast they come.
 rm drop/first drop/second limit
 add_junk 50000
-start whole
+start whole "$PROGRAM" $options
 wait_for 20 grep -q '"msg":"fallback"' whole
 stop
 [ "$(grep -c '"msg":"rejected"' whole)" = 50000 ] || fail "a file's log is incomplete"
 if grep '"msg":"dropped"' whole; then exit 1; fi
 
 # A reader that stalls and resumes gets each line, or else a count of it.
-start pipe
+start pipe "$PROGRAM" $options
 { sleep 10; cat; } < pipe > resumed &
 reader=$!
 wait_for 30 grep -q '"msg":"fallback"' resumed
@@ -76,4 +42,3 @@ stop
 wait $reader
 total=$(awk -F '"count":"' '{ total += (NF > 1) ? $2 : 1 } END { print total }' resumed)
 [ "$total" = "$(wc -l < whole)" ] || fail "$total lines are accounted for"
-trap - EXIT

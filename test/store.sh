@@ -1,46 +1,13 @@
 #!/bin/sh
 # Runs the built program with a real store: a day's envelopes, a stop, a kill, a failure and damage.
-set -eu
+. "$(dirname "$0")/helpers.sh"
 
-# wait_for SECONDS TEST...: waits that long for the test to pass.
-wait_for() {
-  tries=$(($1 * 20))
-  shift
-  for _ in $(seq $tries); do
-    if "$@"; then return; fi
-    sleep 0.05
-  done
-  echo "still not true: $*"
-  tail log
-  exit 1
-}
-
-limit_is() { [ "$(cat limit 2> /dev/null)" = "$1" ]; }
-logged() { grep -q -- "$1" log; }
-acknowledged() { grep -qsx -- "$1" outbox/*.ack; }
-receipted() { grep -qsx -- "$1" outbox/*.receipt; }
 receipts_are() { [ "$(ls outbox | grep -c '\.receipt$')" = "$1" ]; }
+start_with_store() { start log "$PROGRAM" $options --store site/store; }
 
-# envelope ISSUE LIMIT [FROM]
-envelope() {
-  printf 'issue %s\nfrom %s\nuntil 9999-01-01T00:00:00Z\nlimit %s\nend\n' \
-    "$1" "${3:-2000-01-01T00:00:00Z}" "$2"
-}
-
-start() {
-  "$PROGRAM" --drop drop --control limit --outbox outbox --fixed-limit 1500 --store site/store 2> log &
-  follower=$!
-}
-
-stop() {
-  kill -TERM $follower
-  wait $follower
-}
-
-trap 'kill -KILL $follower 2> /dev/null || true' EXIT
 mkdir drop
 envelope 1 1000 > drop/1
-start
+start_with_store
 wait_for 10 receipted 'kept 1'
 
 # A day's envelopes get their receipts, and a stop keeps one that has only just arrived.
@@ -53,7 +20,7 @@ acknowledged 'issue 300'
 receipted 'kept 300'
 
 rm drop/* outbox/* limit
-start
+start_with_store
 wait_for 10 acknowledged 'issue 300'
 limit_is 0
 
@@ -68,17 +35,16 @@ rm drop/cancel site/store
 wait_for 10 receipted 'canceled 300'
 stop
 
-start
+start_with_store
 wait_for 10 logged '"applied","issue":"1"'
-kill -KILL $follower
-wait $follower || true
+crash
 receipts_are 1
 
 # A store that's cut short is left as it is, until it's emptied.
 truncate -s 1000 site/store/kept.bin
 cp site/store/kept.bin damaged
 envelope 400 9000 > drop/400
-start
+start_with_store
 wait_for 10 limit_is 1500
 wait_for 10 logged '"failing","work":"read-store"'
 cmp damaged site/store/kept.bin
@@ -92,7 +58,7 @@ stop
 rm drop/*
 mv site/store real
 envelope 399 700 > drop/399
-start
+start_with_store
 wait_for 10 receipted 'kept 399'
 limit_is 700
 rm drop/399
@@ -101,7 +67,6 @@ mv real site/store
 wait_for 5 limit_is 9000
 stop
 printf 'cancel 400\nend\n' > drop/cancel
-start
+start_with_store
 wait_for 10 limit_is 700
 stop
-trap - EXIT
