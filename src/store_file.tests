@@ -1,3 +1,4 @@
+import codec
 import file_details
 import system { FakeDisk }
 import time
@@ -36,6 +37,15 @@ test "what's saved is loaded, whatever else is in the folder" {
   save("store", sample())
   io.save("store/notes", "junk")
   expect load("store") == sample()
+}
+
+test "a store that an earlier release wrote still opens" {
+  Fs.files["store/kept.bin"] = codec.from_hex(
+    "81abeda202d13d8cd8c1e97f0701c1455d84b815fa9b0d9eeeeb3efe"
+      + "ff16a9c1dcdc1fff5f73cc0c448403182a19ac0d018c08b554"
+  ) else panic("it's hex")
+
+  expect load("store") == [Entry { notice: :cancellation(7), has_receipt: true }, sample()[0]]
 }
 
 test "any entries read back" (entries: List<Entry>) {

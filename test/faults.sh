@@ -48,6 +48,28 @@ slow_reads() {
   limit_is 0
 }
 
+# hidden_mistake HANGING MESSAGE OPTION...: a path that hangs doesn't hide a mistake in another.
+hidden_mistake() {
+  hanging=$1 message=$2
+  shift 2
+  mkdir -p "hanging-$hanging/drop" "hanging-$hanging/store"
+  cd "hanging-$hanging"
+  start log strace -D -f -o trace -e quiet=all -P "$hanging" -e inject=openat2:delay_enter=8s \
+    "$PROGRAM" --drop drop --control limit --fixed-limit 1500 "$@"
+  wait_for 3 logged follower
+  code=0
+  wait $follower || code=$?
+  follower=
+  [ $code = 2 ]
+  [ "$(grep -v '^strace:' log)" = "follower: $message" ]
+  [ ! -e limit ]
+  if [ "$hanging" = drop ]; then grep -q 'openat2.*"drop"' trace; fi  # The store isn't looked up.
+}
+
+beside hidden_mistake store '--control and --outbox have to be outside the drop folder' \
+  --store store --outbox drop/out
+beside hidden_mistake drop "--store can't be at or below the control file" \
+  --store limit --outbox outbox
 beside damaged_file
 beside slow_syncs 6s
 beside slow_syncs 11s

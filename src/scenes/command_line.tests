@@ -1,4 +1,6 @@
 // Which command lines are refused, where the paths may be, and the lock on the outbox.
+import file_details
+import io
 import server/scenarios {
   CommandResult, becomes_true, main_host, read_file, remove_file, run_command, start_command,
   write_file,
@@ -32,6 +34,31 @@ test "a wrong command line changes nothing" {
   })
 }
 
+fn check_refused(paths: Str, message: Str) {
+  process = start_command("--drop drop --control limit --fixed-limit 1500 {paths}")
+  expect process.wait_for_exit(3s) == 2 and process.stderr() == "follower: {message}\n"
+  expect read_file("limit") is none
+}
+
+// The simulator can't make these lookups hang, so test/faults.sh does that.
+test "each path that's in the wrong place has its message" {
+  on_site(() => {
+    check_refused("--outbox drop/out", "--control and --outbox have to be outside the drop folder")
+    for store in ["", " --store drop/s"] {
+      check_refused("--outbox limit/out{store}", "--outbox can't be at or below the control file")
+    }
+
+    check_refused(
+      "--outbox outbox --store outbox/s",
+      "--store has to be outside the drop folder and the outbox",
+    )
+    check_refused(
+      "--outbox outbox --store limit/s",
+      "--store can't be at or below the control file",
+    )
+  })
+}
+
 test "a store can't be at or below the control file's path, but may be its folder" {
   on_site(() => {
     store = each("limit", "limit/store", ".")
@@ -59,6 +86,16 @@ test "wherever the outbox and the store are, the start is refused or the limit i
     exit_code = process.wait_for_exit(1s)
     expect not main_host().edit_disk(disk => disk.is_folder("site/limit"))
     expect exit_code == 2 or (exit_code is none and read_file("site/limit") == "1500\n")
+  })
+}
+
+test "the drop folder may be a link that's inside the store's folder" {
+  on_site(() => {
+    send("a", 1, 0)
+    io.make_folders("site")
+    file_details.make_symlink("../drop", "site/drop")
+    _ = start_command("{arguments.replace("--drop drop", "--drop site/drop")} --store site")
+    expect limit_becomes(0) and receipts_become(["kept 1"])
   })
 }
 

@@ -1,6 +1,8 @@
 // A control file that's changed by others, or can't be written or read in time.
+import file_details
 import server/scenarios {
-  becomes_true, consistently, remove_file, set_disk_fault, start_command, wait, write_file,
+  becomes_true, consistently, read_file, remove_file, set_disk_fault, start_command, wait,
+  write_file,
 }
 import ../applying { Inverter }
 import ./site {
@@ -42,6 +44,20 @@ test "whatever else the control file holds, the chosen limit is back within a se
     expect acknowledgements() == ["{source}, limit {limit}", "{source}, limit {limit}"]
     expect logged(process, ["issue", "limit"])[1..]
       == ["restored {source.trim_prefix("issue ")} {limit}"]
+  })
+}
+
+test "a control file that's a link stays one, and the file that it leads to keeps its mode" {
+  on_site(() => {
+    mode = 0x1a0  // This is 640.
+    write_file("inv/limit", "4000\n")
+    file_details.chmod("inv/limit", mode)
+    file_details.make_symlink("inv/limit", "limit")
+    send("a", 1, 0)
+    _ = start_acknowledged(arguments)
+    expect read_file("inv/limit") == "0\n"
+    expect file_details.metadata("inv/limit", follow: false)?.mode == mode
+    expect file_details.link_target("limit") == "inv/limit".bytes
   })
 }
 

@@ -2,8 +2,8 @@
 import file_details
 import io
 import server/scenarios {
-  HostProcess, becomes_true, power_loss, read_file_bytes, set_disk_fault, start_command, wait,
-  write_file,
+  HostProcess, becomes_true, consistently, power_loss, read_file_bytes, set_disk_fault,
+  start_command, wait, write_file,
 }
 import ../applying { Inverter }
 import ../envelopes { Issue }
@@ -114,6 +114,30 @@ test "however and whenever a store turns up, nothing that has a receipt is forgo
     }
 
     check_remembered(others)
+  })
+}
+
+test "an envelope that's read before its store turns up gets a second receipt, and no third" {
+  on_site(() => {
+    send("a", 1, 0)
+    first = start_command(with_store)
+    expect receipts_become(["kept 1"])
+    first.signal(:term)
+    expect first.wait_for_exit(1s) == 0
+
+    io.rename("store", "real")
+    io.make_folders("store")
+    second = start_command(with_store)
+    expect receipts_become(["kept 1", "kept 1"])
+
+    mount_store("real")
+    expect consistently(5s, () => limit_is(0))
+    second.signal(:term)
+    expect second.wait_for_exit(1s) == 0
+
+    _ = start_command(with_store)
+    expect limit_stays(0) and receipts() == ["kept 1", "kept 1"]
+    expect Inverter.set_limit.calls.all(call => call.args.limit == 0)
   })
 }
 

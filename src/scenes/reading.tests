@@ -1,9 +1,10 @@
 // A drop folder that's missing, damaged or hanging.
+import file_details
 import server/scenarios { set_disk_fault, start_command, wait, write_file }
 import ../applying { Inverter }
 import ./site {
   acknowledgements, arguments, check_edges, count_logged, deny, envelope_file, limit_becomes,
-  limit_is, limit_stays, logged, on_site, send, start_acknowledged, with_store,
+  limit_is, limit_stays, logged, on_site, receipts, send, start_acknowledged, with_store,
 }
 
 with scenarios
@@ -25,6 +26,18 @@ test "the fixed limit applies while the drop folder's parent is missing too" {
     expect limit_becomes(1500) and limit_stays(1500)
     send("a", 1, 5000, folder: "share/drop")
     expect limit_becomes(5000)
+  })
+}
+
+test "a link to a folder outside the drop folder is rejected, and nothing there is kept" {
+  on_site(() => {
+    send("a", 1, 0)
+    send("b", 9, 9000, folder: "outside")
+    file_details.make_symlink("../outside", "drop/more")
+    process = start_command(with_store)
+    expect limit_becomes(0) and limit_stays(0) and receipts() == ["kept 1"]
+    expect count_logged(process, [], "rejected") == 1
+    expect logged(process, ["file"]).has("rejected more")
   })
 }
 

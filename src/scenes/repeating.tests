@@ -7,7 +7,8 @@ import ../acknowledging { Outbox }
 import ../applying { Inverter }
 import ./site {
   acknowledgements, allow_all, applied_times, arguments, count_becomes, deny, empty, is_on_time,
-  limit_is, logged, on_site, receipts_become, repeating, send, start_acknowledged,
+  limit_is, logged, main_with_slow_reads, on_site, outbox_files, receipts_become, repeating, send,
+  set_read_time, start_acknowledged,
 }
 
 with scenarios
@@ -104,6 +105,21 @@ test "a window that ends as a repeat falls due isn't repeated after its end" {
     _ = start_acknowledged(repeating)
     wait(8s)
     expect acknowledgements() == ["fixed, limit 1500", "issue 1, limit 4000", "fixed, limit 1500"]
+  })
+}
+
+test "a repeat that a window's end puts off is on time afterward, despite slow reads" {
+  on_site(program: main_with_slow_reads, () => {
+    start = Clock.now().round_down(1s)
+    send("a", 1, 4000, from: 2s, until: 7s)
+    _ = start_command(repeating)
+    wait(3500ms)
+    set_read_time(400ms)
+    wait(start + 14s - Clock.now())
+    expect acknowledgements()
+      == ["fixed, limit 1500", "issue 1, limit 4000", "fixed, limit 1500", "fixed, limit 1500"]
+    expect outbox_files(".ack")[3].contains("-repeat-")
+    expect is_on_time(applied_times()[2], applied_times()[3])
   })
 }
 

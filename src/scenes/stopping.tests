@@ -26,6 +26,17 @@ test "a stop lowers a high limit to the fixed one, and acknowledges that" {
   })
 }
 
+test "a stop lowers the limit to a fixed one of 0" {
+  on_site(() => {
+    send("a", 1, 4000)
+    process = start_command(arguments.replace("1500", "0"))
+    expect limit_becomes(4000)
+    process.signal(:term)
+    expect process.wait_for_exit(1s) == 0 and limit_is(0)
+    expect acknowledgements() == ["issue 1, limit 4000", "fixed, limit 0"]
+  })
+}
+
 test "a stop leaves a low limit in force" {
   on_site(() => {
     send("a", 1, 0)
