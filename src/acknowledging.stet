@@ -2,20 +2,10 @@
 import tasks
 import ./alarms { Alarm }
 import ./choices { Choice }
-import ./kept { Receipt }
-
-// Repeats are numbered, so that each has a new name even if the clock is set back.
-pub data Acknowledgement { choice: Choice, applied_at: Moment, repeat: Int? = none }
+import ./outbox { Acknowledgement, Outbox }
 
 // A choice that's in force at the inverter, and when its latest acknowledgement was made.
 pub data Standing { choice: Choice, made_at: MonotonicTime }
-
-// Sending the same thing again is harmless. There's no time limit, since a call on a file
-// can't be cut short, and no limit waits for it.
-pub port Outbox {
-  send(acknowledgement: Acknowledgement) keeps within forever -> done | failed(LogLine)
-  send_receipt(receipt: Receipt) keeps within forever -> done | failed(LogLine)
-}
 
 const changed = tasks.Notify.new()
 
@@ -106,17 +96,16 @@ pub fn keep_acknowledging() {
 // Returns false if one of them failed.
 pub fn send_waiting(edit alarm: Alarm) -> Bool {
   // Only what's in the backlog is sent, and it stays there until the outbox has taken it.
-  claim before Outbox.send(sent) { last Unsent.oldest returned oldest and oldest == some(sent) }
-  claim before Unsent.remove(removed) { last Outbox.send(sent) returned :done and sent == removed }
+  claim before Outbox.send(sent) {
+    last Unsent.oldest returned some(oldest) and sent == :acknowledgement(oldest)
+  }
+
+  claim before Unsent.remove(removed) {
+    last Outbox.send(sent) returned :done and sent == :acknowledgement(removed)
+  }
 
   while Unsent.oldest() is some(oldest) {
-    answer = Outbox.send(oldest)
-    if answer is not :done {
-      alarm.raise(if answer is :failed(reason) { reason } else { "no answer" })
-      return false
-    }
-
-    alarm.clear()
+    if not outbox.try_to_send(:acknowledgement(oldest), edit alarm) { return false }
     Unsent.remove(oldest)
   }
 

@@ -2,10 +2,11 @@
 import clock
 import logging
 import tasks
-import ./acknowledging { Acknowledgement, Unsent }
+import ./acknowledging { Unsent }
 import ./alarms { Alarm }
 import ./choices { Choice }
 import ./envelopes { Watts }
+import ./outbox { Acknowledgement }
 
 // A check that takes longer than this has failed.
 pub const check_time = 1s

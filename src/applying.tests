@@ -1,8 +1,8 @@
 import system { FakeLog }
 import tasks
-import ./acknowledging { Backlog, Outbox }
+import ./acknowledging { Backlog }
 import ./envelopes { Envelope, Issue }
-import ./kept { Receipt }
+import ./outbox { Message, Outbox }
 
 shared type FakeInverter { limit: Watts? = none, is_unreadable: Bool = false }
 
@@ -21,13 +21,16 @@ FakeInverter is Inverter {
 shared type FakeOutbox { received: List<Acknowledgement> = [], is_broken: Bool = false }
 
 FakeOutbox is Outbox {
-  fn send(edit self, acknowledgement: Acknowledgement) -> Outbox.send {
+  fn send(edit self, message: Message) -> Outbox.send {
     if @is_broken { return :failed("full") }
-    @received.push_unique(acknowledgement)
+    @received.push_unique(acknowledgement_in(message))
     :done
   }
+}
 
-  fn send_receipt(self, _receipt: Receipt) -> Outbox.send_receipt { panic("there's no store") }
+fn acknowledgement_in(message: Message) -> Acknowledgement {
+  :acknowledgement(acknowledgement) = message else panic("there's no store")
+  acknowledgement
 }
 
 with Inverter = FakeInverter {}, Outbox = FakeOutbox {}, Unsent = Backlog.new(), Log = FakeLog.new()
@@ -59,7 +62,8 @@ test "each change is written, logged and then acknowledged, once" {
   }
 
   expect before Outbox.send(sent) {
-    last Inverter.set_limit(limit) returned :done and limit == sent.choice.limit()
+    last Inverter.set_limit(limit) returned :done
+      and limit == acknowledgement_in(sent).choice.limit()
   }
 
   expect Inverter.set_limit.calls.map(call => call.args.limit) == [5000, 1500]
@@ -194,7 +198,7 @@ test "whatever is lost or late, a limit is written before it's acknowledged" {
 
   site.apply(:fixed(1500))
   expect before Outbox.send(sent) {
-    Inverter.set_limit(limit: sent.choice.limit()) returned :done
+    Inverter.set_limit(limit: acknowledgement_in(sent).choice.limit()) returned :done
   }
 
   expect acknowledged().last() == :fixed(1500) and site.is_done()
@@ -214,7 +218,7 @@ test "with both at work at once, each limit is acknowledged after it's written, 
   )
 
   expect before Outbox.send(sent) {
-    Inverter.set_limit(limit: sent.choice.limit()) returned :done
+    Inverter.set_limit(limit: acknowledgement_in(sent).choice.limit()) returned :done
   }
 
   expect acknowledged() == choices

@@ -3,7 +3,7 @@ import clock
 import cores
 import logging
 import tasks
-import ./acknowledging { Backlog, Outbox, Unsent }
+import ./acknowledging { Backlog, Unsent }
 import ./alarms { Alarm }
 import ./applying { Applier, Inverter }
 import ./choices { Choice }
@@ -12,6 +12,7 @@ import ./envelopes { Envelope, Watts }
 import ./keeping
 import ./kept { Kept, Memory }
 import ./log_queue { LineQueue, QueuedLog, Unwritten }
+import ./outbox { Outbox }
 import ./published { Known, Latest, Published }
 import ./receipts
 import ./store_file { Store }
@@ -46,10 +47,12 @@ pub fn follow(
   repeat: Duration?,
   started: MonotonicTime,
 ) -> never {
+  // One of these sends only acknowledgements, and the other only receipts.
+  claim never uses Outbox.send except [acknowledging.send_waiting, receipts.send_due]
+
   // No acknowledgement is sent until the inverter has taken its limit. That follows from the claims
   // of these two functions and of the backlog between them, which nothing else can get around.
   claim never uses Unsent.add except [Applier.apply]
-  claim never uses Outbox.send except [acknowledging.send_waiting]
   claim never uses Unsent.remove except [acknowledging.send_waiting]
 
   // In the same way, no receipt is sent until the store has taken its notice.
@@ -57,7 +60,6 @@ pub fn follow(
   claim never uses Store.load except [keeping.keep_storing]
   claim never uses Kept.load except [keeping.keep_storing]
   claim never uses Kept.mark_saved except [keeping.keep_storing]
-  claim never uses Outbox.send_receipt except [receipts.send_due]
   claim never uses Kept.mark_sent except [receipts.send_due]
 
   // The backlog only repeats what was last added, until the applier withdraws it.

@@ -2,6 +2,7 @@
 // receipt. The threads share this, so nothing here waits for a disk.
 import tasks
 import ./envelopes { Notice }
+import ./outbox { Receipt }
 import ./published
 
 // How long an envelope stays after its window ends, in case the clock is ahead.
@@ -31,9 +32,6 @@ pub data Entry { notice: Notice, has_receipt: Bool }
 
 // All that the store should hold.
 pub data Snapshot { entries: List<Entry>, revision: Int }
-
-// The time and the position in the store only serve to give the receipt a new name.
-pub data Receipt { notice: Notice, stored_at: Moment, position: Int }
 
 type Stage = unsaved | stored(at: Moment, position: Int) | receipted
 type Source = no_store | unread_store | read_store

@@ -7,11 +7,11 @@ import io
 import runtime
 import sockets
 import tasks
-import ./acknowledging { Outbox }
 import ./applying { Inverter }
 import ./drop_folder
 import ./envelopes { Watts }
 import ./follower
+import ./outbox { Outbox }
 import ./site_files { ControlFile, OutboxFolder }
 import ./store_file { Store }
 
@@ -31,13 +31,11 @@ claim never uses files except [
   io.lock,
   ControlFile.set_limit,
   OutboxFolder.send,
-  OutboxFolder.send_receipt,
   Store.save,
 ]
 
 claim never uses ControlFile.set_limit except [follower.follow]
 claim never uses OutboxFolder.send except [follower.follow]
-claim never uses OutboxFolder.send_receipt except [follower.follow]
 claim never uses Store.save except [follower.follow]
 
 // A stop sees its writes through, however slow they are, and has its own limits for all else.
@@ -85,7 +83,6 @@ fn run(options: Options) -> u8 {
 
   claim before ControlFile.set_limit(file, _) { file.path == options.control.path() }
   claim before OutboxFolder.send(folder, _) { folder.path == options.outbox.path() }
-  claim before OutboxFolder.send_receipt(folder, _) { folder.path == options.outbox.path() }
 
   started = Clock.monotonic()
   drop = options.drop.path()

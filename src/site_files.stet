@@ -3,10 +3,9 @@ import cores
 import io
 import tasks
 import time
-import ./acknowledging { Acknowledgement, Outbox }
 import ./applying { Inverter }
 import ./envelopes { Envelope, Watts }
-import ./kept { Receipt }
+import ./outbox { Acknowledgement, Message, Outbox, Receipt }
 
 // A limit is one short line, so a longer file holds none.
 const max_control_bytes = 4096
@@ -64,39 +63,44 @@ fn read_control_file(path: Path) -> Inverter.read_limit {
 pub data OutboxFolder { path: Path }
 
 pub OutboxFolder is Outbox {
-  fn send(self, acknowledgement: Acknowledgement) -> Outbox.send {
-    // It counts as sent only once it's durably in the outbox, with its issue and its limit.
+  fn send(self, message: Message) -> Outbox.send {
+    // It counts as sent only once it's durably saved.
     claim (result is :done) == (io.save returned _)
-    claim before io.save(_, written, durable) {
-      durable and match acknowledgement.choice {
-        :fixed(limit) => written.starts_with("fixed\nlimit {limit}\n")
-        :envelope(applied) => written.starts_with("issue {applied.issue}\nlimit {applied.limit}\n")
+    claim before io.save(_, _, durable) { durable }
+
+    // An acknowledgement has its issue and its limit.
+    claim before io.save(_, written, _) {
+      if message is :acknowledgement(sent) {
+        match sent.choice {
+          :fixed(limit) => written.starts_with("fixed\nlimit {limit}\n")
+          :envelope(applied) =>
+            written.starts_with("issue {applied.issue}\nlimit {applied.limit}\n")
+        }
       }
     }
 
-    // Saving to an invalid path just fails.
+    // It goes in the outbox. Saving to an invalid path just fails.
     claim before io.save(path, _, _) {
       if path.is_valid() { path.bytes.starts_with(@path.bytes) }
     }
 
     claim never uses files except [io.make_folders, io.save]
 
-    save_acknowledgement(@path, acknowledgement) catch e { return :failed(e.text()) }
-    :done
-  }
-
-  fn send_receipt(self, receipt: Receipt) -> Outbox.send_receipt {
-    // It counts as sent only once it's durably saved.
-    claim (result is :done) == (io.save returned _)
-    claim before io.save(_, _, durable) { durable }
-    claim never uses files except [io.make_folders, io.save]
-
-    save_receipt(@path, receipt) catch e { return :failed(e.text()) }
+    save_message(@path, message) catch e { return :failed(e.text()) }
     :done
   }
 }
 
-fn save_acknowledgement(outbox: Path, acknowledgement: Acknowledgement) {
+fn save_message(folder: Path, message: Message) {
+  // Whoever collects the messages may have taken the whole folder.
+  io.make_folders(folder)
+  match message {
+    :acknowledgement(acknowledgement) => save_acknowledgement(folder, acknowledgement)
+    :receipt(receipt) => save_receipt(folder, receipt)
+  }
+}
+
+fn save_acknowledgement(folder: Path, acknowledgement: Acknowledgement) {
   Acknowledgement { choice, applied_at, repeat } = acknowledgement
   stamp = format_time(applied_at)
   source = match choice {
@@ -106,13 +110,10 @@ fn save_acknowledgement(outbox: Path, acknowledgement: Acknowledgement) {
 
   label = if repeat is some(number) { "-repeat-{number}" } else { "" }
   name = "{name_for(applied_at)}{label}-{source.replace(" ", "-")}.ack"
-
-  // Whoever collects the acknowledgements may have taken the whole folder.
-  io.make_folders(outbox)
-  io.save("{outbox}/{name}", "{source}\nlimit {choice.limit()}\napplied {stamp}\nend\n")
+  io.save("{folder}/{name}", "{source}\nlimit {choice.limit()}\napplied {stamp}\nend\n")
 }
 
-fn save_receipt(outbox: Path, receipt: Receipt) {
+fn save_receipt(folder: Path, receipt: Receipt) {
   (subject, text) = match receipt.notice {
     :cancellation(issue) => ("canceled-{issue}", "canceled {issue}\nend\n")
     :envelope(Envelope { issue, from, until, limit }) => (
@@ -121,8 +122,7 @@ fn save_receipt(outbox: Path, receipt: Receipt) {
     )
   }
 
-  io.make_folders(outbox)
-  io.save("{outbox}/{name_for(receipt.stored_at)}-{subject}-{receipt.position}.receipt", text)
+  io.save("{folder}/{name_for(receipt.stored_at)}-{subject}-{receipt.position}.receipt", text)
 }
 
 fn format_time(moment: Moment) -> Text { time.Timestamp.of(moment).format_fixed(6) }

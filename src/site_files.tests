@@ -42,7 +42,7 @@ test "the fixed limit and its acknowledgement" {
 test "an acknowledgement that's sent late, and twice, is one file with the time it was applied" {
   late = Acknowledgement { choice: :fixed(1500), applied_at: Clock.now() - 1h }
   with Outbox = OutboxFolder { path: "outbox" } {
-    for _ in 0..2 { expect Outbox.send(late) is :done }
+    for _ in 0..2 { expect Outbox.send(:acknowledgement(late)) is :done }
   }
 
   expect io.list_names("outbox") == ["20270107T090000.000000Z-fixed.ack"]
@@ -54,7 +54,7 @@ test "a repeat has the same four lines, and a name of its own even at the same t
   with Outbox = OutboxFolder { path: "outbox" } {
     for repeat in [none, some(1), some(2)] {
       sent = Acknowledgement { choice: issue_42(), applied_at: Clock.now(), repeat }
-      expect Outbox.send(sent) is :done
+      expect Outbox.send(:acknowledgement(sent)) is :done
     }
   }
 
@@ -79,7 +79,7 @@ test "each receipt is one file with a name of its own, even if it's sent twice" 
   ]
   with Outbox = OutboxFolder { path: "outbox" } {
     for position, notice in notices + notices {
-      expect Outbox.send_receipt(Receipt { notice, stored_at: now, position: position % 3 })
+      expect Outbox.send(:receipt(Receipt { notice, stored_at: now, position: position % 3 }))
         is :done
     }
   }

@@ -3,8 +3,8 @@ import io
 import server/scenarios {
   becomes_true, move_clock, remove_file, set_disk_fault, start_command, wait, write_file,
 }
-import ../acknowledging { Outbox }
 import ../applying { Inverter }
+import ../outbox { Outbox }
 import ./site {
   acknowledgements, allow_all, applied_times, arguments, count_becomes, deny, empty, is_on_time,
   limit_is, logged, main_with_slow_reads, on_site, outbox_files, receipts_become, repeating, send,
@@ -242,11 +242,16 @@ test "whatever fails, only the latest acknowledgement is repeated, and its limit
 
     _ = start_command("{arguments} --repeat 1")
     wait(2s)
-    expect before Outbox.send(sent) {
-      Inverter.set_limit(limit: sent.choice.limit()) returned :done
+    expect before Outbox.send(message) {
+      message is :acknowledgement(made)
+        and Inverter.set_limit(limit: made.choice.limit()) returned :done
     }
 
-    sent = Outbox.send.calls.map(call => call.args.acknowledgement)
+    sent = Outbox.send.calls.map(call => {
+      :acknowledgement(made) = call.args.message else panic("there's no store")
+      made
+    })
+
     expect sent.last() is some(latest) and latest.repeat is not none
     for at, next in sent {
       if next.repeat is not none { expect sent[at - 1].choice == next.choice }
