@@ -91,16 +91,8 @@ fn run(options: Options) -> u8 {
   store = options.store?.path()
   repeat = options.repeat.map(seconds => Duration.from_seconds(seconds))
 
-  if (promptly(() => find_overlap(drop, control, outbox)) catch _ { none }) is some(mistake) {
-    return io.report(2, "follower: {mistake}")
-  }
-
-  if store is some(folder) and is_misplaced(folder, drop, outbox) {
-    return io.report(2, "follower: --store has to be outside the drop folder and the outbox")
-  }
-
-  if store is some(folder) and is_in_the_way(folder, control) {
-    return io.report(2, "follower: --store can't be at or below the control file")
+  if find_misplaced_path(drop, control, outbox, store) is some(mistake) {
+    return io.report(2, "follower: {mistake.message}")
   }
 
   // A broken outbox mustn't prevent a start. It's logged when the first acknowledgement fails.
@@ -124,23 +116,52 @@ fn promptly<R: Owned, E>(call: concurrent fn() -> R fails E) -> R {
   tasks.uncanceled(lookup_time, () => cores.without_blocking(call))
 }
 
-// The follower would find its own files among the envelopes, or a folder where the limit has to go.
-fn find_overlap(drop: Path, control: Path, outbox: Path) -> LogLine? {
-  if is_inside(control, drop) or is_inside(outbox, drop) {
-    return "--control and --outbox have to be outside the drop folder"
+// Each would mix the follower's files with the utility's, or put a folder where the limit has to
+// go.
+table Misplacement          | message: LogLine {
+  control_or_outbox_in_drop | "--control and --outbox have to be outside the drop folder"
+  outbox_in_control         | "--outbox can't be at or below the control file"
+  store_in_drop_or_outbox   | "--store has to be outside the drop folder and the outbox"
+  store_in_control          | "--store can't be at or below the control file"
+}
+
+// It's a mistake for `inner` to be at or below `outer`.
+data PathRule { inner: Path, outer: Path, mistake: Misplacement }
+
+// Each group of rules has its own time, so that a path that hangs only hides the mistakes in the
+// groups that look it up.
+fn find_misplaced_path(drop: Path, control: Path, outbox: Path, store: Path?) -> Misplacement? {
+  var groups: List<List<PathRule>> = [
+    [
+      PathRule { inner: control, outer: drop, mistake: :control_or_outbox_in_drop },
+      PathRule { inner: outbox, outer: drop, mistake: :control_or_outbox_in_drop },
+      PathRule { inner: outbox, outer: control, mistake: :outbox_in_control },
+    ],
+  ]
+
+  if store is some(inner) {
+    groups.push([
+      PathRule { inner, outer: outbox, mistake: :store_in_drop_or_outbox },
+      PathRule { inner, outer: drop, mistake: :store_in_drop_or_outbox },
+    ])
+
+    groups.push([PathRule { inner, outer: control, mistake: :store_in_control }])
   }
 
-  if is_inside(outbox, control) { "--outbox can't be at or below the control file" } else { none }
+  for rules in groups {
+    mistake = promptly(() => first_mistake(rules)) catch _ { none }
+    if mistake is not none { return mistake }
+  }
+
+  none
 }
 
-// This has its own time, so that a store that hangs doesn't hide another mistake.
-fn is_misplaced(store: Path, drop: Path, outbox: Path) -> Bool {
-  promptly(() => is_inside(store, outbox) or is_inside(store, drop)) catch _ { false }
-}
+fn first_mistake(rules: [PathRule]) -> Misplacement? {
+  for rule in rules {
+    if is_inside(rule.inner, rule.outer) { return rule.mistake }
+  }
 
-// So has this, so that a drop folder or an outbox that hangs doesn't hide it.
-fn is_in_the_way(store: Path, control: Path) -> Bool {
-  promptly(() => is_inside(store, control)) catch _ { false }
+  none
 }
 
 // A path that can't be looked up yet, as on a share that isn't mounted, passes for being outside.
