@@ -258,7 +258,7 @@ fn await_first_reading(edit applier: Applier, fixed_limit: Watts, started: Monot
   claim before choose_now(fallback) { fallback == fixed_limit }
   claim before Inverter.set_limit(limit) { only_lowers(limit, fixed_limit) }
 
-  published.wait_for_store(keeping.patience - clock.since(started))
+  published.wait_for_store(keeping.first_choice_wait - clock.since(started))
   var alarm = Alarm.new("first-reading"), time = reading_patience - clock.since(started)
   var (current, known, _) = choose_now(fixed_limit)
   while not published.wait_for_first(time) {
@@ -410,7 +410,8 @@ fn stop(edit applier: Applier, fixed_limit: Watts, started: MonotonicTime) -> Bo
     }
 
     // Until the store has had its time, a file may be one that it knows to be canceled.
-    is_early = known.lacks_store and not is_late and clock.since(started) < keeping.patience
+    is_early =
+      known.lacks_store and not is_late and clock.since(started) < keeping.first_choice_wait
     choice = if is_early { :fixed(fixed_limit) } else { choices.capped(current, fixed_limit) }
     if known.is_complete() or applier.needs_lowering(choice.limit()) {
       wanted = choices.lower(wanted, choice)

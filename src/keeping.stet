@@ -5,10 +5,13 @@ import tasks
 import ./alarms { Alarm }
 import ./envelopes { Notice }
 import ./kept { Entry, Kept }
-import ./store_file { Store }
+import ./store_file { Occupant, Store }
 
-// How long the first choice waits for the store, and how long a save takes before it's logged.
-pub const patience = 5s
+// How long after the start the first choice stops waiting for the store, and logs it as unread.
+pub const first_choice_wait = 5s
+
+// A look or a save that takes longer than this is logged.
+const hang_time = 5s
 
 // Without this, each receipt of a burst would have the whole store written again.
 const pause = 100ms
@@ -39,10 +42,11 @@ pub fn keep_storing(folder: Path, started: MonotonicTime) {
     Kept.forget_ended(Clock.now())
     kept.wait_for_work(1s)
     is_look_wanted = Kept.is_look_wanted()
-    is_own = try_to_look(edit store, started, edit alarm)
+    occupant = try_to_look(edit store, edit alarm)
+    if occupant is some(:another_store) { Kept.load(load_late_store(edit store, started)) }
     if is_look_wanted { Kept.mark_looked() }
 
-    if not is_own {
+    if occupant is none {
       _ = tasks.sleep(1s)
     } else if Kept.is_changed() {
       _ = tasks.sleep(if try_to_save(edit store, edit alarm) { pause } else { 1s })
@@ -55,9 +59,9 @@ pub fn keep_storing(folder: Path, started: MonotonicTime) {
 fn wait_until_loaded(edit store: Store, started: MonotonicTime) -> List<Entry> {
   var alarm = Alarm.new("read-store")
   loop {
-    time = max(patience - clock.since(started), 1s)
+    time = max(first_choice_wait - clock.since(started), 1s)
     entries = alarms.logging_a_hang(time, edit alarm, () => store.load()) catch e {
-      is_late = clock.since(started) >= patience
+      is_late = clock.since(started) >= first_choice_wait
       if is_late { alarm.raise("{e}") }
       _ = tasks.sleep(if is_late { 1s } else { pause })
       continue
@@ -68,16 +72,17 @@ fn wait_until_loaded(edit store: Store, started: MonotonicTime) -> List<Entry> {
   }
 }
 
-// Takes in any store that has turned up. Returns false if it couldn't look.
-fn try_to_look(edit store: Store, started: MonotonicTime, edit alarm: Alarm) -> Bool {
-  is_replaced = alarms.logging_a_hang(patience, edit alarm, () => store.is_replaced()) catch e {
+// Returns none if the store couldn't be looked up.
+fn try_to_look(edit store: Store, edit alarm: Alarm) -> Occupant? {
+  some(alarms.logging_a_hang(hang_time, edit alarm, () => store.look())) catch e {
     alarm.raise("{e}")
-    return false
+    none
   }
+}
 
-  if not is_replaced { return true }
-
-  entries = tasks.cancel_when(
+// Reads a store that has turned up, which counts as unread meanwhile if that takes long.
+fn load_late_store(edit store: Store, started: MonotonicTime) -> List<Entry> {
+  tasks.cancel_when(
     () => wait_until_loaded(edit store, started),
     () => {
       if tasks.sleep(late_patience) is :woke {
@@ -86,15 +91,12 @@ fn try_to_look(edit store: Store, started: MonotonicTime, edit alarm: Alarm) -> 
       }
     },
   )
-
-  Kept.load(entries)
-  true
 }
 
 // A save is never given up on, since one that ended late could overwrite a newer one.
 fn try_to_save(edit store: Store, edit alarm: Alarm) -> Bool {
   snapshot = Kept.snapshot()
-  alarms.logging_a_hang(patience, edit alarm, () => store.save(snapshot.entries)) catch e {
+  alarms.logging_a_hang(hang_time, edit alarm, () => store.save(snapshot.entries)) catch e {
     alarm.raise("{e}")
     return false
   }

@@ -26,7 +26,7 @@ claim never uses files except [
   drop_folder.read_all,
   ControlFile.read_limit,
   Store.load,
-  Store.is_replaced,
+  Store.look,
   io.make_folders,
   io.lock,
   ControlFile.set_limit,

@@ -66,9 +66,13 @@ fn read_folder(folder: Path) -> (List<Entry>, Stat?, List<Stat>) {
   (decode(io.read(file)) else fail Damaged {}, io.stat(folder), [stat])
 }
 
-// Whether another store has turned up, even an empty one. The follower's own is still that if it
-// has been emptied, removed or damaged.
-pub fn Store.is_replaced(edit self) -> Bool {
+// Which store is in the folder. Even an empty one that turns up is another, and the follower's own
+// is still that if it has been emptied, removed or damaged.
+pub type Occupant = own_store | another_store
+
+// Finds out which store is there. If it's the follower's own, this records what has become of its
+// file, for the next look to compare with.
+pub fn Store.look(edit self) -> Occupant {
   claim @folder == old @folder
   claim never uses files except [io.stat, io.read]
 
@@ -77,18 +81,25 @@ pub fn Store.is_replaced(edit self) -> Bool {
   is_own_folder = place is some(now) and @own_folder is some(own) and own.is_same_file(now)
   stat = found else {
     @own_files = []
-    return place?.kind == some(:folder) and not is_own_folder
+    return if place?.kind == some(:folder) and not is_own_folder {
+      :another_store
+    } else {
+      :own_store
+    }
   }
 
   // Anything else in the place of its own file is another store, unless it's seen to be damaged.
   if not @own_files.has(stat) {
-    if @own_files.is_empty() or not is_own_folder or stat.kind is not :file { return true }
-    contents = cores.without_blocking(() => io.read(file)) catch _ { return true }
-    if decode(contents) is not none { return true }
+    if @own_files.is_empty() or not is_own_folder or stat.kind is not :file {
+      return :another_store
+    }
+
+    contents = cores.without_blocking(() => io.read(file)) catch _ { return :another_store }
+    if decode(contents) is not none { return :another_store }
   }
 
   @own_files = [stat]
-  false
+  :own_store
 }
 
 pub fn Store.save(edit self, entries: [Entry]) {
@@ -108,14 +119,14 @@ pub fn Store.save(edit self, entries: [Entry]) {
 
   // A slow disk leaves a store time to turn up, so it's looked for again after the write.
   claim before io.rename {
-    is_fresh = after io.stage returned _ { Store.is_replaced called }
-    is_fresh and last Store.is_replaced returned false
+    is_fresh = after io.stage returned _ { Store.look called }
+    is_fresh and last Store.look returned :own_store
   }
 
   folder = @folder
   (place, draft) = cores.without_blocking(() => write_draft(folder, entries))
   if @own_files.is_empty() { @own_folder = place }  // It may have been made again just now.
-  if @is_replaced() { fail Replaced {} }
+  if @look() is :another_store { fail Replaced {} }
 
   // A rename that fails may have taken effect. One in a folder that's just been swapped finds no
   // draft.

@@ -92,7 +92,7 @@ test "a save never replaces a store that it hasn't read, and works once it has" 
   var store = Store.new("store")
   _ = store.load()
   if each(true, false) { store.save([]) }
-  expect not store.is_replaced()
+  expect store.look() is :own_store
 
   is_damaged = each(true, false)
   if is_damaged { Fs.files["real/kept.bin"] = "junk".bytes }
@@ -100,7 +100,7 @@ test "a save never replaces a store that it hasn't read, and works once it has" 
   io.rename("store", "hidden")
   io.rename("real", "store")
   expect store.save([]) fails Replaced {}
-  expect store.is_replaced() and io.read("store/kept.bin") == real
+  expect store.look() is :another_store and io.read("store/kept.bin") == real
 
   if is_damaged { return }
   expect store.load() == sample()
