@@ -35,10 +35,15 @@ pub fn Store.new(folder: Path) -> Store { Store { folder } }
 fn file_in(folder: Path) -> Path { "{folder}/kept.bin" }
 fn draft_in(folder: Path) -> Path { "{folder}/.kept.bin.new" }
 
+spec fn is_store_path(path: Path, folder: Path) -> Bool {
+  path == folder or path == file_in(folder) or path == draft_in(folder)
+}
+
 // Changes nothing, except to make the folder if it's missing. The store is then the follower's own.
 pub fn Store.load(edit self) -> List<Entry> {
   claim @folder == old @folder
   claim never uses files except [io.stat, io.read, io.make_folders]
+  claim before io.stat(path) { is_store_path(path, old @folder) }
 
   // If it reads the file, it returns just what that holds, or fails.
   claim before io.read(path) { path == file_in(old @folder) }
@@ -74,7 +79,11 @@ pub type Occupant = own_store | another_store
 // file, for the next look to compare with.
 pub fn Store.look(edit self) -> Occupant {
   claim @folder == old @folder
+
+  // It changes no file, and reads nothing but the store.
   claim never uses files except [io.stat, io.read]
+  claim before io.stat(path) { is_store_path(path, old @folder) }
+  claim before io.read(path) { path == file_in(old @folder) }
 
   (folder, file) = (@folder, file_in(@folder))
   (found, place) = cores.without_blocking(() => (io.stat(file), io.stat(folder)))
@@ -104,6 +113,20 @@ pub fn Store.look(edit self) -> Occupant {
 
 pub fn Store.save(edit self, entries: [Entry]) {
   claim @folder == old @folder
+
+  // It reads nothing but the store, and the draft takes its permissions from the store's file.
+  claim never uses files except [
+    Store.look,
+    io.stat,
+    io.make_folders,
+    io.remove,
+    io.stage,
+    io.rename,
+    io.sync_parent,
+  ]
+  claim before io.stat(path) { is_store_path(path, old @folder) }
+  claim before io.read(path) { path == file_in(old @folder) }
+  claim before io.stage(path) { path == file_in(old @folder) }
 
   // It only succeeds once these entries are durably in the file that `load` reads.
   claim before io.stage(_, written, at, durable) {
