@@ -11,6 +11,7 @@ import ./drop_folder
 import ./envelopes { Envelope, Watts }
 import ./keeping
 import ./kept { Kept, Memory }
+import ./last_look { LastLook }
 import ./log_queue { LineQueue, QueuedLog, Unwritten }
 import ./outbox { Outbox }
 import ./published { Known, Latest, Published }
@@ -83,6 +84,7 @@ pub fn follow(
   // if they hang. Repeats have one too, so that they and the control file don't delay each other.
   with Published = Latest.new(),
       Kept = Memory.new(has_store: store is not none),
+      LastLook = last_look.Request.new(),
       Unsent = Backlog.new(),
       Unwritten = LineQueue.new() {
     cores.each(if store is none { 5 } else { 7 }, thread => match thread {
@@ -160,7 +162,7 @@ fn keep_publishing(drop: Path) {
     }
 
     // Nor may a store that has just turned up have been found.
-    kept.wait_for_look(look_patience)
+    if Kept.is_read() { last_look.ask_and_wait(look_patience) }
   })
 
   Published.finish()

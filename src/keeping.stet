@@ -5,6 +5,7 @@ import tasks
 import ./alarms { Alarm }
 import ./envelopes { Notice }
 import ./kept { Entry, Kept }
+import ./last_look { LastLook }
 import ./store_file { Occupant, Store }
 
 // How long after the start the first choice stops waiting for the store, and logs it as unread.
@@ -40,11 +41,13 @@ pub fn keep_storing(folder: Path, started: MonotonicTime) {
   Kept.load(wait_until_loaded(edit store, started))
   while not tasks.is_canceled() {
     Kept.forget_ended(Clock.now())
-    kept.wait_for_work(1s)
-    is_look_wanted = Kept.is_look_wanted()
+    tasks.cancel_when(() => kept.wait_for_unsaved(1s), last_look.wait_until_wanted)
+
+    // A look that began before the stop asked for one doesn't count as that.
+    is_last_look = LastLook.is_wanted()
     occupant = try_to_look(edit store, edit alarm)
     if occupant is some(:another_store) { Kept.load(load_late_store(edit store, started)) }
-    if is_look_wanted { Kept.mark_looked() }
+    if is_last_look { LastLook.mark_done() }
 
     if occupant is none {
       _ = tasks.sleep(1s)

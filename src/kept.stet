@@ -16,9 +16,7 @@ pub locked port Kept = Memory {
   load,
   mark_unread,
   is_unread,
-  want_look,
-  is_look_wanted,
-  mark_looked,
+  is_read,
   notices,
   is_changed,
   snapshot,
@@ -41,8 +39,6 @@ pub type Memory {
   stages: Map<Notice, Stage> = Map(),
   revision: Int = 0,
   saved_revision: Int = 0,
-  // A stop is waiting to hear whether another store has turned up.
-  wants_look: Bool = false,
 }
 
 pub fn Memory.new(has_store: Bool) -> Memory {
@@ -161,18 +157,10 @@ fn Memory.mark_unread(edit self) {
   published.wake()
 }
 
-fn Memory.want_look(edit self) {
-  @wants_look = @source is :read_store
-  changed.wake_all()
-}
-
-fn Memory.mark_looked(edit self) {
-  @wants_look = false
-  changed.wake_all()
-}
-
-fn Memory.is_look_wanted(self) -> Bool { @wants_look }
+// Without a store, neither of these is true.
 fn Memory.is_unread(self) -> Bool { @source is :unread_store }
+fn Memory.is_read(self) -> Bool { @source is :read_store }
+
 fn Memory.is_changed(self) -> Bool { @revision != @saved_revision }
 
 fn Memory.notices(self) -> List<Notice> {
@@ -245,16 +233,8 @@ fn Memory.is_settled(self) -> Bool {
   not @is_changed() and @stages.all((_, stage) => stage is :receipted)
 }
 
-// Waits until there's something to save or a look is wanted, or `time` has passed.
-pub fn wait_for_work(time: Duration) {
-  _ = changed.wait_until(time, () => Kept.is_changed() or Kept.is_look_wanted())
-}
-
-// Waits up to `time` for a store that has only just turned up to be found and read.
-pub fn wait_for_look(time: Duration) {
-  Kept.want_look()
-  _ = changed.wait_until(time, () => not Kept.is_look_wanted())
-}
+// Waits until there's something to save, or `time` has passed.
+pub fn wait_for_unsaved(time: Duration) { _ = changed.wait_until(time, () => Kept.is_changed()) }
 
 // Returns false if the task is canceled first.
 pub fn wait_for_due() -> Bool { changed.wait_until(test: () => not Kept.due().is_empty()) }
