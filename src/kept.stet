@@ -2,8 +2,8 @@
 // receipt. The threads share this, so nothing here waits for a disk.
 import tasks
 import ./envelopes { Notice }
+import ./news
 import ./outbox { Receipt }
-import ./published
 
 // How long an envelope stays after its window ends, in case the clock is ahead.
 const retention = 24h
@@ -71,7 +71,7 @@ fn Memory.add(edit self, found: [Notice], now: Moment) {
     if notice is :envelope(envelope) and now < envelope.until { @keep(notice) }
   }
 
-  if @revision != revision { published.wake() }
+  if @revision != revision { news.announce() }
 }
 
 fn Memory.keep(edit self, notice: Notice) {
@@ -145,7 +145,7 @@ fn Memory.load(edit self, entries: [Entry]) {
 
   @source = :read_store
   changed.wake_all()
-  published.wake()
+  news.announce()
 }
 
 // Another store has turned up, which may hold anything, and may lack all that's kept.
@@ -154,7 +154,7 @@ fn Memory.mark_unread(edit self) {
 
   @source = :unread_store
   if not @stages.is_empty() { @note_change() }
-  published.wake()
+  news.announce()
 }
 
 // Without a store, neither of these is true.

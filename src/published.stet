@@ -1,11 +1,9 @@
 // Hands the notices from the thread that reads the drop folder to the one that sets the limit,
 // along with those that are kept.
-import tasks
 import ./choices
 import ./envelopes { Envelope, Notice }
 import ./kept { Kept }
-
-const changed = tasks.Notify.new()
+import ./news
 
 pub locked port Published = Latest { notices, replace, is_final, finish }
 
@@ -30,14 +28,14 @@ fn Latest.replace(edit self, take list: List<Notice>) {
 
   if @list is some(earlier) and earlier == list { return }
   @list = list
-  changed.wake_all()
+  news.announce()
 }
 
 fn Latest.is_final(self) -> Bool { @has_finished }
 
 fn Latest.finish(edit self) {
   @has_finished = true
-  changed.wake_all()
+  news.announce()
 }
 
 // The envelopes that count, and whether the drop folder or the store may have others.
@@ -64,23 +62,20 @@ pub fn known() -> Known {
   Known { envelopes, lacks_folder, lacks_store }
 }
 
-// Has the waits below look again, after a change to what's kept.
-pub fn wake() { changed.wake_all() }
-
 // Waits until the store has been read, or `time` has passed.
-pub fn wait_for_store(time: Duration) { _ = changed.wait_until(time, () => not Kept.is_unread()) }
+pub fn wait_for_store(time: Duration) { _ = news.wait_until(time, () => not Kept.is_unread()) }
 
 // Returns false if the first reading hasn't ended after `time`.
 pub fn wait_for_first(time: Duration) -> Bool {
-  changed.wait_until(time, () => Published.notices() is not none)
+  news.wait_until(time, () => Published.notices() is not none)
 }
 
 // Waits until what's known differs from `earlier`, or `time` has passed.
 pub fn wait_for_change(earlier: Known, time: Duration) {
-  _ = changed.wait_until(time, () => known() != earlier)
+  _ = news.wait_until(time, () => known() != earlier)
 }
 
 // Waits until the stop's own reading has ended and the store has been read, or `time` has passed.
 pub fn wait_for_final(time: Duration) {
-  _ = changed.wait_until(time, () => Published.is_final() and not Kept.is_unread())
+  _ = news.wait_until(time, () => Published.is_final() and not Kept.is_unread())
 }
