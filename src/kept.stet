@@ -31,8 +31,14 @@ pub data Entry { notice: Notice, has_receipt: Bool }
 // All that the store should hold.
 pub data Snapshot { entries: List<Entry>, revision: Int }
 
-type Stage = unsaved | stored(at: Moment, position: Int) | receipted
 type Source = no_store | unread_store | read_store
+
+// A notice goes through these in order.
+type Stage = unsaved | stored(at: Moment, position: Int) | receipted
+
+fn later(a: Stage, b: Stage) -> Stage {
+  if a is :receipted or b is :unsaved { a } else { b }
+}
 
 pub type Memory {
   source: Source,
@@ -131,14 +137,7 @@ fn Memory.load(edit self, entries: [Entry]) {
     @stages[entry.notice] = if entry.has_receipt { :receipted } else { :unsaved }
   }
 
-  for notice, stage in remembered {
-    if stage is :unsaved {
-      @keep(notice)
-    } else if @stages.get(notice) is not some(:receipted) {
-      if stage is :receipted or not @stages.has(notice) { @note_change() }
-      @stages[notice] = stage
-    }
-  }
+  for notice, stage in remembered { @merge(notice, stage) }
 
   // A crash may have come before the store was synced, so it's saved again ahead of a receipt.
   if @stages.any((_, stage) => stage is :unsaved) { @note_change() }
@@ -146,6 +145,20 @@ fn Memory.load(edit self, entries: [Entry]) {
   @source = :read_store
   changed.wake_all()
   news.announce()
+}
+
+// Adds a notice that was in memory to those that have just been loaded.
+fn Memory.merge(edit self, notice: Notice, remembered: Stage) {
+  loaded = @stages.get(notice) else {
+    if remembered is :unsaved and @is_canceled(notice) { return }
+    @stages[notice] = remembered
+    return @note_change()
+  }
+
+  @stages[notice] = later(loaded, remembered)
+
+  // The store doesn't know of this receipt yet.
+  if remembered is :receipted and loaded is not :receipted { @note_change() }
 }
 
 // Another store has turned up, which may hold anything, and may lack all that's kept.
