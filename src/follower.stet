@@ -7,6 +7,7 @@ import ./acknowledging { Backlog, Unsent }
 import ./alarms { Alarm }
 import ./applying { Applier, Inverter }
 import ./choices { Choice }
+import ./deciding { Decision, choose_now, time_to_next_second }
 import ./drop_folder
 import ./envelopes { Envelope, Watts }
 import ./keeping
@@ -14,7 +15,7 @@ import ./kept { Kept, Memory }
 import ./last_look { LastLook }
 import ./log_queue { LineQueue, QueuedLog, Unwritten }
 import ./outbox { Outbox }
-import ./published { Known, Latest, Published }
+import ./published { Latest, Published }
 import ./receipts
 import ./store_file { Store }
 import ./watching { Watcher }
@@ -88,10 +89,7 @@ pub fn follow(
       Unsent = Backlog.new(),
       Unwritten = LineQueue.new() {
     cores.each(if store is none { 5 } else { 7 }, thread => match thread {
-      0 => with Log = QueuedLog {} {
-        (is_saved, write_time) = keep_limit(fixed_limit, started)
-        quit_when_sent(is_saved, write_time)
-      }
+      0 => with Log = QueuedLog {} { quit_when_sent(keep_limit(fixed_limit, started)) }
       1 => with Log = QueuedLog {} { keep_publishing(drop) }
       2 => with Log = QueuedLog {} { tasks.uncanceled(forever, acknowledging.keep_acknowledging) }
       3 => tasks.uncanceled(forever, log_queue.keep_writing)
@@ -107,16 +105,16 @@ pub fn follow(
   panic("the first thread ends the program")
 }
 
-fn quit_when_sent(is_saved: Bool, write_time: Duration) {
+fn quit_when_sent(ending: Ending) {
   // The outbox may be on a disk that's as slow as the control file's, with two writes to
   // acknowledge: one that was under way at the stop, and the stop's own.
-  patience = stop_patience + write_time * 2
+  patience = stop_patience + ending.write_time * 2
   tasks.uncanceled(forever, () => {
     began = Clock.monotonic()
     is_sent = acknowledging.wait_until_sent(patience)
     is_kept = kept.wait_until_settled(patience - clock.since(began))
     log_queue.wait_until_written(log_patience)
-    tasks.quit(if is_saved and is_sent and is_kept { 0 } else { 1 })
+    tasks.quit(if ending.is_saved and is_sent and is_kept { 0 } else { 1 })
   })
 }
 
@@ -195,9 +193,9 @@ fn keep_repeating(fixed_limit: Watts, interval: Duration) {
   claim before Unsent.repeat(earlier, applied_at) {
     is_fresh = after clock.since returned _ { choose_now called }
     is_fresh
-      and last choose_now returned (chosen, _, chosen_at)
-      and earlier.choice == chosen
-      and applied_at == chosen_at
+      and last choose_now returned decision
+      and earlier.choice == decision.choice
+      and applied_at == decision.made_at
   }
 
   // The count to the next one starts no earlier than that time.
@@ -215,19 +213,21 @@ fn keep_repeating(fixed_limit: Watts, interval: Duration) {
       continue
     }
 
-    (choice, _, now) = choose_now(fixed_limit)
+    decision = choose_now(fixed_limit)
     if tasks.is_canceled() { return }
 
-    if choice == standing.choice {
-      Unsent.repeat(standing, now, Clock.monotonic())
+    if decision.choice == standing.choice {
+      Unsent.repeat(standing, decision.made_at, Clock.monotonic())
     } else {
       _ = tasks.sleep(repeat_pause)
     }
   }
 }
 
-// Returns whether the last limit was written by the end of the stop, and how long a write takes.
-fn keep_limit(fixed_limit: Watts, started: MonotonicTime) -> (Bool, Duration) {
+// Whether the last limit was written by the end of the stop, and how long a write takes.
+data Ending { is_saved: Bool, write_time: Duration }
+
+fn keep_limit(fixed_limit: Watts, started: MonotonicTime) -> Ending {
   // It never touches the drop folder, the outbox or the store, which may hang.
   claim never uses files except [Inverter]
   claim never uses Outbox
@@ -240,7 +240,7 @@ fn keep_limit(fixed_limit: Watts, started: MonotonicTime) -> (Bool, Duration) {
   claim before await_first_reading(_, fallback) { fallback == fixed_limit and stop never called }
   claim before follow_envelopes(_, fallback) { fallback == fixed_limit and stop never called }
   claim before stop(_, fallback) { fallback == fixed_limit }
-  claim last stop returned is_saved and result.0 == is_saved
+  claim last stop returned is_saved and result.is_saved == is_saved
 
   var applier = Applier.new()
   if await_first_reading(edit applier, fixed_limit, started) {
@@ -249,7 +249,7 @@ fn keep_limit(fixed_limit: Watts, started: MonotonicTime) -> (Bool, Duration) {
 
   logging.info("stopping")
   is_saved = tasks.uncanceled(forever, () => stop(edit applier, fixed_limit, started))
-  (is_saved, applier.write_time)
+  Ending { is_saved, write_time: applier.write_time }
 }
 
 // Waits a while for the store, and then for the drop folder. Returns false if the task is canceled
@@ -262,14 +262,14 @@ fn await_first_reading(edit applier: Applier, fixed_limit: Watts, started: Monot
 
   published.wait_for_store(keeping.first_choice_wait - clock.since(started))
   var alarm = Alarm.new("first-reading"), time = reading_patience - clock.since(started)
-  var (current, known, _) = choose_now(fixed_limit)
+  var decision = choose_now(fixed_limit)
   while not published.wait_for_first(time) {
-    check_until_due(edit applier, fixed_limit, current, known)
+    check_until_due(edit applier, fixed_limit, decision)
     if tasks.is_canceled() { return false }
 
     alarm.raise("it hasn't ended after {reading_patience}")
-    (current, known, _) = choose_now(fixed_limit)
-    choice = choices.capped(current, fixed_limit)
+    decision = choose_now(fixed_limit)
+    choice = choices.capped(decision.choice, fixed_limit)
     if applier.needs_lowering(choice.limit()) {
       _ = tasks.uncanceled(forever, () => applier.lower_to(choice))
     }
@@ -312,43 +312,38 @@ fn follow_envelopes(edit applier: Applier, fixed_limit: Watts) {
     // A stop that came during the check mustn't have what it finds raised.
     if tasks.is_canceled() { return }
 
-    (choice, known, now) = choose_now(fixed_limit)
+    decision = choose_now(fixed_limit)
 
     // A stop doesn't interrupt this, so that a limit isn't left without its acknowledgement.
-    tasks.uncanceled(forever, () => applier.apply(choice))
-    superseded = log_superseded(known.envelopes, now, choice, superseded)
-    wait_for_next_turn(known, now)
-    check_until_due(edit applier, fixed_limit, choice, known)
+    tasks.uncanceled(forever, () => applier.apply(decision.choice))
+    superseded = log_superseded(decision, superseded)
+    wait_for_next_turn(decision)
+    check_until_due(edit applier, fixed_limit, decision)
   }
 }
 
-fn wait_for_next_turn(known: Known, chosen_at: Moment) {
-  published.wait_for_change(known, time_to_next_second(chosen_at))
+fn wait_for_next_turn(decision: Decision) {
+  published.wait_for_change(decision.known, time_to_next_second(decision.made_at))
 }
 
-// Reads the inverter's limit back, but gives that up once `choice` or `known` is out of date.
-fn check_until_due(edit applier: Applier, fixed_limit: Watts, choice: Choice, known: Known) {
+// Reads the inverter's limit back, but gives that up once the decision is out of date.
+fn check_until_due(edit applier: Applier, fixed_limit: Watts, decision: Decision) {
   // A write that failed is due all the time, so no read is begun after one that hung.
-  is_retry = applier.held is :unknown and applier.needs_lowering(min(choice.limit(), fixed_limit))
+  is_retry =
+    applier.held is :unknown and applier.needs_lowering(min(decision.choice.limit(), fixed_limit))
   tasks.cancel_when(
     () => applier.check(if is_retry { 0s } else { check_patience }),
-    () => if tasks.sleep(check_grace) is :woke { wait_until_outdated(fixed_limit, choice, known) },
+    () => if tasks.sleep(check_grace) is :woke {
+      deciding.wait_until_outdated(decision, fixed_limit)
+    },
   )
-}
-
-fn wait_until_outdated(fixed_limit: Watts, choice: Choice, known: Known) {
-  while not tasks.is_canceled() {
-    (current, latest, now) = choose_now(fixed_limit)
-    if current != choice or latest != known { return }
-    published.wait_for_change(known, time_to_next_second(now))
-  }
 }
 
 // Whether this is the limit of the latest choice. Every wait makes the choices before it stale.
 spec fn is_wanted(limit: Watts) -> Bool {
   is_fresh = (after wait_for_next_turn returned _ { choose_now called })
     and after check_until_due returned _ { choose_now called }
-  is_fresh and last choose_now returned (chosen, _, _) and limit == chosen.limit()
+  is_fresh and last choose_now returned decision and limit == decision.choice.limit()
 }
 
 // Leaves the lowest of the chosen limit, the fixed one and the inverter's own. It does so at once,
@@ -361,7 +356,7 @@ fn stop(edit applier: Applier, fixed_limit: Watts, started: MonotonicTime) -> Bo
   // It asks only for such a choice, the fixed limit or, after a failure, 0. It raises no limit.
   claim never uses Inverter.set_limit except [Applier.lower_to]
   claim before Applier.lower_to(_, choice) {
-    (any choose_now returned made { made.0 == choice })
+    (any choose_now returned made { made.choice == choice })
       or choice == :fixed(fixed_limit)
       or (choice == :fixed(0) and Alarm.raise called)
   }
@@ -374,15 +369,15 @@ fn stop(edit applier: Applier, fixed_limit: Watts, started: MonotonicTime) -> Bo
   claim if result {
     applier.held is :limit(left)
       and left <= fixed_limit
-      and (last choose_now returned (latest, _, _) and left <= latest.limit())
+      and (last choose_now returned latest and left <= latest.choice.limit())
       and every choose_now returned made {
-        if made.1.is_complete() { left <= made.0.limit() }
+        if made.known.is_complete() { left <= made.choice.limit() }
       }
   }
 
   // Unless it logs a failure, its last choice is made with the store read, and after its own
   // reading has been published.
-  claim Alarm.raise called or (last choose_now returned (_, known, _) and not known.lacks_store)
+  claim Alarm.raise called or (last choose_now returned latest and not latest.known.lacks_store)
   claim {
     is_fresh = after Published.is_final returned true { choose_now called }
     Alarm.raise called or (last Published.is_final returned true and is_fresh)
@@ -393,16 +388,16 @@ fn stop(edit applier: Applier, fixed_limit: Watts, started: MonotonicTime) -> Bo
   loop {
     invariant if wanted is some(choice) {
       choice.limit() <= fixed_limit and every choose_now returned made {
-        if made.1.is_complete() { choice.limit() <= made.0.limit() }
+        if made.known.is_complete() { choice.limit() <= made.choice.limit() }
       }
     } else {
-      every choose_now returned made { not made.1.is_complete() }
+      every choose_now returned made { not made.known.is_complete() }
     }
 
     is_final = Published.is_final()
     is_time_up = clock.since(began) >= reading_patience
     applier.check(applying.check_time)
-    (current, known, _) = choose_now(fixed_limit)
+    Decision { choice: current, known, .. } = choose_now(fixed_limit)
     is_read = is_final and known.is_complete()
     is_late = is_time_up and not is_read
     if is_late {
@@ -433,32 +428,12 @@ fn stop(edit applier: Applier, fixed_limit: Watts, started: MonotonicTime) -> Bo
   }
 }
 
-// Returns the choice, and the envelopes and the time that it was made from.
-fn choose_now(fixed_limit: Watts) -> (Choice, Known, Moment) {
-  // The choice is made from all of the known envelopes, at the present time.
-  claim last published.known returned known and last Clock.now returned now and {
-    choice = choices.choose(known.envelopes, now, fixed_limit)
-    allowed = if known.lacks_store { choices.capped(choice, fixed_limit) } else { choice }
-    result == (allowed, known, now)
-  }
-
-  known = published.known()
-  now = Clock.now()
-  choice = choices.choose(known.envelopes, now, fixed_limit)
-  (if known.lacks_store { choices.capped(choice, fixed_limit) } else { choice }, known, now)
-}
-
 // Logs the envelopes that cover now and have lost to the choice, and returns them all.
-fn log_superseded(
-  offered: [Envelope],
-  now: Moment,
-  choice: Choice,
-  already_logged: Set<Envelope>,
-) -> Set<Envelope> {
+fn log_superseded(decision: Decision, already_logged: Set<Envelope>) -> Set<Envelope> {
   var superseded = Set<Envelope>()
-  :envelope(chosen) = choice else return superseded
-  for envelope in offered {
-    if envelope == chosen or not choices.covers(envelope, now) { continue }
+  :envelope(chosen) = decision.choice else return superseded
+  for envelope in decision.known.envelopes {
+    if envelope == chosen or not choices.covers(envelope, decision.made_at) { continue }
     if not superseded.has(envelope) and not already_logged.has(envelope) {
       logging.info("superseded", [("issue", "{envelope.issue}"), ("by", "{chosen.issue}")])
     }
@@ -467,10 +442,4 @@ fn log_superseded(
   }
 
   superseded
-}
-
-// Choosing again at each whole second meets the edges of windows, follows a clock that's been set,
-// and retries whatever failed. It's never 0s, so the loop can't spin.
-fn time_to_next_second(chosen_at: Moment) -> Duration {
-  (chosen_at.round_down(1s) + 1s - Clock.now()).clamp(5ms, 1s)
 }

@@ -1,22 +1,15 @@
 import clock { FakeClock }
 import system { FakeLog }
+import ./published { Known }
 
 with Clock = FakeClock { ms: 1_799_316_000_250, frozen: true }, Log = FakeLog.new()
-
-test "a wait ends at the next whole second" {
-  expect time_to_next_second(Clock.now() - 100ms) == 750ms
-}
-
-test "a wait still looks for changes after slow work, and isn't drawn out by a clock set back" {
-  expect time_to_next_second(Clock.now() - 10s) == 5ms
-  expect time_to_next_second(Clock.now() + 2h) == 1s
-}
 
 test "two copies of a superseded envelope are logged once" {
   now = Clock.now()
   earlier = Envelope { issue: 1, from: now, until: now + 1h, limit: 9000 }
   later = Envelope { ..earlier, issue: 2 }
-  _ = log_superseded([earlier, later, earlier], now, :envelope(later), Set())
+  known = Known { envelopes: [earlier, later, earlier], lacks_folder: false, lacks_store: false }
+  _ = log_superseded(Decision { choice: :envelope(later), known, made_at: now }, Set())
   expect Log.lines == ["info: superseded issue=1 by=2"]
 }
 
