@@ -23,28 +23,46 @@ pub port Inverter {
   read_limit() readonly within 1m -> exactly(Watts) | roughly(Watts) | no_limit | failed(LogLine)
 }
 
-pub type Held = limit(Watts) | no_limit | unknown
+// What the control file held when it was last read or written.
+pub type Held =
+  | unread
+  | limit(Watts)
+  | no_limit
+  | in_doubt(tried: Watts)  // A write of this limit failed, but may have taken effect.
+
+// What has become of the latest of the follower's own writes that succeeded.
+pub type OwnLimit =
+  | untried
+  | unwritten  // Every write has failed.
+  | in_force(Choice)
+  | overwritten(Choice)  // A check has since found something else.
+  | given_up(Choice)     // The write of another choice has since begun.
+
+pub fn OwnLimit.choice(self) -> Choice? {
+  match self {
+    :untried | :unwritten => none
+    :in_force(choice) | :overwritten(choice) | :given_up(choice) => choice
+  }
+}
+
+fn OwnLimit.during_write(self) -> OwnLimit {
+  match self {
+    :untried => :unwritten
+    :in_force(choice) => :given_up(choice)
+    :unwritten | :overwritten(_) | :given_up(_) => self
+  }
+}
 
 pub type Applier {
-  // This is none at the start, after a failed write, which may have taken effect, and once a check
-  // has found something else.
-  pub readonly in_force: Choice? = none,
-  // The latest write that succeeded.
-  pub readonly written: Choice? = none,
-  // What the inverter had when it was last read or written.
-  pub readonly held: Held = :unknown,
-  // The limit of the latest write, whether or not it succeeded.
-  pub readonly tried: Watts? = none,
+  pub readonly held: Held = :unread,
+  pub readonly own: OwnLimit = :untried,
   // How long the latest write that succeeded took.
   pub readonly write_time: Duration = 0s,
-  is_overwritten: Bool = false,
   has_hung: Bool = false,
   write_alarm: Alarm,
   check_alarm: Alarm,
 }
-  claim if @in_force is some(choice) {
-    @written == some(choice) and @held == :limit(choice.limit())
-  }
+  claim if @own is :in_force(choice) { @held == :limit(choice.limit()) }
 
 pub fn Applier.new() -> Applier {
   Applier { write_alarm: Alarm.new("set-limit"), check_alarm: Alarm.new("check-limit") }
@@ -54,21 +72,21 @@ pub fn Applier.new() -> Applier {
 // that's given up on keeps a thread until the disk answers, so after one, it waits for `patience`.
 pub fn Applier.check(edit self, patience: Duration) {
   claim Inverter.read_limit.calls.size == 1 and Inverter.set_limit never called
-  claim @written == old @written
+  claim @own.choice() == (old @own).choice()
 
   // A limit stays in force if it's found there, or if nothing could be read, and only then.
   claim every Inverter.read_limit returned answer {
     match answer {
       :exactly(found) => @held == :limit(found)
-        and @in_force == if old @held == :limit(found) { old @in_force } else { none }
-      :roughly(found) => @held == :limit(found) and @in_force is none
-      :no_limit => @held is :no_limit and @in_force is none
-      else => @held == old @held and @in_force == old @in_force
+        and if old @held == :limit(found) { @own == old @own } else { @own is not :in_force(_) }
+      :roughly(found) => @held == :limit(found) and @own is not :in_force(_)
+      :no_limit => @held is :no_limit and @own is not :in_force(_)
+      else => @held == old @held and @own == old @own
     }
   }
 
   // A limit that's no longer in force can't be repeated.
-  claim (Unsent.withdraw called) == (@in_force != old @in_force)
+  claim (Unsent.withdraw called) == (@own != old @own)
 
   time = if @has_hung { patience } else { check_time }
   answer = tasks.limit_waits(time, () => Inverter.read_limit())
@@ -86,10 +104,9 @@ pub fn Applier.check(edit self, patience: Duration) {
   }
 
   @check_alarm.clear()
-  if @in_force is some(choice) and not (answer is :exactly(found) and found == choice.limit()) {
+  if @own is :in_force(choice) and not (answer is :exactly(found) and found == choice.limit()) {
     Unsent.withdraw()
-    @in_force = none
-    @is_overwritten = true
+    @own = :overwritten(choice)
   }
 
   @held = held
@@ -99,7 +116,7 @@ pub fn Applier.check(edit self, patience: Duration) {
 // logged, and tried again by the next call.
 pub fn Applier.apply(edit self, choice: Choice) {
   // A change is written, and nothing else is.
-  claim Inverter.set_limit.calls.size == if (old @in_force) == some(choice) { 0 } else { 1 }
+  claim Inverter.set_limit.calls.size == if (old @own) == :in_force(choice) { 0 } else { 1 }
 
   // An acknowledgement is only made for a write that has just succeeded. An earlier write of the
   // same number won't do, since the inverter may have had another limit in between.
@@ -116,7 +133,7 @@ pub fn Applier.apply(edit self, choice: Choice) {
   // The earlier limit can't be repeated once a write has begun, whatever comes of it.
   claim before Inverter.set_limit { Unsent.withdraw returned _ }
   claim before Unsent.withdraw {
-    Inverter.set_limit never called and (old @in_force) != some(choice)
+    Inverter.set_limit never called and (old @own) != :in_force(choice)
   }
 
   // Each such write gets one.
@@ -124,18 +141,19 @@ pub fn Applier.apply(edit self, choice: Choice) {
   claim Unsent.add.calls.size <= 1
 
   // A limit counts as held only once its write has succeeded.
-  claim if (old @in_force) == some(choice) or Inverter.set_limit(choice.limit()) returned :done {
-    @in_force == some(choice)
+  claim if (old @own) == :in_force(choice) or Inverter.set_limit(choice.limit()) returned :done {
+    @own == :in_force(choice)
   } else {
-    @in_force is none and @held is :unknown and @written == old @written
+    @own is not :in_force(_)
+      and @own.choice() == (old @own).choice()
+      and @held == :in_doubt(choice.limit())
   }
 
-  if @in_force == some(choice) { return }
+  if @own == :in_force(choice) { return }
 
   Unsent.withdraw()
-  @in_force = none
-  @held = :unknown
-  @tried = choice.limit()
+  @own = @own.during_write()
+  @held = :in_doubt(choice.limit())
   began = Clock.monotonic()
   answer = alarms.logging_a_hang(
     write_patience,
@@ -149,12 +167,10 @@ pub fn Applier.apply(edit self, choice: Choice) {
     :timed_out | :canceled | :malformed => return @write_alarm.raise("no answer")
   }
 
-  is_restored = @is_overwritten and @written == some(choice)
+  is_restored = @own == :overwritten(choice)
   @write_alarm.clear()
-  @in_force = choice
-  @written = choice
+  @own = :in_force(choice)
   @held = :limit(choice.limit())
-  @is_overwritten = false
   Unsent.add(stamp(choice), Clock.monotonic())
   if is_restored { log_restored(choice) } else { log_change(choice) }
 }
@@ -165,18 +181,21 @@ pub fn Applier.lower_to(edit self, choice: Choice) -> Bool {
   claim before Inverter.set_limit(limit) {
     limit <= choice.limit()
       and (if old @held is :limit(found) { limit <= found })
-      and if old @written is some(earlier) { limit <= earlier.limit() }
+      and if (old @own).choice() is some(earlier) { limit <= earlier.limit() }
   }
 
   // It makes up no limit, and only gives up after a write has failed.
-  claim before Applier.apply(_, applied) { applied == choice or (old @written) == some(applied) }
+  claim before Applier.apply(_, applied) {
+    applied == choice or (old @own).choice() == some(applied)
+  }
+
   claim result == (@held is :limit(left) and left <= choice.limit())
   claim result or Inverter.set_limit called
 
   if @held is :limit(found) and found < choice.limit() { return true }
 
-  @apply(choices.lower(@written, choice))
-  @in_force is not none
+  @apply(choices.lower(@own.choice(), choice))
+  @own is :in_force(_)
 }
 
 // Whether `limit` is due while some envelopes aren't known. It could lift a lower limit, so it
@@ -184,8 +203,9 @@ pub fn Applier.lower_to(edit self, choice: Choice) -> Bool {
 pub fn Applier.needs_lowering(self, limit: Watts) -> Bool {
   match @held {
     :no_limit => true
-    :limit(found) => found > limit or @tried is not none
-    :unknown => @tried is some(earlier) and limit <= earlier
+    :limit(found) => found > limit or @own is not :untried
+    :in_doubt(tried) => limit <= tried
+    :unread => false
   }
 }
 

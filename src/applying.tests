@@ -42,7 +42,7 @@ fn Site.new() -> Site {
   Site { applier: Applier.new(), outbox_alarm: Alarm.new("acknowledge") }
 }
 
-fn Site.is_done(self) -> Bool { @applier.in_force is not none and Unsent.oldest() is none }
+fn Site.is_done(self) -> Bool { @applier.own is :in_force(_) and Unsent.oldest() is none }
 
 fn Site.apply(edit self, choice: Choice) {
   @applier.apply(choice)
@@ -210,7 +210,7 @@ test "with both at work at once, each limit is acknowledged after it's written, 
   simulate(
     () => tasks.cancel_when(() => {
       for choice in choices {
-        while applier.in_force != some(choice) { applier.apply(choice) }
+        while applier.own != :in_force(choice) { applier.apply(choice) }
       }
 
       expect acknowledging.wait_until_sent(1h)

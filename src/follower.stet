@@ -329,8 +329,7 @@ fn wait_for_next_turn(decision: Decision) {
 // Reads the inverter's limit back, but gives that up once the decision is out of date.
 fn check_until_due(edit applier: Applier, fixed_limit: Watts, decision: Decision) {
   // A write that failed is due all the time, so no read is begun after one that hung.
-  is_retry =
-    applier.held is :unknown and applier.needs_lowering(min(decision.choice.limit(), fixed_limit))
+  is_retry = applier.held is :in_doubt(tried) and min(decision.choice.limit(), fixed_limit) <= tried
   tasks.cancel_when(
     () => applier.check(if is_retry { 0s } else { check_patience }),
     () => if tasks.sleep(check_grace) is :woke {
@@ -412,7 +411,7 @@ fn stop(edit applier: Applier, fixed_limit: Watts, started: MonotonicTime) -> Bo
     choice = if is_early { :fixed(fixed_limit) } else { choices.capped(current, fixed_limit) }
     if known.is_complete() or applier.needs_lowering(choice.limit()) {
       wanted = choices.lower(wanted, choice)
-    } else if is_late and applier.held is :unknown {
+    } else if is_late and applier.held is :unread | :in_doubt(_) {
       // With nothing to go by, only 0 is sure to raise nothing and to be within the fixed limit.
       wanted = :fixed(0)
     }
