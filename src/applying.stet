@@ -8,9 +8,6 @@ import ./choices { Choice }
 import ./envelopes { Watts }
 import ./outbox { Acknowledgement }
 
-// A check that takes longer than this has failed.
-pub const check_time = 1s
-
 // A write that takes longer than this is logged.
 const write_patience = 10s
 
@@ -58,7 +55,6 @@ pub type Applier {
   pub readonly own: OwnLimit = :untried,
   // How long the latest write that succeeded took.
   pub readonly write_time: Duration = 0s,
-  has_hung: Bool = false,
   write_alarm: Alarm,
   check_alarm: Alarm,
 }
@@ -68,9 +64,11 @@ pub fn Applier.new() -> Applier {
   Applier { write_alarm: Alarm.new("set-limit"), check_alarm: Alarm.new("check-limit") }
 }
 
-// Reads the inverter's limit back, so that the next `apply` undoes any outside change. Each read
-// that's given up on keeps a thread until the disk answers, so after one, it waits for `patience`.
-pub fn Applier.check(edit self, patience: Duration) {
+// How a read of the control file ended. An error is an answer too.
+pub type ReadEnding = answered | timed_out | canceled
+
+// Reads the inverter's limit back, so that the next `apply` undoes any outside change.
+pub fn Applier.check(edit self, time_allowed: Duration) -> ReadEnding {
   claim Inverter.read_limit.calls.size == 1 and Inverter.set_limit never called
   claim @own.choice() == (old @own).choice()
 
@@ -88,18 +86,18 @@ pub fn Applier.check(edit self, patience: Duration) {
   // A limit that's no longer in force can't be repeated.
   claim (Unsent.withdraw called) == (@own != old @own)
 
-  time = if @has_hung { patience } else { check_time }
-  answer = tasks.limit_waits(time, () => Inverter.read_limit())
-  had_hung = replace(edit @has_hung, false)
+  answer = tasks.limit_waits(time_allowed, () => Inverter.read_limit())
   held: Held = match answer {
     :exactly(found) | :roughly(found) => :limit(found)
     :no_limit => :no_limit
-    :failed(reason) => return @check_alarm.raise(reason)
+    :failed(reason) => {
+      @check_alarm.raise(reason)
+      return :answered
+    }
     :timed_out | :canceled | :malformed | :cut_short(_) => {
-      // A read that's canceled may have been about to end.
-      @has_hung = had_hung or not tasks.is_canceled()
-      if not tasks.is_canceled() { @check_alarm.raise("no answer") }
-      return
+      if tasks.is_canceled() { return :canceled }
+      @check_alarm.raise("no answer")
+      return :timed_out
     }
   }
 
@@ -110,6 +108,7 @@ pub fn Applier.check(edit self, patience: Duration) {
   }
 
   @held = held
+  :answered
 }
 
 // Writes `choice` unless it's in force already, and then has it acknowledged. A write that fails is

@@ -105,7 +105,7 @@ test "an inverter that can't be read is logged once, and gets only changes" {
   var site = Site.new()
   Inverter.is_unreadable = true
   for choice in [issued(1, 5000), issued(1, 5000), issued(2, 0), issued(2, 0)] {
-    site.applier.check(check_time)
+    _ = site.applier.check(1s)
     site.apply(choice)
   }
 
@@ -120,14 +120,14 @@ test "a limit is logged as restored once its write succeeds, and the next change
   Inverter.limit = 9000
   Inverter.set_limit.answer_next(:failed("full"))
   for _ in 0..2 {
-    site.applier.check(check_time)
+    _ = site.applier.check(1s)
     site.apply(issued(1, 0))
   }
 
   expect Log.lines.last() == "warn: restored issue=1 limit=0"
 
   Inverter.limit = 9000
-  site.applier.check(check_time)
+  _ = site.applier.check(1s)
   site.apply(:fixed(1500))
   expect Log.lines.last() == "info: fallback limit=1500"
 }
@@ -137,7 +137,7 @@ test "lowering never raises the last limit that was written, even if it can't be
   site.apply(issued(1, 1000))
   Inverter.is_unreadable = each(true, false)
   if not Inverter.is_unreadable { Inverter.limit = each(1000, 9000) }
-  site.applier.check(check_time)
+  _ = site.applier.check(1s)
   expect site.applier.lower_to(issued(2, 1200)) and Inverter.limit == 1000
 }
 
@@ -254,7 +254,7 @@ test "a repeat is dropped if its limit is replaced, or is in doubt, by the time 
     }
     else => {
       Inverter.limit = each(some(0), none)
-      site.applier.check(check_time)
+      _ = site.applier.check(1s)
     }
   }
 

@@ -6,6 +6,7 @@ import tasks
 import ./acknowledging { Backlog, Unsent }
 import ./alarms { Alarm }
 import ./applying { Applier, Inverter }
+import ./checking { Checker }
 import ./choices { Choice }
 import ./deciding { Decision, choose_now, time_to_next_second }
 import ./drop_folder
@@ -32,11 +33,6 @@ const look_patience = 1s
 
 // How long a stop waits for the log's last lines, once all else is done.
 const log_patience = 1s
-
-// How long a read of the control file may hold up a limit, and how long one is waited for while
-// nothing is due.
-const check_grace = 50ms
-const check_patience = 1m
 
 // How soon a repeat is tried again, if the choice that applies now isn't the one in force.
 const repeat_pause = 250ms
@@ -237,14 +233,14 @@ fn keep_limit(fixed_limit: Watts, started: MonotonicTime) -> Ending {
 
   // Only these write a limit, each with the site's fixed limit, and the stop has the last word.
   claim never uses Inverter except [await_first_reading, follow_envelopes, stop]
-  claim before await_first_reading(_, fallback) { fallback == fixed_limit and stop never called }
-  claim before follow_envelopes(_, fallback) { fallback == fixed_limit and stop never called }
+  claim before await_first_reading(_, _, fallback) { fallback == fixed_limit and stop never called }
+  claim before follow_envelopes(_, _, fallback) { fallback == fixed_limit and stop never called }
   claim before stop(_, fallback) { fallback == fixed_limit }
   claim last stop returned is_saved and result.is_saved == is_saved
 
-  var applier = Applier.new()
-  if await_first_reading(edit applier, fixed_limit, started) {
-    follow_envelopes(edit applier, fixed_limit)
+  var applier = Applier.new(), checker = Checker.new()
+  if await_first_reading(edit applier, edit checker, fixed_limit, started) {
+    follow_envelopes(edit applier, edit checker, fixed_limit)
   }
 
   logging.info("stopping")
@@ -255,7 +251,12 @@ fn keep_limit(fixed_limit: Watts, started: MonotonicTime) -> Ending {
 // Waits a while for the store, and then for the drop folder. Returns false if the task is canceled
 // first. If the reading is late, an old limit is held to the fixed one meanwhile, and to
 // what's kept.
-fn await_first_reading(edit applier: Applier, fixed_limit: Watts, started: MonotonicTime) -> Bool {
+fn await_first_reading(
+  edit applier: Applier,
+  edit checker: Checker,
+  fixed_limit: Watts,
+  started: MonotonicTime,
+) -> Bool {
   claim result == published.wait_for_first returned true
   claim before choose_now(fallback) { fallback == fixed_limit }
   claim before Inverter.set_limit(limit) { only_lowers(limit, fixed_limit) }
@@ -264,7 +265,7 @@ fn await_first_reading(edit applier: Applier, fixed_limit: Watts, started: Monot
   var alarm = Alarm.new("first-reading"), time = reading_patience - clock.since(started)
   var decision = choose_now(fixed_limit)
   while not published.wait_for_first(time) {
-    check_until_due(edit applier, fixed_limit, decision)
+    checker.check_until_due(edit applier, decision, fixed_limit)
     if tasks.is_canceled() { return false }
 
     alarm.raise("it hasn't ended after {reading_patience}")
@@ -289,7 +290,7 @@ spec fn only_lowers(limit: Watts, fixed_limit: Watts) -> Bool {
 }
 
 // Keeps the inverter at the limit that applies now, until the task is canceled.
-fn follow_envelopes(edit applier: Applier, fixed_limit: Watts) {
+fn follow_envelopes(edit applier: Applier, edit checker: Checker, fixed_limit: Watts) {
   // Each choice is made with the site's fixed limit.
   claim before choose_now(fallback) { fallback == fixed_limit }
 
@@ -297,7 +298,7 @@ fn follow_envelopes(edit applier: Applier, fixed_limit: Watts) {
   claim before Inverter.set_limit(limit) { is_wanted(limit) }
 
   // It never waits without having applied the latest choice, or again without a check in between.
-  claim never uses published.wait_for_change except [wait_for_next_turn, check_until_due]
+  claim never uses published.wait_for_change except [wait_for_next_turn, Checker.check_until_due]
   claim before wait_for_next_turn {
     is_checked = after wait_for_next_turn returned _ { Inverter.read_limit called }
     is_applied = after Inverter.read_limit returned _ { Applier.apply called }
@@ -318,7 +319,7 @@ fn follow_envelopes(edit applier: Applier, fixed_limit: Watts) {
     tasks.uncanceled(forever, () => applier.apply(decision.choice))
     superseded = log_superseded(decision, superseded)
     wait_for_next_turn(decision)
-    check_until_due(edit applier, fixed_limit, decision)
+    checker.check_until_due(edit applier, decision, fixed_limit)
   }
 }
 
@@ -326,22 +327,10 @@ fn wait_for_next_turn(decision: Decision) {
   published.wait_for_change(decision.known, time_to_next_second(decision.made_at))
 }
 
-// Reads the inverter's limit back, but gives that up once the decision is out of date.
-fn check_until_due(edit applier: Applier, fixed_limit: Watts, decision: Decision) {
-  // A write that failed is due all the time, so no read is begun after one that hung.
-  is_retry = applier.held is :in_doubt(tried) and min(decision.choice.limit(), fixed_limit) <= tried
-  tasks.cancel_when(
-    () => applier.check(if is_retry { 0s } else { check_patience }),
-    () => if tasks.sleep(check_grace) is :woke {
-      deciding.wait_until_outdated(decision, fixed_limit)
-    },
-  )
-}
-
 // Whether this is the limit of the latest choice. Every wait makes the choices before it stale.
 spec fn is_wanted(limit: Watts) -> Bool {
   is_fresh = (after wait_for_next_turn returned _ { choose_now called })
-    and after check_until_due returned _ { choose_now called }
+    and after Checker.check_until_due returned _ { choose_now called }
   is_fresh and last choose_now returned decision and limit == decision.choice.limit()
 }
 
@@ -395,7 +384,7 @@ fn stop(edit applier: Applier, fixed_limit: Watts, started: MonotonicTime) -> Bo
 
     is_final = Published.is_final()
     is_time_up = clock.since(began) >= reading_patience
-    applier.check(applying.check_time)
+    checking.check_at_stop(edit applier)
     Decision { choice: current, known, .. } = choose_now(fixed_limit)
     is_read = is_final and known.is_complete()
     is_late = is_time_up and not is_read

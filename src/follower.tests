@@ -31,9 +31,12 @@ with Inverter = WriteOnly {},
   Unsent = Backlog.new()
 
 test "with neither the folder nor the inverter read, the start writes nothing, and a stop leaves 0" {
-  var applier = Applier.new()
+  var applier = Applier.new(), checker = Checker.new()
   started = Clock.monotonic()
-  expect not tasks.limit_waits(20s, () => await_first_reading(edit applier, 1500, started))
+  expect not tasks.limit_waits(
+    20s,
+    () => await_first_reading(edit applier, edit checker, 1500, started),
+  )
   expect Inverter.set_limit never called
   expect stop(edit applier, 1500, started) and Inverter.limit == 0
 }
