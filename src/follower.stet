@@ -17,9 +17,10 @@ import ./last_look { LastLook }
 import ./log_queue { LineQueue, QueuedLog, Unwritten }
 import ./outbox { Outbox }
 import ./published { Latest, Published }
+import ./publishing
 import ./receipts
+import ./repeating
 import ./store_file { Store }
-import ./watching { Watcher }
 
 // How long the start, or a stop, waits for the drop folder to be read.
 const reading_patience = 5s
@@ -28,14 +29,8 @@ const reading_patience = 5s
 // and the store.
 const stop_patience = 20s
 
-// How long a stop waits to hear whether another store has turned up.
-const look_patience = 1s
-
 // How long a stop waits for the log's last lines, once all else is done.
 const log_patience = 1s
-
-// How soon a repeat is tried again, if the choice that applies now isn't the one in force.
-const repeat_pause = 250ms
 
 // Follows the envelopes in `drop` until the task is canceled, and then ends the program.
 pub fn follow(
@@ -61,19 +56,19 @@ pub fn follow(
   claim never uses Kept.mark_sent except [receipts.send_due]
 
   // The backlog only repeats what was last added, until the applier withdraws it.
-  claim never uses Unsent.repeat except [keep_repeating]
+  claim never uses Unsent.repeat except [repeating.keep_repeating]
   claim never uses Unsent.withdraw except [Applier.apply, Applier.check]
-  claim before keep_repeating(fallback, interval) {
+  claim before repeating.keep_repeating(fallback, interval) {
     fallback == fixed_limit and some(interval) == repeat
   }
 
   // The limit comes from the site's fixed limit, its drop folder and its store.
   claim before keeping.keep_storing(folder) { some(folder) == store }
-  claim never uses Kept.add except [keep_publishing]
+  claim never uses Kept.add except [publishing.keep_publishing]
   claim before keep_limit(fallback) { fallback == fixed_limit }
   claim before drop_folder.read_all(folder) { folder == drop }
-  claim never uses Published.replace except [keep_publishing]
-  claim never uses Published.finish except [keep_publishing]
+  claim never uses Published.replace except [publishing.keep_publishing]
+  claim never uses Published.finish except [publishing.keep_publishing]
   claim never uses Inverter except [keep_limit]
 
   // A call on a file blocks its thread for as long as it takes, so the drop folder, the log, the
@@ -86,10 +81,10 @@ pub fn follow(
       Unwritten = LineQueue.new() {
     cores.each(if store is none { 5 } else { 7 }, thread => match thread {
       0 => with Log = QueuedLog {} { quit_when_sent(keep_limit(fixed_limit, started)) }
-      1 => with Log = QueuedLog {} { keep_publishing(drop) }
+      1 => with Log = QueuedLog {} { publishing.keep_publishing(drop) }
       2 => with Log = QueuedLog {} { tasks.uncanceled(forever, acknowledging.keep_acknowledging) }
       3 => tasks.uncanceled(forever, log_queue.keep_writing)
-      4 => if repeat is some(interval) { keep_repeating(fixed_limit, interval) }
+      4 => if repeat is some(interval) { repeating.keep_repeating(fixed_limit, interval) }
       5 => with Log = QueuedLog {} { tasks.uncanceled(forever, receipts.keep_sending) }
       else => with Log = QueuedLog {} {
         folder = store else panic("only a store has this thread")
@@ -112,112 +107,6 @@ fn quit_when_sent(ending: Ending) {
     log_queue.wait_until_written(log_patience)
     tasks.quit(if ending.is_saved and is_sent and is_kept { 0 } else { 1 })
   })
-}
-
-fn keep_publishing(drop: Path) {
-  // What's published is the one watcher's whole list, and it's never left out of date for a wait.
-  claim Watcher.start.calls.size <= 1
-  claim before Published.replace(list) {
-    is_fresh = after Watcher.wait returned _ { Watcher.notices called }
-    is_fresh and last Watcher.notices returned read and list == read
-  }
-
-  claim before Published.replace(list) {
-    last Kept.add(added) returned _ and every notice in list { added.has(notice) }
-  }
-
-  claim before Watcher.wait { Published.replace.calls.size > Watcher.wait.calls.size }
-
-  // It's only called final once the stop's own reading is complete, and has been published.
-  claim before Published.finish {
-    is_published = after Watcher.read_at_stop returned _ {
-      last Watcher.notices returned read
-        and last Published.replace(list) returned _
-        and list == read
-    }
-
-    is_published and last Watcher.read_at_stop returned true
-  }
-
-  var watcher = tasks.uncanceled(forever, () => Watcher.start(drop))
-  publish(watcher)
-  while not tasks.is_canceled() {
-    watcher.wait(1s)
-    publish(watcher)
-  }
-
-  // An envelope that came just before the stop may not have been reported yet.
-  tasks.uncanceled(forever, () => {
-    loop {
-      is_complete = watcher.read_at_stop()
-      publish(watcher)
-      if is_complete { break }
-      _ = tasks.sleep(1s)
-    }
-
-    // Nor may a store that has just turned up have been found.
-    if Kept.is_read() { last_look.ask_and_wait(look_patience) }
-  })
-
-  Published.finish()
-}
-
-fn publish(watcher: Watcher) {
-  notices = watcher.notices()
-  Kept.add(watcher.passed + notices, Clock.now())
-  Published.replace(notices)
-}
-
-// Acknowledges what applies now whenever `interval` has passed since the latest acknowledgement,
-// from the first reading until the task is canceled.
-fn keep_repeating(fixed_limit: Watts, interval: Duration) {
-  // A repeat can't change the limit, isn't logged, and waits for no disk.
-  claim never uses Inverter
-  claim never uses Log
-  claim never uses files
-
-  // There's none before the first reading.
-  claim before Unsent.repeat { published.wait_for_first returned true }
-
-  // It's never early.
-  claim before Unsent.repeat(earlier) {
-    last clock.since(start) returned passed and start == earlier.made_at and passed >= interval
-  }
-
-  // It's of a choice that was made after that, and has that choice's time.
-  claim before choose_now(fallback) { fallback == fixed_limit }
-  claim before Unsent.repeat(earlier, applied_at) {
-    is_fresh = after clock.since returned _ { choose_now called }
-    is_fresh
-      and last choose_now returned decision
-      and earlier.choice == decision.choice
-      and applied_at == decision.made_at
-  }
-
-  // The count to the next one starts no earlier than that time.
-  claim before Unsent.repeat(_, _, made_at) {
-    is_later = after choose_now returned _ { Clock.monotonic called }
-    is_later and last Clock.monotonic returned latest and made_at == latest
-  }
-
-  if not published.wait_for_first(forever) { return }
-
-  while acknowledging.wait_for_repeatable() is some(standing) {
-    time_left = interval - clock.since(standing.made_at)
-    if time_left > 0s {
-      _ = tasks.sleep(time_left)
-      continue
-    }
-
-    decision = choose_now(fixed_limit)
-    if tasks.is_canceled() { return }
-
-    if decision.choice == standing.choice {
-      Unsent.repeat(standing, decision.made_at, Clock.monotonic())
-    } else {
-      _ = tasks.sleep(repeat_pause)
-    }
-  }
 }
 
 // Whether the last limit was written by the end of the stop, and how long a write takes.
