@@ -197,6 +197,13 @@ pub fn Applier.lower_to(edit self, choice: Choice) -> Bool {
   @own is :in_force(_)
 }
 
+// Whether this limit is no more than the fixed one, or than any that has just been read back.
+pub spec fn only_lowers(limit: Watts, fixed_limit: Watts) -> Bool {
+  limit <= fixed_limit
+    and last Inverter.read_limit returned answer
+    and if answer is :exactly(found) | :roughly(found) { limit <= found }
+}
+
 // Whether `limit` is due while some envelopes aren't known. It could lift a lower limit, so it
 // takes a higher one or none. Once one has been tried, it's seen through to its acknowledgement.
 pub fn Applier.needs_lowering(self, limit: Watts) -> Bool {
