@@ -1,26 +1,41 @@
-// The loop that keeps the inverter at the limit that applies now.
+// Starts the follower's threads, and says which of them may change what they share.
 import cores
-import logging
 import tasks
 import ./acknowledging { Backlog, Unsent }
 import ./applying { Applier, Inverter }
-import ./checking { Checker }
-import ./choices
-import ./deciding { Decision, choose_now, time_to_next_second }
 import ./drop_folder
-import ./envelopes { Envelope, Watts }
+import ./envelopes { Watts }
 import ./keeping
 import ./kept { Kept, Memory }
 import ./last_look { LastLook }
+import ./limiting
 import ./log_queue { LineQueue, QueuedLog, Unwritten }
 import ./outbox { Outbox }
 import ./published { Latest, Published }
 import ./publishing
 import ./receipts
 import ./repeating
-import ./starting
-import ./stopping { Ending }
+import ./stopping
 import ./store_file { Store }
+
+// A call on a file blocks its thread for as long as it takes, so each place that may hang has its
+// own. The program quits even if they do. Repeats have one too, so that they and the control file
+// don't delay each other.
+type Thread =
+  | limit
+  | drop_folder
+  | acknowledgements
+  | log
+  | repeats(interval: Duration)
+  | receipts
+  | store(folder: Path)
+
+fn threads_for(store: Path?, repeat: Duration?) -> List<Thread> {
+  var threads: List<Thread> = [:limit, :drop_folder, :acknowledgements, :log]
+  if repeat is some(interval) { threads.push(:repeats(interval)) }
+  if store is some(folder) { threads.append([:receipts, :store(folder)]) }
+  threads
+}
 
 // Follows the envelopes in `drop` until the task is canceled, and then ends the program.
 pub fn follow(
@@ -55,125 +70,34 @@ pub fn follow(
   // The limit comes from the site's fixed limit, its drop folder and its store.
   claim before keeping.keep_storing(folder) { some(folder) == store }
   claim never uses Kept.add except [publishing.keep_publishing]
-  claim before keep_limit(fallback) { fallback == fixed_limit }
+  claim before limiting.keep_limit(fallback) { fallback == fixed_limit }
   claim before drop_folder.read_all(folder) { folder == drop }
   claim never uses Published.replace except [publishing.keep_publishing]
   claim never uses Published.finish except [publishing.keep_publishing]
-  claim never uses Inverter except [keep_limit]
+  claim never uses Inverter except [limiting.keep_limit]
 
-  // A call on a file blocks its thread for as long as it takes, so the drop folder, the log, the
-  // acknowledgements, the receipts and the store each have their own. The program quits even
-  // if they hang. Repeats have one too, so that they and the control file don't delay each other.
+  threads = threads_for(store, repeat)
   with Published = Latest.new(),
       Kept = Memory.new(has_store: store is not none),
       LastLook = last_look.Request.new(),
       Unsent = Backlog.new(),
       Unwritten = LineQueue.new() {
-    cores.each(if store is none { 5 } else { 7 }, thread => match thread {
-      0 => with Log = QueuedLog {} { stopping.quit_when_sent(keep_limit(fixed_limit, started)) }
-      1 => with Log = QueuedLog {} { publishing.keep_publishing(drop) }
-      2 => with Log = QueuedLog {} { tasks.uncanceled(forever, acknowledging.keep_acknowledging) }
-      3 => tasks.uncanceled(forever, log_queue.keep_writing)
-      4 => if repeat is some(interval) { repeating.keep_repeating(fixed_limit, interval) }
-      5 => with Log = QueuedLog {} { tasks.uncanceled(forever, receipts.keep_sending) }
-      else => with Log = QueuedLog {} {
-        folder = store else panic("only a store has this thread")
+    cores.each(threads.size, at => match threads[at] {
+      :limit => with Log = QueuedLog {} {
+        stopping.quit_when_sent(limiting.keep_limit(fixed_limit, started))
+      }
+      :drop_folder => with Log = QueuedLog {} { publishing.keep_publishing(drop) }
+      :acknowledgements => with Log = QueuedLog {} {
+        tasks.uncanceled(forever, acknowledging.keep_acknowledging)
+      }
+      :log => tasks.uncanceled(forever, log_queue.keep_writing)
+      :repeats(interval) => repeating.keep_repeating(fixed_limit, interval)
+      :receipts => with Log = QueuedLog {} { tasks.uncanceled(forever, receipts.keep_sending) }
+      :store(folder) => with Log = QueuedLog {} {
         tasks.uncanceled(forever, () => keeping.keep_storing(folder, started))
       }
     })
   }
 
-  panic("the first thread ends the program")
-}
-
-fn keep_limit(fixed_limit: Watts, started: MonotonicTime) -> Ending {
-  // It never touches the drop folder, the outbox or the store, which may hang.
-  claim never uses files except [Inverter]
-  claim never uses Outbox
-
-  // The only code that can raise a limit waits until the folder has been read.
-  claim before follow_envelopes { published.wait_for_first returned true }
-
-  // Only these write a limit, each with the site's fixed limit, and the stop has the last word.
-  claim never uses Inverter except [starting.await_first_reading, follow_envelopes, stopping.stop]
-  claim before starting.await_first_reading(_, _, fallback) {
-    fallback == fixed_limit and stopping.stop never called
-  }
-
-  claim before follow_envelopes(_, _, fallback) {
-    fallback == fixed_limit and stopping.stop never called
-  }
-
-  claim before stopping.stop(_, fallback) { fallback == fixed_limit }
-  claim last stopping.stop returned is_saved and result.is_saved == is_saved
-
-  var applier = Applier.new(), checker = Checker.new()
-  if starting.await_first_reading(edit applier, edit checker, fixed_limit, started) {
-    follow_envelopes(edit applier, edit checker, fixed_limit)
-  }
-
-  logging.info("stopping")
-  is_saved = tasks.uncanceled(forever, () => stopping.stop(edit applier, fixed_limit, started))
-  Ending { is_saved, write_time: applier.write_time }
-}
-
-// Keeps the inverter at the limit that applies now, until the task is canceled.
-fn follow_envelopes(edit applier: Applier, edit checker: Checker, fixed_limit: Watts) {
-  // Each choice is made with the site's fixed limit.
-  claim before choose_now(fallback) { fallback == fixed_limit }
-
-  // No limit is ever written but the one that's wanted then, not even the fixed limit.
-  claim before Inverter.set_limit(limit) { is_wanted(limit) }
-
-  // It never waits without having applied the latest choice, or again without a check in between.
-  claim never uses published.wait_for_change except [wait_for_next_turn, Checker.check_until_due]
-  claim before wait_for_next_turn {
-    is_checked = after wait_for_next_turn returned _ { Inverter.read_limit called }
-    is_applied = after Inverter.read_limit returned _ { Applier.apply called }
-    is_checked
-      and is_applied
-      and last Applier.apply(_, choice) returned _
-      and is_wanted(choice.limit())
-  }
-
-  var superseded = Set<Envelope>()
-  loop {
-    // A stop that came during the check mustn't have what it finds raised.
-    if tasks.is_canceled() { return }
-
-    decision = choose_now(fixed_limit)
-
-    // A stop doesn't interrupt this, so that a limit isn't left without its acknowledgement.
-    tasks.uncanceled(forever, () => applier.apply(decision.choice))
-    superseded = log_superseded(decision, superseded)
-    wait_for_next_turn(decision)
-    checker.check_until_due(edit applier, decision, fixed_limit)
-  }
-}
-
-fn wait_for_next_turn(decision: Decision) {
-  published.wait_for_change(decision.known, time_to_next_second(decision.made_at))
-}
-
-// Whether this is the limit of the latest choice. Every wait makes the choices before it stale.
-spec fn is_wanted(limit: Watts) -> Bool {
-  is_fresh = (after wait_for_next_turn returned _ { choose_now called })
-    and after Checker.check_until_due returned _ { choose_now called }
-  is_fresh and last choose_now returned decision and limit == decision.choice.limit()
-}
-
-// Logs the envelopes that cover now and have lost to the choice, and returns them all.
-fn log_superseded(decision: Decision, already_logged: Set<Envelope>) -> Set<Envelope> {
-  var superseded = Set<Envelope>()
-  :envelope(chosen) = decision.choice else return superseded
-  for envelope in decision.known.envelopes {
-    if envelope == chosen or not choices.covers(envelope, decision.made_at) { continue }
-    if not superseded.has(envelope) and not already_logged.has(envelope) {
-      logging.info("superseded", [("issue", "{envelope.issue}"), ("by", "{chosen.issue}")])
-    }
-
-    superseded.add(envelope)
-  }
-
-  superseded
+  panic("the limit's thread ends the program")
 }
