@@ -11,7 +11,7 @@ import ./envelopes { Watts }
 import ./keeping
 import ./kept
 import ./log_queue
-import ./published { Published }
+import ./published { Known, Published }
 
 // How long a stop waits for the drop folder to be read afresh, and for a store that's unread.
 const reading_patience = 5s
@@ -73,38 +73,76 @@ pub fn stop(edit applier: Applier, fixed_limit: Watts, started: MonotonicTime) -
       every choose_now returned made { not made.known.is_complete() }
     }
 
-    is_final = Published.is_final()
-    is_time_up = clock.since(began) >= reading_patience
+    // These come before the decision, so that it's no older than they are.
+    has_reading_ended = Published.is_final()
+    waited = clock.since(began)
     checking.check_at_stop(edit applier)
-    Decision { choice: current, known, .. } = choose_now(fixed_limit)
-    is_read = is_final and known.is_complete()
-    is_late = is_time_up and not is_read
-    if is_late {
-      alarm.raise(
-        if is_final { "the store is unread" } else { "it hasn't ended after {reading_patience}" }
-      )
-    }
+    decision = choose_now(fixed_limit)
+    progress = progress_of(decision.known, has_reading_ended, waited, uptime: clock.since(started))
+    if progress is :late(reason) { alarm.raise(reason) }
 
-    // Until the store has had its time, a file may be one that it knows to be canceled.
-    is_early =
-      known.lacks_store and not is_late and clock.since(started) < keeping.first_choice_wait
-    choice = if is_early { :fixed(fixed_limit) } else { choices.capped(current, fixed_limit) }
-    if known.is_complete() or applier.needs_lowering(choice.limit()) {
-      wanted = choices.lower(wanted, choice)
-    } else if is_late and applier.held is :unread | :in_doubt(_) {
-      // With nothing to go by, only 0 is sure to raise nothing and to be within the fixed limit.
-      wanted = :fixed(0)
-    }
-
+    wanted = choice_to_leave(wanted, decision, progress, applier, fixed_limit)
     is_saved = if wanted is some(lowest) { applier.lower_to(lowest) } else { true }
-    if not is_read and not is_late {
-      published.wait_for_final(min(reading_patience - clock.since(began), 1s))
-    } else if is_saved or clock.since(began) >= writing_patience {
-      return is_saved
-    } else {
-      _ = tasks.sleep(1s)
+    match progress {
+      :too_early | :waiting =>
+        published.wait_for_final(min(reading_patience - clock.since(began), 1s))
+      :done | :late(_) => {
+        if is_saved or clock.since(began) >= writing_patience { return is_saved }
+        _ = tasks.sleep(1s)
+      }
     }
   }
+}
+
+// How far a stop has got with reading the drop folder afresh, and the store.
+type Progress =
+  | too_early  // The store is unread, and even the first choice would still be waiting for it.
+  | waiting
+  | done
+  | late(reason: LogLine)
+
+fn progress_of(
+  known: Known,
+  has_reading_ended: Bool,
+  waited: Duration,
+  uptime: Duration,
+) -> Progress {
+  if has_reading_ended and known.is_complete() { return :done }
+  if waited >= reading_patience {
+    return :late(
+      if has_reading_ended {
+        "the store is unread"
+      } else {
+        "it hasn't ended after {reading_patience}"
+      }
+    )
+  }
+
+  if known.lacks_store and uptime < keeping.first_choice_wait { :too_early } else { :waiting }
+}
+
+// Returns what the limit has to be lowered to, which is never above an earlier answer. It's none
+// for as long as any write might raise the limit.
+fn choice_to_leave(
+  earlier: Choice?,
+  decision: Decision,
+  progress: Progress,
+  applier: Applier,
+  fixed_limit: Watts,
+) -> Choice? {
+  // Until the store has had its time, a file may be one that it knows to be canceled.
+  choice: Choice = if progress is :too_early {
+    :fixed(fixed_limit)
+  } else {
+    choices.capped(decision.choice, fixed_limit)
+  }
+
+  if decision.known.is_complete() or applier.needs_lowering(choice.limit()) {
+    return choices.lower(earlier, choice)
+  }
+
+  // With nothing to go by, only 0 is sure to raise nothing and to be within the fixed limit.
+  if progress is :late(_) and applier.held is :unread | :in_doubt(_) { :fixed(0) } else { earlier }
 }
 
 // Whether the last limit was written by the end of the stop, and how long a write takes.
