@@ -33,20 +33,20 @@ pub type OwnLimit =
   | unwritten  // Every write has failed.
   | in_force(Choice)
   | overwritten(Choice)  // A check has since found something else.
-  | given_up(Choice)     // The write of another choice has since begun.
+  | displaced(Choice)    // The write of another choice has since begun.
 
 pub fn OwnLimit.choice(self) -> Choice? {
   match self {
     :untried | :unwritten => none
-    :in_force(choice) | :overwritten(choice) | :given_up(choice) => choice
+    :in_force(choice) | :overwritten(choice) | :displaced(choice) => choice
   }
 }
 
 fn OwnLimit.during_write(self) -> OwnLimit {
   match self {
     :untried => :unwritten
-    :in_force(choice) => :given_up(choice)
-    :unwritten | :overwritten(_) | :given_up(_) => self
+    :in_force(choice) => :displaced(choice)
+    :unwritten | :overwritten(_) | :displaced(_) => self
   }
 }
 
@@ -58,7 +58,9 @@ pub type Applier {
   write_alarm: Alarm,
   check_alarm: Alarm,
 }
-  claim if @own is :in_force(choice) { @held == :limit(choice.limit()) }
+  claim if @own is :in_force(choice) {
+    @own.choice() == some(choice) and @held == :limit(choice.limit())
+  }
 
 pub fn Applier.new() -> Applier {
   Applier { write_alarm: Alarm.new("set-limit"), check_alarm: Alarm.new("check-limit") }

@@ -116,8 +116,7 @@ fn promptly<R: Owned, E>(call: concurrent fn() -> R fails E) -> R {
   tasks.uncanceled(lookup_time, () => cores.without_blocking(call))
 }
 
-// Each would mix the follower's files with the utility's, or put a folder where the limit has to
-// go.
+// Each would mix the follower's files with the utility's, or put a folder in the limit's place.
 table Misplacement          | message: LogLine {
   control_or_outbox_in_drop | "--control and --outbox have to be outside the drop folder"
   outbox_in_control         | "--outbox can't be at or below the control file"

@@ -34,12 +34,7 @@ pub fn stop(edit applier: Applier, fixed_limit: Watts, started: MonotonicTime) -
 
   // It asks only for such a choice, the fixed limit or, after a failure, 0. It raises no limit.
   claim never uses Inverter.set_limit except [Applier.lower_to]
-  claim before Applier.lower_to(_, choice) {
-    (any choose_now returned made { made.choice == choice })
-      or choice == :fixed(fixed_limit)
-      or (choice == :fixed(0) and Alarm.raise called)
-  }
-
+  claim before Applier.lower_to(_, choice) { is_justified(choice, fixed_limit) }
   claim before Inverter.set_limit(limit) { applying.only_lowers(limit, fixed_limit) }
 
   // It reports success only if it has left no more than the fixed limit, its last choice, and each
@@ -65,6 +60,7 @@ pub fn stop(edit applier: Applier, fixed_limit: Watts, started: MonotonicTime) -
   began = Clock.monotonic()
   var wanted: Choice? = none, alarm = Alarm.new("last-reading")
   loop {
+    invariant if wanted is some(choice) { is_justified(choice, fixed_limit) }
     invariant if wanted is some(choice) {
       choice.limit() <= fixed_limit and every choose_now returned made {
         if made.known.is_complete() { choice.limit() <= made.choice.limit() }
@@ -92,6 +88,12 @@ pub fn stop(edit applier: Applier, fixed_limit: Watts, started: MonotonicTime) -
       }
     }
   }
+}
+
+spec fn is_justified(choice: Choice, fixed_limit: Watts) -> Bool {
+  (any choose_now returned made { made.choice == choice })
+    or choice == :fixed(fixed_limit)
+    or (choice == :fixed(0) and Alarm.raise called)
 }
 
 // How far a stop has got with reading the drop folder afresh, and the store.
